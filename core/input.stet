@@ -1,0 +1,65 @@
+// An original document, as a table of its values.
+//
+// The values are numbered in the order that they're written, so a list or a record is followed at
+// once by everything inside it. Origins refer to a value by that number.
+
+import json
+import sha256
+
+import ./path { Step }
+
+// The digest tells apart inputs that were given the same name.
+pub type Input { pub readonly name: Text, digest: [u8; 32], nodes: List<Node> }
+
+// `end` is the number of the first value that comes after this one and isn't inside it.
+type Node { parent: Link?, end: Size, text: Text? }
+type Link { node: Size, step: Step }
+
+// One value of an input.
+pub data Place { node: Size, input: Frozen<Input> }
+
+pub fn Input.of_tree(name: Str, tree: json.Tree) -> Input {
+  var nodes = List<Node>()
+  add_nodes(edit nodes, tree, none)
+  Input { name, digest: sha256.sha256(tree.json()), nodes }
+}
+
+fn add_nodes(edit nodes: List<Node>, tree: json.Tree, take parent: Link?) {
+  node = nodes.size
+  nodes.push(Node { parent, end: node + 1, text: tree.as_text() })
+  if tree is :list(items) {
+    for index, item in items {
+      add_nodes(edit nodes, item, Link { node, step: :item(index) })
+    }
+  } else if tree is :object(fields) {
+    for index, name in fields.names {
+      add_nodes(edit nodes, fields.values[index], Link { node, step: :field(name) })
+    }
+  }
+
+  nodes[node].end = nodes.size
+}
+
+pub fn Place.path(self) -> List<Step> {
+  var steps = List<Step>(), node = @node
+  while @input.nodes[node].parent is some(link) {
+    steps.push(link.step)
+    node = link.node
+  }
+
+  steps.reverse()
+  steps
+}
+
+// Returns none unless the value is a text.
+pub fn Place.text(self) -> Str? { try @input.nodes[@node].text }
+
+// Whether `other` is this value, or is somewhere inside it.
+pub fn Place.contains(self, other: Place) -> Bool {
+  @input.digest == other.input.digest
+    and @input.name == other.input.name
+    and @node <= other.node < @input.nodes[@node].end
+}
+
+// Sorts by the input's name, and then in the order that the values are written.
+pub fn Place.sort_key(self) -> (Str, [u8], Size) { (@input.name[..], @input.digest[..], @node) }

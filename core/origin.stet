@@ -1,0 +1,63 @@
+// Origins, which are what values carry, and locations, which are what callers are told.
+
+import ./input { Place }
+import ./path { Step }
+
+// The bytes of a text from `start` up to but not including `end`.
+pub data Range { start: Size, end: Size } where start <= end
+
+// A value of an input. It has a range exactly when that value is a text.
+pub data Origin { range: Range?, place: Place }
+
+// Somewhere in an original input.
+pub data Location {
+  input: Text,  // The name that the input was given.
+  path: List<Step>,
+  range: Range? = none,   // This is none unless only part of a text is meant.
+  excerpt: Text? = none,  // If the value is a text, this is the part of it that's meant.
+}
+
+// The excerpt is left out, since it may be private or very long.
+Location is Shown {
+  fn text(self) -> Text {
+    var shown = copy @input
+    if not @path.is_empty() { shown.add(": {path.format(@path)}") }
+    if @range is some(range) { shown.add(", bytes {range.start}..{range.end}") }
+    shown
+  }
+}
+
+pub fn Origin.location(self) -> Location {
+  var location = Location { input: @place.input.name, path: @place.path() }
+  if @range is some(range) {
+    text = @place.text() else panic("an origin with a range is in a text")
+    location.excerpt = text[range.start..range.end]
+    if range.end - range.start < text.size { location.range = range }
+  }
+
+  location
+}
+
+// Returns the fewest origins that cover the same input, in the input's order. Ranges that overlap
+// or touch become one, and a value is left out if a list or a record around it is there too.
+pub fn merged(take origins: List<Origin>) -> List<Origin> {
+  origins.sort_by(origin => (origin.place.sort_key(), origin.range?.start else 0))
+
+  var kept = List<Origin>()
+  for origin in take origins {
+    if edit kept.last() is some(last) and last.absorb(origin) { continue }
+    kept.push(origin)
+  }
+
+  kept
+}
+
+// Grows to cover an origin that sorts after this one. Returns false if there's a gap between them.
+fn Origin.absorb(edit self, next: Origin) -> Bool {
+  if not @place.contains(next.place) { return false }
+  range = @range else return true
+  next_range = next.range else panic("a text holds no other value")
+  if next_range.start > range.end { return false }
+  @range = Range { start: range.start, end: max(range.end, next_range.end) }
+  true
+}
