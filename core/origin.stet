@@ -61,3 +61,22 @@ fn Origin.absorb(edit self, next: Origin) -> Bool {
   @range = Range { start: range.start, end: max(range.end, next_range.end) }
   true
 }
+
+// A list that many values can share, as do all the parts of something that was computed.
+pub type Origins = Frozen<List<Origin>>
+
+// Collects the origins of a value's parts.
+pub type Collector { found: List<Origin>, latest: Origins? }
+
+pub fn Collector.new() -> Collector { Collector { found: [], latest: none } }
+
+pub fn Collector.add(edit self, take origin: Origin) { @found.push(origin) }
+
+// A list that was just added is skipped, or n parts that share m origins would take n * m.
+pub fn Collector.add_all(edit self, origins: Origins) {
+  if origins.is_empty() or @latest == origins { return }
+  @found.extend(origins.value)
+  @latest = origins
+}
+
+pub fn Collector.finish(take self) -> Origins { Frozen.of(merged(take @found)) }

@@ -1,0 +1,94 @@
+// A text that knows where each of its stretches came from.
+
+import ./input { Place }
+import ./origin { Collector, Origin, Origins, Range }
+
+// The marks are in order, and don't overlap. What no mark covers was supplied by the program.
+pub type Marked { pub readonly text: Text, marks: List<Mark> }
+
+// A mark may be empty, so that an empty part of a text isn't forgotten.
+type Mark { start: Size, end: Size, source: Source } where start <= end
+
+type Source =
+  | copied(place: Place, offset: Size)  // Byte for byte, from this offset in an input's text.
+  | computed(Origins)                   // Each part of the stretch is due to all of these.
+
+// Which marks a cut keeps, of those that only touch one of its ends.
+type Edges = nothing | empty_marks | all_marks
+
+pub fn Marked.supplied(text: Str) -> Marked { Marked { text, marks: [] } }
+
+pub fn Marked.of_input(place: Place) -> Marked {
+  text = place.text() else panic("the place holds a text")
+  Marked { text, marks: [Mark { start: 0, end: text.size, source: :copied(place, 0) }] }
+}
+
+pub fn Marked.computed(text: Str, origins: Origins) -> Marked {
+  if origins.is_empty() { return Marked.supplied(text) }
+  Marked { text, marks: [Mark { start: 0, end: text.size, source: :computed(origins) }] }
+}
+
+pub fn Marked.collect(self, edit collector: Collector) {
+  for mark in @marks {
+    match mark.source {
+      :copied(place, offset) => {
+        range = Range { start: offset, end: offset + (mark.end - mark.start) }
+        collector.add(Origin { range, place })
+      }
+      :computed(origins) => collector.add_all(origins)
+    }
+  }
+}
+
+pub fn Marked.origins(self) -> Origins {
+  var collector = Collector.new()
+  @collect(edit collector)
+  collector.finish()
+}
+
+pub fn Marked.append(edit self, other: Marked) {
+  shift = @text.size
+  @text.add(other.text)
+  @marks.append(other.marks.map(mark => mark.shifted(shift)))
+}
+
+fn Mark.shifted(self, shift: Size) -> Mark {
+  Mark { start: @start + shift, end: @end + shift, source: @source }
+}
+
+// Returns none unless both offsets are at characters' boundaries, and in order.
+pub fn Marked.slice(self, start: Int, end: Int) -> Marked? {
+  if @text.slice(start, end) is none { return none }
+
+  // A constant isn't blamed on an empty part that's only next to it.
+  is_whole = start == 0 and end == @text.size
+  @cut(start, end, if start == end or is_whole { :all_marks } else { :nothing })
+}
+
+fn Marked.cut(self, start: Size, end: Size, edges: Edges) -> Marked {
+  first = @marks.partition_point(mark => mark.end < start)
+  after = @marks.partition_point(mark => mark.start <= end)
+  kept = @marks[first..after].filter(mark => mark.is_kept(start, end, edges))
+  Marked { text: @text[start..end], marks: kept.map(mark => mark.clipped(start, end)) }
+}
+
+fn Mark.is_kept(self, start: Size, end: Size, edges: Edges) -> Bool {
+  shares_a_byte = max(@start, start) < min(@end, end)
+  is_empty = @start == @end
+  match edges {
+    :nothing => shares_a_byte or (is_empty and start < @start < end)
+    :empty_marks => shares_a_byte or (is_empty and start <= @start <= end)
+    :all_marks => @start <= end and start <= @end
+  }
+}
+
+// Returns the part of this mark that's within a cut, with offsets from the start of the cut.
+fn Mark.clipped(self, start: Size, end: Size) -> Mark {
+  from = max(@start, start)
+  source: Source = match @source {
+    :copied(place, offset) => :copied(place, offset + (from - @start))
+    :computed(origins) => :computed(origins)
+  }
+
+  Mark { start: from - start, end: min(@end, end) - start, source }
+}
