@@ -1,4 +1,138 @@
 // Records where each value came from as a document is reshaped, so that an error in the final form
 // can point at the original input.
+//
+// Wrap the input with `input`, reshape the Value that you get, and validate its `tree`. Then give
+// the path of each error to `locate`.
 
 pub module
+
+part value/errors, value/locating
+
+import json
+
+import ./core/input { Input, Place }
+import ./core/marked { Marked }
+import ./core/origin { Collector, Origin, Origins }
+import ./core/path
+
+pub type Location = origin.Location
+pub type Range = origin.Range
+pub type Step = path.Step
+
+// A document, or any part of one, that knows where it came from.
+//
+// The origins are the value's own, and don't cover its items or fields, which each have theirs. A
+// text keeps its origins in its marks instead.
+pub type Value { content: Content, origins: Origins }
+
+type Content =
+  | null
+  | bool(Bool)
+  | number(json.Number)
+  | text(Marked)
+  | list(List<Value>)
+  | record(Map<Text, Value>)
+
+pub table Kind | label: Str {
+  null         | "null"
+  bool         | "true or false"
+  number       | "a number"
+  text         | "a text"
+  list         | "a list"
+  record       | "a record"
+}
+
+// Starts tracing a document. Its locations will have this name, such as a file's or a form's.
+pub fn input(name: Str, tree: json.Tree) -> Value {
+  var next_node: Size = 0
+  trace_nodes(Frozen.of(Input.of_tree(name, tree)), tree, edit next_node)
+}
+
+// This visits the values in the order that Input numbers them.
+fn trace_nodes(input: Frozen<Input>, tree: json.Tree, edit next_node: Size) -> Value {
+  place = Place { node: next_node, input }
+  next_node += 1
+  content: Content = match tree {
+    :null => :null
+    :bool(flag) => :bool(flag)
+    :number(number) => :number(number)
+    :text(_) => return Value.of_text(Marked.of_input(place))
+    :list(items) => :list(items.map(item => trace_nodes(input, item, edit next_node)))
+    :object(fields) => {
+      record_of(fields, fields.values.map(field => trace_nodes(input, field, edit next_node)))
+    }
+  }
+
+  Value { content, origins: Frozen.of([Origin { range: none, place }]) }
+}
+
+// A value that the program supplies. No part of it traces to any input.
+pub fn constant(tree: json.Tree) -> Value { due_to(tree, no_origins()) }
+
+pub fn constant_text(text: Str) -> Value { Value.of_text(Marked.supplied(text)) }
+
+// Returns a value in which every part traces to all of the origins.
+fn due_to(tree: json.Tree, origins: Origins) -> Value {
+  content: Content = match tree {
+    :null => :null
+    :bool(flag) => :bool(flag)
+    :number(number) => :number(number)
+    :text(text) => return Value.of_text(Marked.computed(text, origins))
+    :list(items) => :list(items.map(item => due_to(item, origins)))
+    :object(fields) => record_of(fields, fields.values.map(field => due_to(field, origins)))
+  }
+
+  Value { content, origins }
+}
+
+fn record_of(fields: json.Fields, take values: List<Value>) -> Content {
+  var named = Map<Text, Value>()
+  for index, value in take values { named[fields.names[index]] = value }
+  :record(named)
+}
+
+fn Value.of_text(take text: Marked) -> Value {
+  Value { content: :text(text), origins: no_origins() }
+}
+
+fn no_origins() -> Origins { Frozen.of([]) }
+
+// Returns the plain document, to validate or to save.
+pub fn Value.tree(self) -> json.Tree {
+  match @content {
+    :null => :null
+    :bool(flag) => :bool(flag)
+    :number(number) => :number(number)
+    :text(marked) => :text(marked.text)
+    :list(items) => :list(items.map(item => item.tree()))
+    :record(fields) => json.from_members(fields.map((name, field) => (name[..], field.tree())))
+  }
+}
+
+pub fn Value.kind(self) -> Kind {
+  match @content {
+    :null => :null
+    :bool(_) => :bool
+    :number(_) => :number
+    :text(_) => :text
+    :list(_) => :list
+    :record(_) => :record
+  }
+}
+
+pub fn Value.text(self) -> Str fails Error { @marked().text }
+
+fn Value.marked(self) -> read Marked fails Error {
+  :text(marked) = @content else fail @wrong_kind(:text)
+  marked
+}
+
+pub fn Value.bool(self) -> Bool fails Error {
+  :bool(flag) = @content else fail @wrong_kind(:bool)
+  flag
+}
+
+pub fn Value.number(self) -> json.Number fails Error {
+  :number(number) = @content else fail @wrong_kind(:number)
+  number
+}

@@ -1,0 +1,19 @@
+import json
+import traced { Location, Value }
+
+pub fn tree(text: Str) -> json.Tree {
+  json.Tree.read_json(text) else panic("a test's JSON is valid")
+}
+
+// An input named "form".
+pub fn form(text: Str) -> Value { traced.input("form", tree(text)) }
+
+pub fn shown(locations: [Location]) -> Text { locations.map(location => "{location}").join("; ") }
+
+pub fn blame(value: Value, path: Str = "") -> Text { shown(value.locate(path)) }
+
+// Returns the message of the error that `attempt` fails with.
+pub fn refusal(attempt: fn() -> Value fails traced.Error) -> Text {
+  _ = attempt() catch e { return "{e}" }
+  "it wasn't refused"
+}

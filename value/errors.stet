@@ -1,0 +1,50 @@
+// Failures, which point at the input just as a validator's errors do.
+
+part of traced
+
+// There are no locations if the input isn't responsible.
+pub data Error { problem: Problem, locations: List<Location> }
+
+pub type Problem =
+  | wrong_kind(expected: Kind, found: Kind)
+  | missing(Step)
+  | bad_path(Text)
+  | bad_range(start: Int, end: Int)
+  | invalid(Text)
+
+Problem is Shown {
+  fn text(self) -> Text {
+    match self {
+      :wrong_kind(expected, found) => "must be {expected.label}, but is {found.label}"
+      :missing(step) => "{path.format([step])} is missing"
+      :bad_path(written) => "{json.quote(written)} isn't a path"
+      :bad_range(start, end) => "bytes {start}..{end} aren't a stretch of the text"
+      :invalid(message) => message
+    }
+  }
+}
+
+Error is Shown {
+  fn text(self) -> Text {
+    if @locations.is_empty() { return "{@problem}" }
+    "{@locations.map(location => "{location}").join(" and ")}: {@problem}"
+  }
+}
+
+// Returns an error of your own about this value.
+pub fn Value.error(self, message: Str) -> Error {
+  Error { problem: :invalid(message), locations: @locations() }
+}
+
+fn Value.wrong_kind(self, expected: Kind) -> Error {
+  Error { problem: :wrong_kind(expected, @kind()), locations: @locations() }
+}
+
+fn Value.lacks(self, step: Step) -> Error {
+  expected: Kind = if step is :field(_) { :record } else { :list }
+  if @kind() != expected { return @wrong_kind(expected) }
+
+  // The gap is in the original list or record, and not in what was moved into it.
+  locations = if @origins.is_empty() { @locations() } else { locations_of(@origins) }
+  Error { problem: :missing(step), locations }
+}
