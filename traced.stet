@@ -6,7 +6,7 @@
 
 pub module
 
-part value/errors, value/locating
+part value/errors, value/lists, value/locating
 
 import json
 
