@@ -6,7 +6,7 @@
 
 pub module
 
-part value/errors, value/lists, value/locating
+part value/errors, value/lists, value/locating, value/records
 
 import json
 

@@ -8,6 +8,7 @@ pub data Error { problem: Problem, locations: List<Location> }
 pub type Problem =
   | wrong_kind(expected: Kind, found: Kind)
   | missing(Step)
+  | name_taken(Text)
   | bad_path(Text)
   | bad_range(start: Int, end: Int)
   | invalid(Text)
@@ -17,6 +18,7 @@ Problem is Shown {
     match self {
       :wrong_kind(expected, found) => "must be {expected.label}, but is {found.label}"
       :missing(step) => "{path.format([step])} is missing"
+      :name_taken(name) => "there would be two fields named {json.quote(name)}"
       :bad_path(written) => "{json.quote(written)} isn't a path"
       :bad_range(start, end) => "bytes {start}..{end} aren't a stretch of the text"
       :invalid(message) => message
@@ -47,4 +49,9 @@ fn Value.lacks(self, step: Step) -> Error {
   // The gap is in the original list or record, and not in what was moved into it.
   locations = if @origins.is_empty() { @locations() } else { locations_of(@origins) }
   Error { problem: :missing(step), locations }
+}
+
+// This is called on the field that already has the name.
+fn Value.name_taken(self, name: Str) -> Error {
+  Error { problem: :name_taken(name), locations: @locations() }
 }

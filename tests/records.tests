@@ -1,0 +1,78 @@
+import traced
+
+import ./helpers { blame, form, refusal, shown, tree }
+
+const guest = `{"mail": "ann@example.com", "age": 30, "address": {"city": "Oslo"}}`
+
+test "a renamed field keeps its position, and traces to the name that was typed" {
+  renamed = form(`{"mail": "a", "age": 30}`).rename("mail", "email")
+  expect renamed.tree() == tree(`{"email": "a", "age": 30}`)
+  expect blame(renamed, "email") == "form: mail" and blame(renamed, "age") == "form: age"
+  expect not renamed.has("mail")
+  expect renamed.rename("age", "age").tree() == renamed.tree()
+}
+
+test "fields that swap names swap origins" {
+  swapped = form(`{"a": 1, "b": 1}`).rename("a", "t").rename("b", "a").rename("t", "b")
+  expect blame(swapped, "a") == "form: b" and blame(swapped, "b") == "form: a"
+}
+
+test "a rename never overwrites a field, or skips a missing one" {
+  expect refusal(() => form(guest).rename("mail", "age"))
+    == `form: age: there would be two fields named "age"`
+
+  expect refusal(() => form(guest).rename("phone", "tel")) == "form: phone is missing"
+  expect refusal(() => form("[]").rename("a", "b")) == "form: must be a record, but is a list"
+}
+
+test "a name isn't read as a path" {
+  renamed = form(`{"a.b": 1}`).rename("a.b", "c[0]")
+  expect blame(renamed.field("c[0]")) == `form: ["a.b"]`
+  expect refusal(() => renamed.field("a.b")) == `form: ["a.b"] is missing`
+}
+
+test "a constant isn't blamed on the field that it replaces, or the record that it's in" {
+  changed =
+    form(guest).put("age", traced.constant(tree("0"))).put("plan", traced.constant_text("free"))
+  expect changed.fields().keys() == ["mail", "age", "address", "plan"]
+  expect blame(changed, "age") == "" and blame(changed, "plan") == ""
+  expect blame(changed) == "form"
+}
+
+test "a default traces to nothing, and doesn't replace what was typed" {
+  nz = traced.constant_text("NZ")
+  expect blame(form(`{}`).with_default("country", nz), "country") == ""
+  expect blame(form(`{"country": "NZ"}`).with_default("country", nz), "country") == "form: country"
+  expect form(`{"country": null}`).with_default("country", nz).tree() == tree(`{"country": null}`)
+}
+
+test "a field that moves into another record still traces to where it was" {
+  document = form(guest)
+  address = document.at("address").put("contact", document.at("mail"))
+  expect blame(address, "contact") == "form: mail"
+  expect blame(address) == "form: mail; form: address"
+  expect shown(address.locate_nearest("street")) == "form: address"
+}
+
+test "removing a field leaves the others in order" {
+  expect form(guest).remove("mail").remove("phone").fields().keys() == ["age", "address"]
+}
+
+test "a new record traces to its fields" {
+  document = form(guest)
+  built = traced.record([("years", document.at("age")), ("plan", traced.constant_text("free"))])
+  expect built.tree() == tree(`{"years": 30, "plan": "free"}`) and blame(built) == "form: age"
+  expect shown(built.locate_nearest("name")) == "form: age"
+  expect refusal(() => traced.record([("a", document.at("age")), ("a", document.at("mail"))]))
+    == `form: age: there would be two fields named "a"`
+}
+
+test "update reshapes the value at a path, and nothing else" {
+  document = form(`{"rows": [{"a": 1}, {"a": 2}]}`)
+  updated = document.update("rows[1]", row => row.rename("a", "b"))
+  expect updated.tree() == tree(`{"rows": [{"a": 1}, {"b": 2}]}`)
+  expect blame(updated, "rows[1].b") == "form: rows[1].a"
+  expect blame(document.update("", whole => whole.at("rows"))) == "form: rows"
+  expect refusal(() => document.update("rows[2].a", row => row)) == "form: rows: [2] is missing"
+  expect document.tree() == tree(`{"rows": [{"a": 1}, {"a": 2}]}`)
+}

@@ -1,0 +1,95 @@
+// Reshaping records. These take a field's name as it is, and only `update` takes a path.
+
+part of traced
+
+type Fields = Map<Text, Value>
+
+// Returns a new record, which traces to whatever its fields do.
+pub fn record(take members: List<(Text, Value)>) -> Value fails Error {
+  var fields = Fields()
+  for (name, value) in take members { add_field(edit fields, name, value) }
+  Value { content: :record(fields), origins: no_origins() }
+}
+
+// An earlier field isn't overwritten, or what someone typed could vanish with no error.
+fn add_field(edit fields: Fields, name: Str, take value: Value) fails Error {
+  if fields.get(name) is some(earlier) { fail earlier.name_taken(name) }
+  fields[name] = value
+}
+
+pub fn Value.fields(self) -> read Map<Text, Value> fails Error {
+  :record(fields) = @content else fail @wrong_kind(:record)
+  fields
+}
+
+// Moves the fields out, for the caller to put back.
+fn Value.take_fields(edit self) -> Fields fails Error {
+  :record(fields) = edit @content else fail @wrong_kind(:record)
+  replace(edit fields, Fields())
+}
+
+// Whether this is a record that has the field.
+pub fn Value.has(self, name: Str) -> Bool { @content is :record(fields) and fields.has(name) }
+
+pub fn Value.field(self, name: Str) -> read Value fails Error {
+  from self
+
+  @fields().get(name) else fail @lacks(:field(name))
+}
+
+// Gives a field another name, and leaves it in its position. Fails if it's missing, or if another
+// field has that name.
+pub fn Value.rename(take self, name: Str, new_name: Str) -> Value fails Error {
+  if not @has(name) { fail @lacks(:field(name)) }
+  if new_name != name and @has(new_name) { fail @field(new_name).name_taken(new_name) }
+
+  var fields = Fields()
+  for (old_name, value) in take @take_fields().into_list() {
+    fields.put(if old_name == name { copy new_name } else { old_name }, value)
+  }
+
+  Value { content: :record(fields), origins: @origins }
+}
+
+// Adds a field at the end, or replaces the value of one that's there.
+pub fn Value.put(take self, name: Str, take value: Value) -> Value fails Error {
+  var fields = @take_fields()
+  fields[name] = value
+  Value { content: :record(fields), origins: @origins }
+}
+
+// Adds a field unless it's already there. One that's null is there.
+pub fn Value.with_default(take self, name: Str, take value: Value) -> Value fails Error {
+  if @has(name) { self } else { @put(name, value) }
+}
+
+// Removes a field, if it's there.
+pub fn Value.remove(take self, name: Str) -> Value fails Error {
+  var fields = @take_fields()
+  fields.retain((other, _) => other != name)
+  Value { content: :record(fields), origins: @origins }
+}
+
+// Replaces the value at a path with what `reshape` makes of it.
+pub fn Value.update<E>(take self, path: Str, reshape: fn(take Value) -> Value fails E) -> Value
+    fails Error | E {
+  steps = parse_path(path)
+  inner = @swap_at(steps, constant(:null))
+  _ = @swap_at(steps, reshape(inner))
+  self
+}
+
+// Puts a value at a path, and returns the one that was there.
+fn Value.swap_at(edit self, steps: [Step], take value: Value) -> Value fails Error {
+  [step, ..] = steps else return replace(edit self, value)
+  match step {
+    :field(name) => if edit @content is :record(fields) and edit fields.get(name) is some(field) {
+      return field.swap_at(steps[1..], value)
+    }
+    :item(index) => if edit @content is :list(items) and edit items.get(index) is some(item) {
+      return item.swap_at(steps[1..], value)
+    }
+  }
+
+  fail @lacks(step)
+}
