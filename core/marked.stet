@@ -1,5 +1,7 @@
 // A text that knows where each of its stretches came from.
 
+import unicode
+
 import ./input { Place }
 import ./origin { Collector, Origin, Origins, Range }
 
@@ -52,6 +54,17 @@ pub fn Marked.append(edit self, other: Marked) {
   @marks.append(other.marks.map(mark => mark.shifted(shift)))
 }
 
+// The separator is supplied by the program.
+pub fn joined(parts: [Marked], separator: Str) -> Marked {
+  var whole = Marked.supplied("")
+  for index, part in parts {
+    if index > 0 { whole.append(Marked.supplied(separator)) }
+    whole.append(part)
+  }
+
+  whole
+}
+
 fn Mark.shifted(self, shift: Size) -> Mark {
   Mark { start: @start + shift, end: @end + shift, source: @source }
 }
@@ -63,6 +76,39 @@ pub fn Marked.slice(self, start: Int, end: Int) -> Marked? {
   // A constant isn't blamed on an empty part that's only next to it.
   is_whole = start == 0 and end == @text.size
   @cut(start, end, if start == end or is_whole { :all_marks } else { :nothing })
+}
+
+// Splits at each separator, until there are `max_parts`. An empty separator matches nowhere.
+pub fn Marked.split(self, separator: Str, max_parts: Int) -> List<Marked> {
+  var pieces = List<Marked>(), start = 0
+  while pieces.size + 1 < max_parts and @find(separator, start) is some(end) {
+    pieces.push(@piece(start, end))
+    start = end + separator.size
+  }
+
+  pieces.push(@piece(start, @text.size))
+  pieces
+}
+
+// Returns where `part` next occurs, at or after `start`.
+fn Marked.find(self, part: Str, start: Size) -> Size? {
+  if part.is_empty() { return none }
+  start + (try @text.bytes[start..].find_bytes(part))
+}
+
+pub fn Marked.trimmed(self) -> Marked {
+  trimmed = unicode.trim(@text)
+  if trimmed.is_empty() { return @emptied() }
+  (leading, _) = unicode.split_prefix_where(@text, c => c.is_space())
+  @piece(leading.size, leading.size + trimmed.size)
+}
+
+// Returns an empty text that traces to all of this one, for when nothing is left of it.
+pub fn Marked.emptied(self) -> Marked { Marked.computed("", @origins()) }
+
+// A piece has no neighbor that could claim an empty part at its edge, so it keeps those.
+fn Marked.piece(self, start: Size, end: Size) -> Marked {
+  @cut(start, end, if start == end { :all_marks } else { :empty_marks })
 }
 
 fn Marked.cut(self, start: Size, end: Size, edges: Edges) -> Marked {

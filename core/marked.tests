@@ -7,11 +7,7 @@ fn typed(name: Str, text: Str) -> Marked {
   Marked.of_input(Place { node: 0, input })
 }
 
-fn concatenated(parts: [Marked]) -> Marked {
-  var whole = Marked.supplied("")
-  for part in parts { whole.append(part) }
-  whole
-}
+fn concatenated(parts: [Marked]) -> Marked { joined(parts, "") }
 
 fn Marked.shown(self) -> Text {
   "{@text} <- {@origins().map(origin => "{origin.location()}").join("; ")}"

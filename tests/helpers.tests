@@ -12,6 +12,8 @@ pub fn shown(locations: [Location]) -> Text { locations.map(location => "{locati
 
 pub fn blame(value: Value, path: Str = "") -> Text { shown(value.locate(path)) }
 
+pub fn item_blames(list: Value) -> Text { list.items().map(item => blame(item)).join("; ") }
+
 // Returns the message of the error that `attempt` fails with.
 pub fn refusal(attempt: fn() -> Value fails traced.Error) -> Text {
   _ = attempt() catch e { return "{e}" }

@@ -1,10 +1,8 @@
 import traced { Value }
 
-import ./helpers { blame, form, refusal, tree }
+import ./helpers { blame, form, item_blames, refusal, tree }
 
 fn count(value: Value) -> Int { value.number().int() else panic("a test's count is whole") }
-
-fn item_blames(list: Value) -> Text { list.items().map(item => blame(item)).join("; ") }
 
 test "items keep their origins when others are filtered out" {
   large = form("[1, 20, 3, 40]").filter(item => count(item) > 9)

@@ -33,10 +33,7 @@ pub fn Value.locate(self, path: Str) -> List<Location> fails Error { @at(path).l
 
 // The same, for the bytes from `start` up to `end` of the text at a path.
 pub fn Value.locate_range(self, path: Str, start: Int, end: Int) -> List<Location> fails Error {
-  stretch = @at(path).marked().slice(start, end)
-    else fail Error { problem: :bad_range(start, end), locations: @locate(path) }
-
-  locations_of(stretch.origins())
+  @at(path).slice(start, end).locations()
 }
 
 // Like `locate`, but for an error such as "is required", whose path may lead nowhere. It then

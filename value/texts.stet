@@ -1,0 +1,73 @@
+// Splitting and joining texts. Each stretch keeps its own origin through any number of these.
+
+part of traced
+
+pub type PartCount = Int where it >= 1
+
+// Returns the bytes of a text from `start` up to but not including `end`. Fails if that leaves the
+// text or splits a character.
+pub fn Value.slice(self, start: Int, end: Int) -> Value fails Error {
+  stretch = @marked().slice(start, end)
+    else fail Error { problem: :bad_range(start, end), locations: @locations() }
+
+  Value.of_text(stretch)
+}
+
+// Removes the whitespace around a text. If that's all there was, the result traces to all of it.
+pub fn Value.trim(self) -> Value fails Error { Value.of_text(@marked().trimmed()) }
+
+// Splits a text into a list, which traces to the whole text. Each piece traces to its own stretch,
+// and an empty one to the place where it is. If there would be more than `max_parts`, the last
+// piece has the rest. An empty separator matches nowhere.
+pub fn Value.split(self, separator: Str, max_parts: PartCount = Int.max_value()) -> Value
+    fails Error {
+  var pieces = List<Value>()
+  for piece in take @marked().split(separator, max_parts) { pieces.push(Value.of_text(piece)) }
+  Value { content: :list(pieces), origins: @all_origins() }
+}
+
+// Joins a list's texts, numbers and Bools into one text. The separator is a constant. If there are
+// no items, the empty text traces to the list.
+pub fn Value.join(self, separator: Str) -> Value fails Error {
+  items = @items()
+  if items.is_empty() { return Value.of_text(Marked.computed("", @origins)) }
+  Value.of_text(marked.joined(items.map(item => item.spelled()), separator))
+}
+
+fn Value.spelled(self) -> Marked fails Error {
+  match @content {
+    :text(marked) => marked
+    :number(number) => Marked.computed(number.source, @origins)
+    :bool(flag) => Marked.computed("{flag}", @origins)
+    :null | :list(_) | :record(_) => fail @wrong_kind(:text)
+  }
+}
+
+// Replaces a record's text field with one field for each of its pieces, at the end of the record.
+// The last has the rest of the text. If there are too few pieces, the fields that are left over
+// are empty, and trace to the whole text.
+pub fn Value.split_field(take self, name: Str, separator: Str, into: [Str]) -> Value fails Error {
+  require not into.is_empty()
+
+  whole = copy @field(name).marked()
+  pieces = whole.split(separator, into.size)
+  var rest = @remove(name)
+  for index, new_name in into {
+    rest.add(new_name, Value.of_text(pieces.get(index) else whole.emptied()))
+  }
+
+  rest
+}
+
+// Replaces some fields of a record with one that joins them, at the end of the record.
+pub fn Value.join_fields(take self, names: [Str], separator: Str, into: Str) -> Value fails Error {
+  joined = list(names.map(name => @field(name))).join(separator)
+  for name in names { self = @remove(name) }
+  @add(into, joined)
+  self
+}
+
+fn Value.add(edit self, name: Str, take value: Value) fails Error {
+  :record(fields) = edit @content else fail @wrong_kind(:record)
+  add_field(edit fields, name, value)
+}
