@@ -6,7 +6,7 @@
 
 pub module
 
-part value/errors, value/lists, value/locating, value/records, value/texts
+part value/computing, value/errors, value/lists, value/locating, value/records, value/texts
 
 import json
 

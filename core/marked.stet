@@ -103,6 +103,34 @@ pub fn Marked.trimmed(self) -> Marked {
   @piece(leading.size, leading.size + trimmed.size)
 }
 
+// The replacement is supplied by the program.
+pub fn Marked.replaced(self, part: Str, replacement: Str) -> Marked {
+  var changed = Marked.supplied(""), start = 0
+  while @find(part, start) is some(end) {
+    changed.append(@cut(start, end, :empty_marks))
+    changed.append(Marked.supplied(replacement))
+    start = end + part.size
+  }
+
+  changed.append(@cut(start, @text.size, :empty_marks))
+  if changed.text.is_empty() { @emptied() } else { changed }
+}
+
+// A character that changes may change its size too, so it gets a mark of its own.
+pub fn Marked.map_chars(self, change: fn(Char) -> Char) -> Marked {
+  var changed = Marked.supplied(""), start = 0
+  for (at, before) in unicode.char_indices(@text) {
+    after = change(before)
+    if after == before { continue }
+    changed.append(@cut(start, at, :empty_marks))
+    start = at + before.utf8_size()
+    changed.append(Marked.computed("{after}", @cut(at, start, :nothing).origins()))
+  }
+
+  changed.append(@cut(start, @text.size, :empty_marks))
+  changed
+}
+
 // Returns an empty text that traces to all of this one, for when nothing is left of it.
 pub fn Marked.emptied(self) -> Marked { Marked.computed("", @origins()) }
 

@@ -9,6 +9,7 @@ pub type Problem =
   | wrong_kind(expected: Kind, found: Kind)
   | missing(Step)
   | name_taken(Text)
+  | not_a_number
   | bad_path(Text)
   | bad_range(start: Int, end: Int)
   | invalid(Text)
@@ -19,6 +20,7 @@ Problem is Shown {
       :wrong_kind(expected, found) => "must be {expected.label}, but is {found.label}"
       :missing(step) => "{path.format([step])} is missing"
       :name_taken(name) => "there would be two fields named {json.quote(name)}"
+      :not_a_number => "must be a number"
       :bad_path(written) => "{json.quote(written)} isn't a path"
       :bad_range(start, end) => "bytes {start}..{end} aren't a stretch of the text"
       :invalid(message) => message

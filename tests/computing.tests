@@ -1,0 +1,62 @@
+import json
+import traced
+import unicode
+
+import ./helpers { blame, form, item_blames, refusal, shown, tree }
+
+test "what's left by a replacement keeps its place in the input" {
+  digits = form(`"55-51-234"`).replace("-", "")
+  expect digits.text() == "5551234"
+  expect shown(digits.locate_range("", 3, 5)) == "form, bytes 4..5; form, bytes 6..7"
+}
+
+test "a replacement is a constant" {
+  changed = form(`"a & b"`).replace("&", "and")
+  expect changed.text() == "a and b" and changed.locate_range("", 2, 5).is_empty()
+  expect blame(form(`"n/an/a"`).replace("n/a", "unknown")) == ""
+}
+
+test "a text that's replaced by nothing traces to what was there" {
+  expect blame(form(`"--"`).replace("-", "")) == "form"
+}
+
+test "an empty part outlasts a change to the text around it" {
+  name = form(`["", "Lee"]`).join(" ")
+  expect blame(name.replace(" ", "_")) == "form: [0]; form: [1]"
+  expect blame(name.map_chars(_ => 'x')) == "form: [0]; form: [1]"
+}
+
+test "characters that change their size keep their origins" {
+  // The Kelvin sign takes three bytes, and its lower case takes one.
+  lower = form(`"\u212am,Mi"`).map_chars(unicode.lower_char)
+  expect lower.text() == "km,mi" and blame(lower) == "form"
+  expect item_blames(lower.split(",")) == "form, bytes 0..4; form, bytes 5..7"
+}
+
+test "a constant is still a constant in another case" {
+  code = traced.list([traced.constant_text("id"), form(`"x"`)]).join("-")
+  expect code.map_chars(unicode.upper_char).locate_range("", 0, 3).is_empty()
+}
+
+test "a number traces to the digits that it was read from" {
+  sizes = form(`"1.50x007"`).split("x").map(size => size.to_number())
+  expect sizes.tree() == tree("[1.50, 7]")
+  expect item_blames(sizes) == "form, bytes 0..4; form, bytes 5..8"
+  expect blame(form("3").to_number()) == "form"
+}
+
+test "a text that isn't a number is refused at its own stretch" {
+  expect refusal(() => form(`"1xtwo"`).split("x").map(size => size.to_number()))
+    == "form, bytes 2..5: must be a number"
+}
+
+test "every part of a computed value traces to all of its sources" {
+  line = form(`{"count": 2, "note": "", "price": 5}`)
+  sources = [line.at("price"), line.at("count"), traced.constant(tree("1.25"))]
+  total = traced.computed(tree(`{"cents": [1250], "label": "12.50"}`), sources)
+  expect blame(total, each("", "cents[0]", "label")) == "form: count; form: price"
+}
+
+test "what's computed from constants is a constant" (sample: json.Sample) {
+  expect blame(traced.computed(sample.tree(), [traced.constant_text("x")])) == ""
+}

@@ -1,0 +1,34 @@
+// Values that are worked out from others.
+
+part of traced
+
+// Replaces each occurrence of `part` in a text, as Str.replace does. The replacement is a constant,
+// and the rest keeps its origins. If nothing is left, the empty text traces to all that was there.
+pub fn Value.replace(self, part: Str, replacement: Str) -> Value fails Error {
+  Value.of_text(@marked().replaced(part, replacement))
+}
+
+// Changes each character of a text, as with unicode.lower_char. Each traces to the one that it was.
+pub fn Value.map_chars(self, change: fn(Char) -> Char) -> Value fails Error {
+  Value.of_text(@marked().map_chars(change))
+}
+
+// Reads a text as a number: a JSON one, or an Int with a plus sign or leading zeros. A number is
+// left as it is.
+pub fn Value.to_number(self) -> Value fails Error {
+  if @content is :number(_) { return self }
+  text = @text()
+  number = json.Number.of(text)
+    else text.to_int().map(whole => json.Number.from_int(whole))
+    else fail Error { problem: :not_a_number, locations: @locations() }
+
+  computed(:number(number), [self])
+}
+
+// Returns what your own code worked out from some values. There's no telling which part is due to
+// which, so every part of the result traces to all of them.
+pub fn computed(result: json.Tree, sources: [Value]) -> Value {
+  var collector = Collector.new()
+  for source in sources { source.collect(edit collector) }
+  due_to(result, collector.finish())
+}
