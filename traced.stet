@@ -6,7 +6,13 @@
 
 pub module
 
-part value/computing, value/errors, value/lists, value/locating, value/records, value/texts
+part value/computing
+part value/errors
+part value/lists
+part value/locating
+part value/reading
+part value/records
+part value/texts
 
 import json
 
@@ -14,9 +20,11 @@ import ./core/input { Input, Place }
 import ./core/marked { Marked }
 import ./core/origin { Collector, Origin, Origins }
 import ./core/path
+import ./core/source { Source }
 
 pub type Location = origin.Location
 pub type Range = origin.Range
+pub type Region = source.Region
 pub type Step = path.Step
 
 // A document, or any part of one, that knows where it came from.
@@ -43,9 +51,11 @@ pub table Kind | label: Str {
 }
 
 // Starts tracing a document. Its locations will have this name, such as a file's or a form's.
-pub fn input(name: Str, tree: json.Tree) -> Value {
+pub fn input(name: Str, tree: json.Tree) -> Value { trace_input(name, tree, none) }
+
+fn trace_input(name: Str, tree: json.Tree, take source: Source?) -> Value {
   var next_node: Size = 0
-  trace_nodes(Frozen.of(Input.of_tree(name, tree)), tree, edit next_node)
+  trace_nodes(Frozen.of(Input.of_tree(name, tree, source)), tree, edit next_node)
 }
 
 // This visits the values in the order that Input numbers them.

@@ -7,9 +7,15 @@ import json
 import sha256
 
 import ./path { Step }
+import ./source { Source }
 
 // The digest tells apart inputs that were given the same name.
-pub type Input { pub readonly name: Text, digest: [u8; 32], nodes: List<Node> }
+pub type Input {
+  pub readonly name: Text,
+  digest: [u8; 32],
+  nodes: List<Node>,
+  pub readonly source: Source?,
+}
 
 // `end` is the number of the first value that comes after this one and isn't inside it.
 type Node { parent: Link?, end: Size, text: Text? }
@@ -18,10 +24,18 @@ type Link { node: Size, step: Step }
 // One value of an input.
 pub data Place { node: Size, input: Frozen<Input> }
 
-pub fn Input.of_tree(name: Str, tree: json.Tree) -> Input {
+pub fn Input.of_tree(name: Str, tree: json.Tree, take source: Source? = none) -> Input {
   var nodes = List<Node>()
   add_nodes(edit nodes, tree, none)
-  Input { name, digest: sha256.sha256(tree.json()), nodes }
+
+  var hash = sha256.Sha256.new()
+  hash.add(tree.json())
+  if source is some(written) {
+    hash.add("\n")  // The JSON has no line break, so this shows where it ends.
+    hash.add(written.bytes())
+  }
+
+  Input { name, digest: hash.digest(), nodes, source }
 }
 
 fn add_nodes(edit nodes: List<Node>, tree: json.Tree, take parent: Link?) {

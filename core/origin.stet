@@ -2,6 +2,7 @@
 
 import ./input { Place }
 import ./path { Step }
+import ./source { Region }
 
 // The bytes of a text from `start` up to but not including `end`.
 pub data Range { start: Size, end: Size } where start <= end
@@ -13,16 +14,18 @@ pub data Origin { range: Range?, place: Place }
 pub data Location {
   input: Text,  // The name that the input was given.
   path: List<Step>,
-  range: Range? = none,   // This is none unless only part of a text is meant.
-  excerpt: Text? = none,  // If the value is a text, this is the part of it that's meant.
+  range: Range? = none,    // This is none unless only part of a text is meant.
+  excerpt: Text? = none,   // If the value is a text, this is the part of it that's meant.
+  region: Region? = none,  // Where it's written, if the input was read from text.
 }
 
 // The excerpt is left out, since it may be private or very long.
 Location is Shown {
   fn text(self) -> Text {
     var shown = copy @input
+    if @region is some(region) { shown.add(":{region.line}:{region.column}") }
     if not @path.is_empty() { shown.add(": {path.format(@path)}") }
-    if @range is some(range) { shown.add(", bytes {range.start}..{range.end}") }
+    if @region is none and @range is some(range) { shown.add(", bytes {range.start}..{range.end}") }
     shown
   }
 }
@@ -33,6 +36,10 @@ pub fn Origin.location(self) -> Location {
     text = @place.text() else panic("an origin with a range is in a text")
     location.excerpt = text[range.start..range.end]
     if range.end - range.start < text.size { location.range = range }
+  }
+
+  if @place.input.source is some(source) {
+    location.region = source.region_of(@place.node, location.range)
   }
 
   location

@@ -1,0 +1,80 @@
+// The text that an input was read from, and where each of its values is written in it.
+
+import ./origin { Range }
+
+// The bytes of a source from `start` up to `end`. The line and the column are those of its start,
+// and count from 1. A column counts characters.
+pub data Region { start: Size, end: Size, line: Int, column: Int }
+
+// Where a value is written. For a text, the anchors are in order, and the first is at its start.
+pub data Span { range: Range, anchors: List<Anchor> = [] }
+
+// From here up to the next anchor, an offset in a text moves in step with the one in the source.
+pub data Anchor { in_text: Size, in_source: Size }
+
+// The spans are in the order of Input's numbers. There's a position for the start of each block, so
+// that finding a column takes no longer in a document that's all on one line.
+pub type Source { text: Text, spans: List<Span>, blocks: List<Position> }
+
+type Position { line: Int, column: Int }
+
+const block_size = 256
+
+pub const byte_order_mark = "\u{feff}"
+
+pub fn Source.new(text: Str, take spans: List<Span>) -> Source {
+  var blocks = List<Position>(), position = Position { line: 1, column: 1 }
+  for block in text.bytes.chunks(block_size) {
+    blocks.push(position)
+    position = position.after(block)
+  }
+
+  blocks.push(position)
+  Source { text, spans, blocks }
+}
+
+// A source that is all one text, with nothing escaped.
+pub fn Source.of_text(text: Str) -> Source {
+  anchor = Anchor { in_text: 0, in_source: 0 }
+  Source.new(text, [Span { range: Range { start: 0, end: text.size }, anchors: [anchor] }])
+}
+
+pub fn Source.bytes(self) -> [u8] { @text.bytes }
+
+// Returns where a value is written, or just a range of it if it's a text.
+pub fn Source.region_of(self, node: Size, range: Range?) -> Region {
+  span = @spans[node]
+  part = range else return @region(span.range)
+  @region(Range { start: span.offset_of(part.start), end: span.offset_of(part.end) })
+}
+
+fn Span.offset_of(self, in_text: Size) -> Size {
+  anchor = @anchors[@anchors.partition_point(anchor => anchor.in_text <= in_text) - 1]
+  anchor.in_source + (in_text - anchor.in_text)
+}
+
+pub fn Source.region(self, range: Range) -> Region {
+  block = range.start / block_size
+  var position = @blocks[block].after(@text.bytes[block * block_size..range.start])
+
+  // An editor doesn't show a byte order mark.
+  if position.line == 1 and range.start > 0 and @text.starts_with(byte_order_mark) {
+    position.column -= 1
+  }
+
+  Region { start: range.start, end: range.end, line: position.line, column: position.column }
+}
+
+fn Position.after(self, bytes: [u8]) -> Position {
+  var line = @line, column = @column
+  for byte in bytes {
+    if byte == '\n' {
+      line += 1
+      column = 1
+    } else if byte is not 0x80..=0xbf {  // Those only continue a character.
+      column += 1
+    }
+  }
+
+  Position { line, column }
+}
