@@ -1,8 +1,8 @@
 // Records where each value came from as a document is reshaped, so that an error in the final form
 // can point at the original input.
 //
-// Wrap the input with `input`, reshape the Value that you get, and validate its `tree`. Then give
-// the path of each error to `locate`.
+// Start with `input`, `read_json` or `read_text`, reshape the Value that you get, and validate its
+// `tree`. Then give the path of each error to `locate`.
 
 pub module
 
@@ -17,6 +17,7 @@ part value/texts
 import json
 
 import ./core/input { Input, Place }
+import ./core/json_spans
 import ./core/marked { Marked }
 import ./core/origin { Collector, Origin, Origins }
 import ./core/path

@@ -1,7 +1,8 @@
+import json
 import scan
 import traced { Region }
 
-import ./helpers { blame, item_blames }
+import ./helpers { blame, item_blames, refusal, shown, tree }
 
 test "a piece of a file has its line and column" {
   rows =
@@ -25,4 +26,83 @@ test "positions agree with counting from the top, across many blocks" {
     expect scan.position(text, region.start)
       == scan.Position { line: region.line, column: region.column }
   }
+}
+
+const party = """
+  \{
+    "host": "Ann Lee",
+    "guests": [\{"age": -1.5e3}, [], null]
+  }
+  """
+
+// Returns the source text of the first location.
+fn written(source: Str, locations: [traced.Location]) -> Text {
+  region = locations[0].region else panic("an input that was read has regions")
+  source[region.start..region.end]
+}
+
+test "each value of a JSON file is found where it's written" {
+  (path, expected, text) = each(
+    ("host", "party.json:2:11: host", `"Ann Lee"`),
+    ("guests[0]", "party.json:3:14: guests[0]", `{"age": -1.5e3}`),
+    ("guests[0].age", "party.json:3:22: guests[0].age", "-1.5e3"),
+    ("guests[1]", "party.json:3:31: guests[1]", "[]"),
+    ("guests[2]", "party.json:3:35: guests[2]", "null"),
+  )
+
+  found = traced.read_json("party.json", party).locate(path)
+  expect shown(found) == expected and written(party, found) == text
+}
+
+test "a stretch of a JSON string is found among its escapes" {
+  source = `["\u00e9\n,\ud83d\ude00\\,\ud800\u0041,é\",x"]`
+  pieces = traced.read_json("f", source).at("[0]").split(",")
+  expect pieces.items().map(piece => written(source, piece.locations()))
+    == [`\u00e9\n`, `\ud83d\ude00\\`, `\ud800\u0041`, `é\"`, "x"]
+}
+
+// Checks that each value, and each character of a text, is written where it's said to be.
+fn check_regions(source: Str, value: traced.Value) {
+  expect tree(written(source, value.locations())) == value.tree()
+  match value.kind() {
+    :list => for item in value.items() { check_regions(source, item) }
+    :record => for _, field in value.fields() { check_regions(source, field) }
+    :text => if value.text().char_count() > 1 {
+      var start = 0
+      for c in value.text().chars {
+        found = value.locate_range("", start, start + c.utf8_size())
+        expect json.unquote("\"{written(source, found)}\"") == "{c}"
+        start += c.utf8_size()
+      }
+    }
+    :null | :bool | :number => {}
+  }
+}
+
+test "what's written at any value's region is that value" (sample: json.Sample, is_pretty: Bool) {
+  compact = sample.tree().json()
+  source = if is_pretty { "\u{feff}{json.pretty(compact)}\r\n" } else { compact }
+  document = traced.read_json("f", source)
+  expect document.tree() == sample.tree()
+  check_regions(source, document)
+}
+
+test "a syntax error has its line and column" {
+  expect refusal(() => traced.read_json("f", "[1,\n 2,]"))
+    == "f:2:4: must be JSON, but has a syntax error at line 2, column 4"
+
+  expect refusal(() => traced.read_json("f", "")) == "f:1:1: must be JSON, but is empty"
+}
+
+test "a repeated name is refused at its second use, however it's spelled" {
+  expect refusal(() => traced.read_json("f", `{"a": {"a": 1}, "\u0061": 2}`))
+    == `f:1:17: there would be two fields named "a"`
+}
+
+test "the deepest JSON that std reads is traced, and anything deeper is refused" {
+  deepest = "[".repeat(10_000) + "]".repeat(10_000)
+  document = traced.read_json("f", deepest)
+  expect document.tree().json() == deepest and blame(document) == "f:1:1"
+  expect document.locate("[0]".repeat(9999))[0].region?.column == 10_000
+  expect traced.read_json("f", "[{deepest}]") fails traced.Error { problem: :not_json(_), .. }
 }

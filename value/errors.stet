@@ -10,6 +10,7 @@ pub type Problem =
   | missing(Step)
   | name_taken(Text)
   | not_a_number
+  | not_json(Text)
   | bad_path(Text)
   | bad_range(start: Int, end: Int)
   | invalid(Text)
@@ -23,7 +24,7 @@ Problem is Shown {
       :not_a_number => "must be a number"
       :bad_path(written) => "{json.quote(written)} isn't a path"
       :bad_range(start, end) => "bytes {start}..{end} aren't a stretch of the text"
-      :invalid(message) => message
+      :not_json(message) | :invalid(message) => message
     }
   }
 }

@@ -6,3 +6,27 @@ part of traced
 pub fn read_text(name: Str, text: Str) -> Value {
   trace_input(name, json.from_text(text), Source.of_text(text))
 }
+
+// This is as deep as std's parser can go.
+const max_json_depth = 10_000
+
+// Starts tracing a JSON text. A repeated name is refused, since one of its values would be lost.
+pub fn read_json(name: Str, text: Str) -> Value fails Error {
+  // std doesn't say where a repeated name is, so those are left to json_spans.
+  options = json.Options { max_depth: max_json_depth, allow_duplicates: true }
+  tree = json.parse_with(text, options).tree() catch e {
+    range = e.offset.map(at => Range { start: at, end: at })
+    fail unreadable(name, text, range, :not_json("{e.reason}"))
+  }
+
+  spans = json_spans.find(text) catch e {
+    fail unreadable(name, text, e.range, :name_taken(e.name))
+  }
+
+  trace_input(name, tree, Source.new(text, spans))
+}
+
+fn unreadable(name: Str, text: Str, range: Range?, take problem: Problem) -> Error {
+  region = range.map(part => Source.new(text, []).region(part))
+  Error { problem, locations: [Location { input: name, path: [], region }] }
+}
