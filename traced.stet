@@ -7,14 +7,14 @@
 pub module
 
 part value/computing
-part value/errors
+part value/decoding, value/errors
 part value/lists
 part value/locating
 part value/reading
 part value/records
 part value/texts
 
-import json
+import json { Json }
 
 import ./core/input { Input, Place }
 import ./core/json_spans

@@ -48,10 +48,13 @@ fn Value.wrong_kind(self, expected: Kind) -> Error {
 fn Value.lacks(self, step: Step) -> Error {
   expected: Kind = if step is :field(_) { :record } else { :list }
   if @kind() != expected { return @wrong_kind(expected) }
+  Error { problem: :missing(step), locations: @gap_locations() }
+}
 
-  // The gap is in the original list or record, and not in what was moved into it.
-  locations = if @origins.is_empty() { @locations() } else { locations_of(@origins) }
-  Error { problem: :missing(step), locations }
+// What's missing from a list or a record is missing from the original, and not from whatever was
+// moved into it.
+fn Value.gap_locations(self) -> List<Location> {
+  if @origins.is_empty() { @locations() } else { locations_of(@origins) }
 }
 
 // This is called on the field that already has the name.

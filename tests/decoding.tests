@@ -1,0 +1,50 @@
+import json { Json }
+import traced { Value }
+
+import ./helpers { form, tree }
+
+type Years = Int where 0 <= it <= 150
+data Guest is Json { name: Text, age: Years }
+data Stay is Json { from: Int, to: Int } where from < to, "must end after it starts"
+
+fn verdict<T: Json + Owned>(value: Value) -> Text {
+  _ = value.decode<T>() catch e { return "{e}" }
+  "valid"
+}
+
+fn guest_of(line: Value) -> Value {
+  traced.record([("line", line)])
+    .split_field("line", ":", ["name", "age"])
+    .update("age", age => age.to_number())
+}
+
+test "a valid value is read as the caller's type" {
+  expect guest_of(form(`"Ann:30"`)).decode<Guest>() == Guest { name: "Ann", age: 30 }
+}
+
+test "a rule that's broken points at what was typed" {
+  guests = form(`["Ann:30", "Bo:5", "Cy:300"]`).reverse().map(guest_of)
+  expect verdict<List<Guest>>(guests) == "form: [2], bytes 3..6: must be 0 to 150"
+}
+
+test "a rule about a record points at all that's in it" {
+  booking = form(`{"out": 3, "note": "", "in": 9}`)
+  stay = traced.record([("from", booking.at("in")), ("to", booking.at("out"))])
+  expect verdict<Stay>(stay) == "form: out and form: in: must end after it starts"
+}
+
+test "a missing field points at the record that lacks it" {
+  guests = form(`[{"name": "Ann"}, {"name": "Bo", "age": 5}]`).reverse()
+  expect verdict<List<Guest>>(guests) == "form: [0]: age is missing"
+  expect verdict<Guest>(guests.at("[1]")) == "form: [0]: age is missing"
+}
+
+test "a name with a dot in it doesn't mislead" {
+  ages = form(`{"a": {"b": 1}, "c.d": {"e": 200}, "c": {"d.e": 3}}`)
+  expect verdict<Map<Text, Map<Text, Years>>>(ages) == `form: ["c.d"].e: must be 0 to 150`
+}
+
+test "a bad constant is reported by its path in the result, and not blamed on the input" {
+  guest = form(`{"name": "Ann"}`).with_default("age", traced.constant(tree("-1")))
+  expect verdict<Guest>(guest) == `"age": must be 0 to 150`
+}
