@@ -74,7 +74,7 @@ fn trace_nodes(input: Frozen<Input>, tree: json.Tree, edit next_node: Size) -> V
     }
   }
 
-  Value { content, origins: Frozen.of([Origin { range: none, place }]) }
+  Value { content, origins: Origins.of([Origin { range: none, place }]) }
 }
 
 // A value that the program supplies. No part of it traces to any input.
@@ -106,7 +106,7 @@ fn Value.of_text(take text: Marked) -> Value {
   Value { content: :text(text), origins: no_origins() }
 }
 
-fn no_origins() -> Origins { Frozen.of([]) }
+fn no_origins() -> Origins { Origins.of([]) }
 
 // Returns the plain document, to validate or to save.
 pub fn Value.tree(self) -> json.Tree {

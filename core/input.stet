@@ -9,10 +9,10 @@ import sha256
 import ./path { Step }
 import ./source { Source }
 
-// The digest tells apart inputs that were given the same name.
+// The digest identifies the input, even if another was given the same name.
 pub type Input {
   pub readonly name: Text,
-  digest: [u8; 32],
+  pub readonly digest: [u8; 32],
   nodes: List<Node>,
   pub readonly source: Source?,
 }
@@ -29,6 +29,7 @@ pub fn Input.of_tree(name: Str, tree: json.Tree, take source: Source? = none) ->
   add_nodes(edit nodes, tree, none)
 
   var hash = sha256.Sha256.new()
+  hash.add(json.quote(name))
   hash.add(tree.json())
   if source is some(written) {
     hash.add("\n")  // The JSON has no line break, so this shows where it ends.
@@ -70,9 +71,7 @@ pub fn Place.text(self) -> Str? { try @input.nodes[@node].text }
 
 // Whether `other` is this value, or is somewhere inside it.
 pub fn Place.contains(self, other: Place) -> Bool {
-  @input.digest == other.input.digest
-    and @input.name == other.input.name
-    and @node <= other.node < @input.nodes[@node].end
+  @input.digest == other.input.digest and @node <= other.node < @input.nodes[@node].end
 }
 
 // Sorts by the input's name, and then in the order that the values are written.

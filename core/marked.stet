@@ -43,6 +43,9 @@ pub fn Marked.collect(self, edit collector: Collector) {
 }
 
 pub fn Marked.origins(self) -> Origins {
+  // This shares the list, which matters when it's asked for each character of a computed text.
+  if @marks is [only] and only.source is :computed(origins) { return origins }
+
   var collector = Collector.new()
   @collect(edit collector)
   collector.finish()

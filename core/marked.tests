@@ -10,7 +10,7 @@ fn typed(name: Str, text: Str) -> Marked {
 fn concatenated(parts: [Marked]) -> Marked { joined(parts, "") }
 
 fn Marked.shown(self) -> Text {
-  "{@text} <- {@origins().map(origin => "{origin.location()}").join("; ")}"
+  "{@text} <- {@origins().list.map(origin => "{origin.location()}").join("; ")}"
 }
 
 test "a slice of a joined text traces to the stretches that it covers" {

@@ -1,5 +1,7 @@
 // Origins, which are what values carry, and locations, which are what callers are told.
 
+import sha256
+
 import ./input { Place }
 import ./path { Step }
 import ./source { Region }
@@ -69,21 +71,41 @@ fn Origin.absorb(edit self, next: Origin) -> Bool {
   true
 }
 
-// A list that many values can share, as do all the parts of something that was computed.
-pub type Origins = Frozen<List<Origin>>
+// A list that many values can share, as do all the parts of something that was computed. A long one
+// has a digest, since comparing it with another would cost as much as copying it.
+pub type Origins { pub readonly list: Frozen<List<Origin>>, digest: Frozen<[u8; 32]>? }
+
+const longest_without_digest = 8
+
+pub fn Origins.of(take list: List<Origin>) -> Origins {
+  if list.size <= longest_without_digest { return Origins { list: Frozen.of(list), digest: none } }
+
+  var hash = sha256.Sha256.new()
+  for origin in list {
+    hash.add(origin.place.input.digest)
+    hash.add("{origin.place.node} {origin.range?.start else 0} {origin.range?.end else 0};")
+  }
+
+  Origins { list: Frozen.of(list), digest: Frozen.of(hash.digest()) }
+}
+
+pub fn Origins.is_empty(self) -> Bool { @list.is_empty() }
 
 // Collects the origins of a value's parts.
-pub type Collector { found: List<Origin>, latest: Origins? }
+pub type Collector { found: List<Origin>, digests: Set<[u8; 32]> }
 
-pub fn Collector.new() -> Collector { Collector { found: [], latest: none } }
+pub fn Collector.new() -> Collector { Collector { found: [], digests: Set() } }
 
 pub fn Collector.add(edit self, take origin: Origin) { @found.push(origin) }
 
-// A list that was just added is skipped, or n parts that share m origins would take n * m.
+// A long list is added only once, or n parts that share m origins would take n * m.
 pub fn Collector.add_all(edit self, origins: Origins) {
-  if origins.is_empty() or @latest == origins { return }
-  @found.extend(origins.value)
-  @latest = origins
+  if origins.digest is some(digest) {
+    if @digests.has(digest.value) { return }
+    @digests.add(digest.value)
+  }
+
+  @found.extend(origins.list.value)
 }
 
-pub fn Collector.finish(take self) -> Origins { Frozen.of(merged(take @found)) }
+pub fn Collector.finish(take self) -> Origins { Origins.of(merged(take @found)) }

@@ -60,3 +60,16 @@ test "every part of a computed value traces to all of its sources" {
 test "what's computed from constants is a constant" (sample: json.Sample) {
   expect blame(traced.computed(sample.tree(), [traced.constant_text("x")])) == ""
 }
+
+test "values with long lists of origins are told apart by a name, a place or a range" {
+  digits = traced.list(List.filled_by(20, n => traced.input("digit {n}", json.from_int(n))))
+  pair = form(`["ab", "ab"]`)
+  (one, other) = each(
+    (form("1"), traced.input("copy", tree("1"))),
+    (copy pair.at("[0]"), copy pair.at("[1]")),
+    (pair.at("[0]").slice(0, 0), pair.at("[0]").slice(2, 2)),
+  )
+
+  totals = [one, other, one].map(last => traced.computed(tree("[1, 2]"), [digits, last]))
+  expect traced.list(totals).locations().size == 22
+}

@@ -48,7 +48,9 @@ pub fn Value.locate_nearest(self, path: Str) -> List<Location> fails Error {
 // Returns the input locations that are responsible for this value and everything in it.
 pub fn Value.locations(self) -> List<Location> { locations_of(@all_origins()) }
 
-fn locations_of(origins: Origins) -> List<Location> { origins.map(origin => origin.location()) }
+fn locations_of(origins: Origins) -> List<Location> {
+  origins.list.map(origin => origin.location())
+}
 
 fn Value.all_origins(self) -> Origins {
   var collector = Collector.new()

@@ -1,0 +1,61 @@
+// Runs large inputs through each kind of operation, and locates every value in the result. Anything
+// that took quadratic time here would run for many minutes.
+
+import json
+import traced
+import unicode
+
+const size = 100_000
+
+data WrongAnswer { workload: Text }
+
+// The whole document is on one line.
+fn records() -> Bool {
+  rows = List.filled_by(size, n => `{"id": ` + "{n}" + `, "name": "Zoë L` + "{n}" + `"}`)
+  source = "[{rows.join(",")}]"
+  guests = traced.read_json("guests.json", source)
+    .filter(guest => guest.field("id").number().source != "0")
+    .map(guest => guest.rename("id", "n").split_field("name", " ", ["first", "last"]))
+    .sort_by(guest => copy guest.field("last").text())
+
+  for index, guest in guests.items() {
+    [found] = guests.locate("[{index}].last") else return false
+    region = found.region else return false
+    if source[region.start..region.end] != guest.field("last").text() { return false }
+  }
+
+  guests.items().size == size - 1 and guests.locations().size == 1
+}
+
+// One string, which has an escape in each piece.
+fn pieces() -> Bool {
+  source = "\"{`Caf\u00e9;`.repeat(size)}\""
+  joined = traced.read_json("menu.json", source).split(";").join("--")
+  words = joined.map_chars(unicode.upper_char).replace("--", " ").trim().split(" ")
+  for index, word in words.items() {
+    [found] = word.locations() else return false
+    if found.region?.column != 2 + 10 * index or found.excerpt != "Café" { return false }
+  }
+
+  words.items().size == size and words.locations().size == size
+}
+
+// Many inputs, and many values that are each computed from them all.
+fn totals() -> Bool {
+  readings = List.filled_by(size, n => traced.input("reading {n}", json.from_int(n)))
+  summary = traced.computed(:list(List.filled_by(size, n => json.from_text("{n}"))), readings)
+  report = summary.join(" ").slice(0, 9999).map_chars(_ => '#')
+  [summary, report].all(value => value.locations().size == size)
+}
+
+fn run<E>(workload: Str, is_right: fn() -> Bool fails E) {
+  started = Clock.monotonic()
+  if not is_right() { fail WrongAnswer { workload } }
+  Console.print("{workload}: {Clock.monotonic() - started}")
+}
+
+fn main() {
+  run("records", records)
+  run("pieces", pieces)
+  run("totals", totals)
+}
