@@ -76,3 +76,11 @@ pub fn Place.contains(self, other: Place) -> Bool {
 
 // Sorts by the input's name, and then in the order that the values are written.
 pub fn Place.sort_key(self) -> (Str, [u8], Size) { (@input.name[..], @input.digest[..], @node) }
+
+// Whether this value is a text that has a byte at an offset.
+pub spec fn Place.has_byte(self, at: Int, byte: u8) -> Bool {
+  @node < @input.nodes.size
+    and @input.nodes[@node].text is some(text)
+    and 0 <= at < text.size
+    and text.bytes[at] == byte
+}

@@ -5,8 +5,15 @@ import unicode
 import ./input { Place }
 import ./origin { Collector, Origin, Origins, Range }
 
-// The marks are in order, and don't overlap. What no mark covers was supplied by the program.
+// What no mark covers was supplied by the program.
 pub type Marked { pub readonly text: Text, marks: List<Mark> }
+  claim every mark in @marks { mark.end <= @text.size }
+  claim every i in 0..@marks.size {
+    every j in 0..i { @marks[j].end <= @marks[i].start }
+  }
+
+  // A stretch that's said to be copied from the input really is what was typed there.
+  claim every mark in @marks { mark.is_truthful(@text.bytes) }
 
 // A mark may be empty, so that an empty part of a text isn't forgotten.
 type Mark { start: Size, end: Size, source: Source } where start <= end
@@ -18,14 +25,23 @@ type Source =
 // Which marks a cut keeps, of those that only touch one of its ends.
 type Edges = nothing | empty_marks | all_marks
 
-pub fn Marked.supplied(text: Str) -> Marked { Marked { text, marks: [] } }
+pub fn Marked.supplied(text: Str) -> Marked {
+  claim result.text == text and result.is_constant()
+
+  Marked { text, marks: [] }
+}
 
 pub fn Marked.of_input(place: Place) -> Marked {
+  claim result.text == place.text()
+  claim every at in 0..result.text.size { result.blame(at) == :typed(place, at) }
+
   text = place.text() else panic("the place holds a text")
   Marked { text, marks: [Mark { start: 0, end: text.size, source: :copied(place, 0) }] }
 }
 
 pub fn Marked.computed(text: Str, origins: Origins) -> Marked {
+  claim result.text == text and result.is_constant() == origins.is_empty()
+
   if origins.is_empty() { return Marked.supplied(text) }
   Marked { text, marks: [Mark { start: 0, end: text.size, source: :computed(origins) }] }
 }
@@ -52,6 +68,10 @@ pub fn Marked.origins(self) -> Origins {
 }
 
 pub fn Marked.append(edit self, other: Marked) {
+  claim @text == old @text + other.text
+  claim @has_stretch(0, old self) and @has_stretch(old @text.size, other)
+  claim @is_constant() == ((old self).is_constant() and other.is_constant())
+
   shift = @text.size
   @text.add(other.text)
   @marks.append(other.marks.map(mark => mark.shifted(shift)))
@@ -74,6 +94,9 @@ fn Mark.shifted(self, shift: Size) -> Mark {
 
 // Returns none unless both offsets are at characters' boundaries, and in order.
 pub fn Marked.slice(self, start: Int, end: Int) -> Marked? {
+  claim (result is none) == (@text.slice(start, end) is none)
+  claim if result is some(part) { part.text.size == end - start and @has_stretch(start, part) }
+
   if @text.slice(start, end) is none { return none }
 
   // A constant isn't blamed on an empty part that's only next to it.
@@ -143,6 +166,11 @@ fn Marked.piece(self, start: Size, end: Size) -> Marked {
 }
 
 fn Marked.cut(self, start: Size, end: Size, edges: Edges) -> Marked {
+  require start <= end <= @text.size
+
+  claim result.text.size == end - start and @has_stretch(start, result)
+  claim if @is_constant() { result.is_constant() }
+
   first = @marks.partition_point(mark => mark.end < start)
   after = @marks.partition_point(mark => mark.start <= end)
   kept = @marks[first..after].filter(mark => mark.is_kept(start, end, edges))
@@ -168,4 +196,36 @@ fn Mark.clipped(self, start: Size, end: Size) -> Mark {
   }
 
   Mark { start: from - start, end: min(@end, end) - start, source }
+}
+
+// The claims above are written in terms of these definitions, which are never compiled.
+
+// Where one byte of a text came from.
+pub spec type Blame = supplied | typed(Place, Int) | computed(Origins)
+
+pub spec fn Marked.blame(self, at: Int) -> Blame {
+  index = @marks.find_where(mark => mark.start <= at < mark.end) else return :supplied
+  @marks[index].blame(at)
+}
+
+spec fn Mark.blame(self, at: Int) -> Blame {
+  match @source {
+    :copied(place, offset) => :typed(place, offset + at - @start)
+    :computed(origins) => :computed(origins)
+  }
+}
+
+// Whether `part` is at this offset, and each of its bytes has the same origin there as in `part`.
+pub spec fn Marked.has_stretch(self, start: Int, part: Marked) -> Bool {
+  0 <= start and start + part.text.size <= @text.size and every at in 0..part.text.size {
+    @text.bytes[start + at] == part.text.bytes[at] and @blame(start + at) == part.blame(at)
+  }
+}
+
+pub spec fn Marked.is_constant(self) -> Bool { @marks.size == 0 }
+
+spec fn Mark.is_truthful(self, bytes: [u8]) -> Bool {
+  :copied(place, offset) = @source else return true
+  @end <= bytes.size
+    and every at in @start..@end { place.has_byte(offset + at - @start, bytes[at]) }
 }
