@@ -71,6 +71,9 @@ pub fn Marked.append(edit self, other: Marked) {
   claim @text == old @text + other.text
   claim @has_stretch(0, old self) and @has_stretch(old @text.size, other)
   claim @is_constant() == ((old self).is_constant() and other.is_constant())
+  claim every origin: Origin {
+    @cites(origin) == ((old self).cites(origin) or other.cites(origin))
+  }
 
   shift = @text.size
   @text.add(other.text)
@@ -79,8 +82,29 @@ pub fn Marked.append(edit self, other: Marked) {
 
 // The separator is supplied by the program.
 pub fn joined(parts: [Marked], separator: Str) -> Marked {
+  claim every i, part in parts { result.has_stretch(offset_of(parts, i, separator), part) }
+  claim every i in 1..parts.size {
+    result.supplies(offset_of(parts, i, separator) - separator.size, separator)
+  }
+
+  // No part is forgotten, even if it's empty, and nothing else is blamed.
+  claim every origin: Origin {
+    result.cites(origin) == any part in parts { part.cites(origin) }
+  }
+
   var whole = Marked.supplied("")
   for index, part in parts {
+    invariant whole.text.size
+      == if index == 0 { 0 } else { offset_of(parts, index, separator) - separator.size }
+    invariant every i in 0..index { whole.has_stretch(offset_of(parts, i, separator), parts[i]) }
+    invariant every i in 1..index {
+      whole.supplies(offset_of(parts, i, separator) - separator.size, separator)
+    }
+
+    invariant every origin: Origin {
+      whole.cites(origin) == any i in 0..index { parts[i].cites(origin) }
+    }
+
     if index > 0 { whole.append(Marked.supplied(separator)) }
     whole.append(part)
   }
@@ -106,8 +130,14 @@ pub fn Marked.slice(self, start: Int, end: Int) -> Marked? {
 
 // Splits at each separator, until there are `max_parts`. An empty separator matches nowhere.
 pub fn Marked.split(self, separator: Str, max_parts: Int) -> List<Marked> {
+  claim every i, piece in result { @has_stretch(offset_of(result, i, separator), piece) }
+  claim offset_of(result, result.size, separator) == @text.size + separator.size
+
   var pieces = List<Marked>(), start = 0
   while pieces.size + 1 < max_parts and @find(separator, start) is some(end) {
+    invariant start == offset_of(pieces, pieces.size, separator) and 0 <= start <= @text.size
+    invariant every i, piece in pieces { @has_stretch(offset_of(pieces, i, separator), piece) }
+
     pieces.push(@piece(start, end))
     start = end + separator.size
   }
@@ -228,4 +258,33 @@ spec fn Mark.is_truthful(self, bytes: [u8]) -> Bool {
   :copied(place, offset) = @source else return true
   @end <= bytes.size
     and every at in @start..@end { place.has_byte(offset + at - @start, bytes[at]) }
+}
+
+// Whether `text` is at this offset, and none of it is blamed on any input.
+pub spec fn Marked.supplies(self, start: Int, text: Str) -> Bool {
+  0 <= start and start + text.size <= @text.size and every at in 0..text.size {
+    @text.bytes[start + at] == text.bytes[at] and @blame(start + at) == :supplied
+  }
+}
+
+// Where a part starts when the parts are joined.
+pub spec fn offset_of(parts: [Marked], index: Int, separator: Str) -> Int {
+  require 0 <= index <= parts.size
+
+  parts[..index].sum(part => part.text.size) + index * separator.size
+}
+
+// Whether this is one of the origins of the whole text.
+pub spec fn Marked.cites(self, origin: Origin) -> Bool {
+  any mark in @marks { mark.cites(origin) }
+}
+
+spec fn Mark.cites(self, origin: Origin) -> Bool {
+  match @source {
+    :copied(place, offset) => origin.place == place
+      and origin.range is some(range)
+      and range.start == offset
+      and range.end == offset + @end - @start
+    :computed(origins) => origins.list.has(origin)
+  }
 }
