@@ -78,12 +78,22 @@ fn trace_nodes(input: Frozen<Input>, tree: json.Tree, edit next_node: Size) -> V
 }
 
 // A value that the program supplies. No part of it traces to any input.
-pub fn constant(tree: json.Tree) -> Value { due_to(tree, no_origins()) }
+pub fn constant(tree: json.Tree) -> Value {
+  claim result.is_constant()
 
-pub fn constant_text(text: Str) -> Value { Value.of_text(Marked.supplied(text)) }
+  due_to(tree, no_origins())
+}
+
+pub fn constant_text(text: Str) -> Value {
+  claim result.is_constant()
+
+  Value.of_text(Marked.supplied(text))
+}
 
 // Returns a value in which every part traces to all of the origins.
 fn due_to(tree: json.Tree, origins: Origins) -> Value {
+  claim if origins.is_empty() { result.is_constant() }
+
   content: Content = match tree {
     :null => :null
     :bool(flag) => :bool(flag)
@@ -97,6 +107,10 @@ fn due_to(tree: json.Tree, origins: Origins) -> Value {
 }
 
 fn record_of(fields: json.Fields, take values: List<Value>) -> Content {
+  claim result is :record(named) and every _, field in named {
+    any value in old values { identical(field, value) }
+  }
+
   var named = Map<Text, Value>()
   for index, value in take values { named[fields.names[index]] = value }
   :record(named)
@@ -146,4 +160,14 @@ pub fn Value.bool(self) -> Bool fails Error {
 pub fn Value.number(self) -> json.Number fails Error {
   :number(number) = @content else fail @wrong_kind(:number)
   number
+}
+
+// Whether no part of this value has an origin. It's only for claims, and is never compiled.
+pub spec fn Value.is_constant(self) -> Bool {
+  @origins.is_empty() and match @content {
+    :null | :bool(_) | :number(_) => true
+    :text(marked) => marked.is_constant()
+    :list(items) => every item in items { item.is_constant() }
+    :record(fields) => every _, field in fields { field.is_constant() }
+  }
 }

@@ -96,6 +96,8 @@ pub type Collector { found: List<Origin>, digests: Set<[u8; 32]> }
 
 pub fn Collector.new() -> Collector { Collector { found: [], digests: Set() } }
 
+pub spec fn Collector.is_empty(self) -> Bool { @found.is_empty() }
+
 pub fn Collector.add(edit self, take origin: Origin) { @found.push(origin) }
 
 // A long list is added only once, or n parts that share m origins would take n * m.

@@ -12,7 +12,7 @@ fn reshape(take guests: Value) -> Value {
   guests
     .filter(guest => not (guest.has("cancelled") and guest.field("cancelled").bool()))
     .map(reshape_guest)
-    .sort_by(guest => copy guest.field("last").text())
+    .sort_by(guest => guest.field("last").text())
 }
 
 fn reshape_guest(take guest: Value) -> Value {

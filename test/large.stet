@@ -16,7 +16,7 @@ fn records() -> Bool {
   guests = traced.read_json("guests.json", source)
     .filter(guest => guest.field("id").number().source != "0")
     .map(guest => guest.rename("id", "n").split_field("name", " ", ["first", "last"]))
-    .sort_by(guest => copy guest.field("last").text())
+    .sort_by(guest => guest.field("last").text())
 
   for index, guest in guests.items() {
     [found] = guests.locate("[{index}].last") else return false

@@ -12,7 +12,7 @@ test "items keep their origins when others are filtered out" {
 }
 
 test "equal items are told apart after a sort, and ties keep their order" {
-  sorted = form(`["b", "a", "b", "a"]`).sort_by(item => copy item.text())
+  sorted = form(`["b", "a", "b", "a"]`).sort_by(item => item.text())
   expect sorted.tree() == tree(`["a", "a", "b", "b"]`)
   expect item_blames(sorted) == "form: [1]; form: [3]; form: [0]; form: [2]"
   expect item_blames(sorted.reverse()) == "form: [2]; form: [0]; form: [3]; form: [1]"

@@ -130,7 +130,7 @@ fn value_after(take list: Value, step: Step, name: Str) -> Value {
     :replace(part, by) => list.map(item => item.replace(spelled(part), spelled(by)))
     :upper => list.map(item => item.map_chars(unicode.upper_char))
     :keep_even_sizes => list.filter(item => item.text().size % 2 == 0)
-    :sort => list.sort_by(item => copy item.text())
+    :sort => list.sort_by(item => item.text())
     :reverse => list.reverse()
   }
 }

@@ -20,7 +20,7 @@ test "a piece keeps its stretch through a trim, a filter, a sort and another spl
     .split(";")
     .map(pair => pair.trim())
     .filter(pair => not pair.text().is_empty())
-    .sort_by(pair => copy pair.text())
+    .sort_by(pair => pair.text())
     .map(pair => pair.split("="))
 
   expect pairs.tree() == tree(`[["a", "22"], ["z", "1"]]`)

@@ -28,6 +28,15 @@ pub fn Value.map<E>(take self, reshape: fn(take Value) -> Value fails E) -> Valu
 // Keeps the items that pass a test. If none does, the empty list traces to all that was dropped, so
 // that an error such as "needs at least one" still points somewhere.
 pub fn Value.filter<E>(take self, keep: fn(Value) -> Bool fails E) -> Value fails Error | E {
+  claim if succeeds { identical(result.items(), (old self).items().filter(keep)) }
+
+  // That one doesn't cover a test that can fail, and this does.
+  claim if succeeds {
+    every item in result.items() {
+      any before in (old self).items() { identical(item, before) }
+    }
+  }
+
   var kept = List<Value>(), dropped = List<Value>()
   for item in take @take_items() {
     if keep(item) { kept.push(item) } else { dropped.push(item) }
@@ -38,19 +47,20 @@ pub fn Value.filter<E>(take self, keep: fn(Value) -> Bool fails E) -> Value fail
   Value { content: :list([]), origins: @all_origins() }
 }
 
-// Sorts the items by a key, such as a number, a Text or a tuple. Ties keep their order.
-pub fn Value.sort_by<Key: Ordered + Owned, E>(take self, key_of: fn(Value) -> Key fails E) -> Value
+// Sorts the items by a key, such as a number, a text or a tuple. Ties keep their order.
+pub fn Value.sort_by<Key: Ordered, E>(take self, key_of: fn(Value) -> Key fails E) -> Value
     fails Error | E {
-  var keyed = List<(Key, Value)>()
-  for item in take @take_items() { keyed.push((key_of(item), item)) }
-  keyed.sort_with((a, b) => a.0 < b.0)
+  claim if succeeds { is_permutation(result.items(), (old self).items()) }
 
-  var items = List<Value>()
-  for (_, item) in take keyed { items.push(item) }
+  var items = @take_items()
+  items.sort_by(key_of)
   Value { content: :list(items), origins: @origins }
 }
 
 pub fn Value.reverse(take self) -> Value fails Error {
+  claim succeeds == ((old self).kind() == :list)
+  claim if succeeds { identical(result.items(), (old self).items().reversed()) }
+
   var items = @take_items()
   items.reverse()
   Value { content: :list(items), origins: @origins }

@@ -13,6 +13,8 @@ fn parse_path(written: Str) -> List<Step> fails Error {
 pub fn Value.at(self, path: Str) -> read Value fails Error {
   from self
 
+  claim if succeeds and @is_constant() { result.is_constant() }
+
   var value: read Value = self
   for step in parse_path(path) { value = value.child(step) else fail value.lacks(step) }
   value
@@ -29,7 +31,11 @@ fn Value.child(self, step: Step) -> read Value? {
 
 // Returns the input locations that are responsible for the value at a path, sorted by the input's
 // name and then in its own order. There are none for a constant.
-pub fn Value.locate(self, path: Str) -> List<Location> fails Error { @at(path).locations() }
+pub fn Value.locate(self, path: Str) -> List<Location> fails Error {
+  claim if succeeds and @is_constant() { result.is_empty() }
+
+  @at(path).locations()
+}
 
 // The same, for the bytes from `start` up to `end` of the text at a path.
 pub fn Value.locate_range(self, path: Str, start: Int, end: Int) -> List<Location> fails Error {
@@ -46,7 +52,11 @@ pub fn Value.locate_nearest(self, path: Str) -> List<Location> fails Error {
 }
 
 // Returns the input locations that are responsible for this value and everything in it.
-pub fn Value.locations(self) -> List<Location> { locations_of(@all_origins()) }
+pub fn Value.locations(self) -> List<Location> {
+  claim if @is_constant() { result.is_empty() }
+
+  locations_of(@all_origins())
+}
 
 fn locations_of(origins: Origins) -> List<Location> {
   origins.list.map(origin => origin.location())
@@ -59,6 +69,8 @@ fn Value.all_origins(self) -> Origins {
 }
 
 fn Value.collect(self, edit collector: Collector) {
+  claim if @is_constant() { collector.is_empty() == (old collector).is_empty() }
+
   collector.add_all(@origins)
   match @content {
     :null | :bool(_) | :number(_) => {}

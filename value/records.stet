@@ -40,6 +40,17 @@ pub fn Value.field(self, name: Str) -> read Value fails Error {
 // Gives a field another name, and leaves it in its position. Fails if it's missing, or if another
 // field has that name.
 pub fn Value.rename(take self, name: Str, new_name: Str) -> Value fails Error {
+  claim succeeds == ((old self).has(name) and (new_name == name or not (old self).has(new_name)))
+  claim if succeeds { identical(result.field(new_name), (old self).field(name)) }
+  claim if succeeds { result.has(name) == (new_name == name) }
+  claim if succeeds {
+    every other: Text {
+      if other != name and other != new_name {
+        identical(result.fields().get(other), (old self).fields().get(other))
+      }
+    }
+  }
+
   if not @has(name) { fail @lacks(:field(name)) }
   if new_name != name and @has(new_name) { fail @field(new_name).name_taken(new_name) }
 

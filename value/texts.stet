@@ -7,6 +7,10 @@ pub type PartCount = Int where it >= 1
 // Returns the bytes of a text from `start` up to but not including `end`. Fails if that leaves the
 // text or splits a character.
 pub fn Value.slice(self, start: Int, end: Int) -> Value fails Error {
+  claim if succeeds {
+    result.text().size == end - start and @marked().has_stretch(start, result.marked())
+  }
+
   stretch = @marked().slice(start, end)
     else fail Error { problem: :bad_range(start, end), locations: @locations() }
 
@@ -21,6 +25,16 @@ pub fn Value.trim(self) -> Value fails Error { Value.of_text(@marked().trimmed()
 // piece has the rest. An empty separator matches nowhere.
 pub fn Value.split(self, separator: Str, max_parts: PartCount = Int.max_value()) -> Value
     fails Error {
+  claim succeeds == (@kind() == :text)
+  claim if succeeds {
+    @content is :text(whole)
+      and result.content is :list(items)
+      and items.size == whole.split(separator, max_parts).size
+      and every i, item in items {
+        item.content is :text(piece) and piece == whole.split(separator, max_parts)[i]
+      }
+  }
+
   var pieces = List<Value>()
   for piece in take @marked().split(separator, max_parts) { pieces.push(Value.of_text(piece)) }
   Value { content: :list(pieces), origins: @all_origins() }
@@ -29,12 +43,19 @@ pub fn Value.split(self, separator: Str, max_parts: PartCount = Int.max_value())
 // Joins a list's texts, numbers and Bools into one text. The separator is a constant. If there are
 // no items, the empty text traces to the list.
 pub fn Value.join(self, separator: Str) -> Value fails Error {
+  claim if @content is :list(items) and items.all(item => item.kind() == :text) { succeeds }
+  claim if succeeds and not @items().is_empty() {
+    result.marked() == marked.joined(@items().map(item => item.spelled()), separator)
+  }
+
   items = @items()
   if items.is_empty() { return Value.of_text(Marked.computed("", @origins)) }
   Value.of_text(marked.joined(items.map(item => item.spelled()), separator))
 }
 
 fn Value.spelled(self) -> Marked fails Error {
+  claim if @content is :text(marked) { succeeds and result == marked }
+
   match @content {
     :text(marked) => marked
     :number(number) => Marked.computed(number.source, @origins)
