@@ -11,3 +11,17 @@
 4. A piece of a split text points at its own stretch, and at no other.
 5. I'm never blamed for a constant that the program supplied, even in the middle of my text.
 6. Reshaping never overwrites one of my fields unless the program says to.
+
+## Other rules
+- Locations are sorted by the input's name, and then in the input's own order. Ranges that touch are merged, and a value is left out if a list or a record around it is listed.
+- Two inputs with the same name are the same input only if their contents are the same too.
+- A column counts characters from 1. Only a line feed ends a line, and a byte order mark takes no column.
+- `read_json` refuses a repeated name, and points at its second use.
+- `locate` fails on a path that leads nowhere, so that a wrong path isn't mistaken for a constant. A missing field is blamed on the record that lacks it.
+- `rename`, `record`, `split_field` and `join_fields` fail rather than overwrite a field. `put` and `update` replace a value. `remove` accepts a missing field, and `with_default` leaves a null as it is.
+- `split_field` and `join_fields` put their new fields last. If `split_field` finds too few pieces, the other fields are empty and trace to the whole text.
+- An empty part of a joined text is blamed for the whole text, for a range that surrounds it and for the piece of a split that it's in. It isn't blamed for a range that only touches it, unless that range is empty too.
+- An empty separator matches nowhere.
+- `join` spells out numbers and Bools, and refuses null, lists and records. A join of no items traces to the list.
+- `to_number` accepts a JSON number, or a whole one with a plus sign or leading zeros, and no whitespace.
+- `decode` reports only the first error. If that's in a constant, it gives the path in the result and no location.
