@@ -71,7 +71,7 @@ A `Location` has the `input`'s name and a `path` in it. For a text it has an `ex
 ## What's proved
 These are about the origins that values carry.
 - Slicing and splitting give each byte the origin that it had in the whole text. The pieces of a split are in order, a separator's length apart, and reach the text's end.
-- Joining keeps each byte's origin and the origins of every part, even an empty one, and adds none. The separator's bytes have none.
+- Joining one or more parts keeps each byte's origin and the origins of every part, even an empty one, and adds none. The separator's bytes have none.
 - A stretch that's recorded as copied from an input has the very bytes that the input has there, after any operations.
 - `rename` moves a field with its origins, leaves the other fields alone, and succeeds unless the field is missing or the name is taken.
 - `reverse`, `filter` and `sort_by` move items whole, with their origins. The last two are proved for the closures that proved.stet, the demo and test/large.stet give them.

@@ -76,3 +76,12 @@ test "update reshapes the value at a path, and nothing else" {
   expect refusal(() => document.update("rows[2].a", row => row)) == "form: rows: [2] is missing"
   expect document.tree() == tree(`{"rows": [{"a": 1}, {"a": 2}]}`)
 }
+
+test "a list isn't treated as a record, or a record as a list" {
+  expect refusal(() => form("[]").field("a")) == "form: must be a record, but is a list"
+  expect refusal(() => form("[]").remove("a")) == "form: must be a record, but is a list"
+  expect refusal(() => form("[]").join_fields([], "", "a"))
+    == "form: must be a record, but is a list"
+  expect refusal(() => form(guest).join(",")) == "form: must be a list, but is a record"
+  expect refusal(() => form(guest).at("[0]")) == "form: must be a list, but is a record"
+}

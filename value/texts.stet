@@ -7,6 +7,7 @@ pub type PartCount = Int where it >= 1
 // Returns the bytes of a text from `start` up to but not including `end`. Fails if that leaves the
 // text or splits a character.
 pub fn Value.slice(self, start: Int, end: Int) -> Value fails Error {
+  claim succeeds == (@content is :text(whole) and whole.text.slice(start, end) is not none)
   claim if succeeds {
     result.text().size == end - start and @marked().has_stretch(start, result.marked())
   }
