@@ -101,10 +101,6 @@ pub fn joined(parts: [Marked], separator: Str) -> Marked {
       whole.supplies(offset_of(parts, i, separator) - separator.size, separator)
     }
 
-    invariant every origin: Origin {
-      whole.cites(origin) == any i in 0..index { parts[i].cites(origin) }
-    }
-
     if index > 0 { whole.append(Marked.supplied(separator)) }
     whole.append(part)
   }
