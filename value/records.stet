@@ -54,12 +54,25 @@ pub fn Value.rename(take self, name: Str, new_name: Str) -> Value fails Error {
   if not @has(name) { fail @lacks(:field(name)) }
   if new_name != name and @has(new_name) { fail @field(new_name).name_taken(new_name) }
 
-  var fields = Fields()
-  for (old_name, value) in take @take_fields().into_list() {
-    fields.put(if old_name == name { copy new_name } else { old_name }, value)
+  Value { content: :record(with_key_changed(@take_fields(), name, new_name)), origins: @origins }
+}
+
+// A Map can't change a key in place, so this builds another in the same order.
+fn with_key_changed(take fields: Fields, name: Str, new_name: Str) -> Fields {
+  proved require fields.has(name) and (new_name == name or not fields.has(new_name))
+
+  claim identical(result.get(new_name), (old fields).get(name))
+  claim result.has(name) == (new_name == name)
+  claim every other: Text {
+    if other != name and other != new_name { identical(result.get(other), (old fields).get(other)) }
   }
 
-  Value { content: :record(fields), origins: @origins }
+  var changed = Fields()
+  for (old_name, value) in take fields.into_list() {
+    changed.put(if old_name == name { copy new_name } else { old_name }, value)
+  }
+
+  changed
 }
 
 // Adds a field at the end, or replaces the value of one that's there.
