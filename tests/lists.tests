@@ -61,6 +61,29 @@ test "lists are flattened, even from several inputs" {
   expect blame(both) == "form; more; none"
 }
 
+type Reshaping = map | filter | sort | reverse | flatten
+
+fn after(take list: Value, how: Reshaping) -> Value {
+  match how {
+    :map => list.map(item => item)
+    :filter => list.filter(_ => true)
+    :sort => list.sort_by(item => item.items().size)
+    :reverse => list.reverse()
+    :flatten => list.flatten()
+  }
+}
+
+test "a reshaped list still traces to the list that was typed, even if that's empty" {
+  rows = each("[]", "[[]]", "[[1, 2], [3]]")
+  list = after(form(`{"rows": ` + rows + "}").at("rows"), each(Reshaping.all))
+  expect blame(list) == "form: rows"
+}
+
+test "an item that's missing from a reshaped list is blamed on the list that was typed" {
+  list = form("[[1]]").map(_ => traced.list([traced.input("other", tree("2"))]))
+  expect refusal(() => after(list, each(Reshaping.all)).at("[1]")) == "form: [1] is missing"
+}
+
 test "a value of the wrong kind is refused where it was typed" {
   expect refusal(() => form(`{"a": 1}`).at("a").reverse())
     == "form: a: must be a list, but is a number"

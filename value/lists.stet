@@ -1,9 +1,12 @@
-// Reshaping lists. Each item carries its own origins, so its position doesn't matter.
+// Reshaping lists. Each item carries its own origins, so its position doesn't matter. The list
+// keeps its own too, or an empty one would look like a constant.
 
 part of traced
 
 // Returns a new list, which traces to whatever its items do.
 pub fn list(take items: List<Value>) -> Value {
+  claim identical(result.items(), old items) and result.origins.is_empty()
+
   Value { content: :list(items), origins: no_origins() }
 }
 
@@ -20,6 +23,9 @@ fn Value.take_items(edit self) -> List<Value> fails Error {
 
 // Replaces each item with what `reshape` makes of it.
 pub fn Value.map<E>(take self, reshape: fn(take Value) -> Value fails E) -> Value fails Error | E {
+  claim if succeeds { result.items().size == (old self).items().size }
+  claim if succeeds { result.origins == old @origins }
+
   var items = List<Value>()
   for item in take @take_items() { items.push(reshape(item)) }
   Value { content: :list(items), origins: @origins }
@@ -37,6 +43,8 @@ pub fn Value.filter<E>(take self, keep: fn(Value) -> Bool fails E) -> Value fail
     }
   }
 
+  claim if succeeds and not result.items().is_empty() { result.origins == old @origins }
+
   var kept = List<Value>(), dropped = List<Value>()
   for item in take @take_items() {
     if keep(item) { kept.push(item) } else { dropped.push(item) }
@@ -51,6 +59,7 @@ pub fn Value.filter<E>(take self, keep: fn(Value) -> Bool fails E) -> Value fail
 pub fn Value.sort_by<Key: Ordered, E>(take self, key_of: fn(Value) -> Key fails E) -> Value
     fails Error | E {
   claim if succeeds { is_permutation(result.items(), (old self).items()) }
+  claim if succeeds { result.origins == old @origins }
 
   var items = @take_items()
   items.sort_by(key_of)
@@ -60,6 +69,7 @@ pub fn Value.sort_by<Key: Ordered, E>(take self, key_of: fn(Value) -> Key fails 
 pub fn Value.reverse(take self) -> Value fails Error {
   claim succeeds == ((old self).kind() == :list)
   claim if succeeds { identical(result.items(), (old self).items().reversed()) }
+  claim if succeeds { result.origins == old @origins }
 
   var items = @take_items()
   items.reverse()
