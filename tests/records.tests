@@ -1,4 +1,4 @@
-import traced
+import traced { Value }
 
 import ./helpers { blame, form, refusal, shown, tree }
 
@@ -75,6 +75,36 @@ test "update reshapes the value at a path, and nothing else" {
   expect blame(document.update("", whole => whole.at("rows"))) == "form: rows"
   expect refusal(() => document.update("rows[2].a", row => row)) == "form: rows: [2] is missing"
   expect document.tree() == tree(`{"rows": [{"a": 1}, {"a": 2}]}`)
+}
+
+type Reshaping = rename | put | with_default | remove | split_field | join_fields | update
+
+fn after(take record: Value, how: Reshaping) -> Value {
+  match how {
+    :rename => record.rename("name", "title")
+    :put => record.put("name", traced.constant_text("Bo"))
+    :with_default => record.with_default("country", traced.constant_text("NZ"))
+    :remove => record.remove("name")
+    :split_field => record.split_field("name", " ", ["first", "last"])
+    :join_fields => record.join_fields(["name", "age"], " ", "label")
+    :update => record.update("name", name => name.trim())
+  }
+}
+
+test "a field that's missing from a reshaped record is blamed on the record that was typed" {
+  record = after(form(`[{"name": "Ann Lee", "age": 3}]`).at("[0]"), each(Reshaping.all))
+  expect blame(record) == "form: [0]" and shown(record.locate_nearest("email")) == "form: [0]"
+  expect refusal(() => record.field("email")) == "form: [0]: email is missing"
+}
+
+test "a record with no fields left isn't taken for a constant" {
+  expect blame(form(each(`{}`, `{"a": 1}`)).remove("a")) == "form"
+}
+
+test "update keeps the origin of each list and record on its way" {
+  updated = form(`{"rows": [{"a": 1}]}`).update("rows[0].a", _ => traced.constant(tree("2")))
+  expect ["", "rows", "rows[0]", "rows[0].a"].map(path => blame(updated, path))
+    == ["form", "form: rows", "form: rows[0]", ""]
 }
 
 test "a list isn't treated as a record, or a record as a list" {

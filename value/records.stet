@@ -1,4 +1,5 @@
-// Reshaping records. These take a field's name as it is, and only `update` takes a path.
+// Reshaping records. These take a field's name as it is, and only `update` takes a path. A
+// record keeps its own origins, since those are what a missing field is blamed on.
 
 part of traced
 
@@ -43,6 +44,7 @@ pub fn Value.rename(take self, name: Str, new_name: Str) -> Value fails Error {
   claim succeeds == ((old self).has(name) and (new_name == name or not (old self).has(new_name)))
   claim if succeeds { identical(result.field(new_name), (old self).field(name)) }
   claim if succeeds { result.has(name) == (new_name == name) }
+  claim if succeeds { result.origins == old @origins }
   claim if succeeds {
     every other: Text {
       if other != name and other != new_name {
@@ -77,6 +79,10 @@ fn with_key_changed(take fields: Fields, name: Str, new_name: Str) -> Fields {
 
 // Adds a field at the end, or replaces the value of one that's there.
 pub fn Value.put(take self, name: Str, take value: Value) -> Value fails Error {
+  claim succeeds == ((old self).kind() == :record)
+  claim if succeeds { identical(result.field(name), old value) }
+  claim if succeeds { result.is_same_except(old self, [name]) }
+
   var fields = @take_fields()
   fields[name] = value
   Value { content: :record(fields), origins: @origins }
@@ -84,11 +90,21 @@ pub fn Value.put(take self, name: Str, take value: Value) -> Value fails Error {
 
 // Adds a field unless it's already there. One that's null is there.
 pub fn Value.with_default(take self, name: Str, take value: Value) -> Value fails Error {
+  claim succeeds == ((old self).kind() == :record)
+  claim if (old self).has(name) { succeeds and identical(result, old self) }
+  claim if succeeds and not (old self).has(name) { identical(result.field(name), old value) }
+  claim if succeeds { result.is_same_except(old self, [name]) }
+
   if @has(name) { self } else { @put(name, value) }
 }
 
 // Removes a field, if it's there.
 pub fn Value.remove(take self, name: Str) -> Value fails Error {
+  claim succeeds == ((old self).kind() == :record)
+  claim if succeeds {
+    not result.has(name) and result.is_same_except(old self, [name])
+  }
+
   var fields = @take_fields()
   fields.retain((other, _) => other != name)
   Value { content: :record(fields), origins: @origins }
@@ -116,4 +132,15 @@ fn Value.swap_at(edit self, steps: [Step], take value: Value) -> Value fails Err
   }
 
   fail @lacks(step)
+}
+
+// Whether both are records with the same origins, and each field that isn't named is the same in
+// both, with its origins, or is in neither. It's only for claims.
+pub spec fn Value.is_same_except(self, before: Value, names: [Str]) -> Bool {
+  @origins == before.origins
+    and @content is :record(fields)
+    and before.content is :record(old_fields)
+    and every name: Text {
+      names.has(name) or identical(fields.get(name), old_fields.get(name))
+    }
 }
