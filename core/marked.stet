@@ -128,6 +128,7 @@ pub fn Marked.slice(self, start: Int, end: Int) -> Marked? {
 pub fn Marked.split(self, separator: Str, max_parts: Int) -> List<Marked> {
   claim every i, piece in result { @has_stretch(offset_of(result, i, separator), piece) }
   claim offset_of(result, result.size, separator) == @text.size + separator.size
+  claim 1 <= result.size <= max(max_parts, 1)
 
   var pieces = List<Marked>(), start = 0
   while pieces.size + 1 < max_parts and @find(separator, start) is some(end) {

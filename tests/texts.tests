@@ -86,6 +86,14 @@ test "splitting or joining fields never overwrites another, or skips a missing o
   expect refusal(() => guest.split_field("title", " ", ["x"])) == "form: title is missing"
 }
 
+test "two pieces can't have the same name, even if one of them is empty" {
+  guest = form(each(`{"name": "Ann Lee"}`, `{"name": "Ann"}`))
+  expect guest.split_field("name", " ", each(["x", "x"], ["name", "name"])) fails traced.Error {
+    problem: :name_taken(_),
+    ..,
+  }
+}
+
 test "a slice can't split a character" {
   expect refusal(() => form(`"é"`).slice(0, 1)) == "form: bytes 0..1 aren't a stretch of the text"
 }

@@ -7,8 +7,36 @@ type Fields = Map<Text, Value>
 
 // Returns a new record, which traces to whatever its fields do.
 pub fn record(take members: List<(Text, Value)>) -> Value fails Error {
+  claim succeeds == every i, member in old members {
+    every j in 0..i { (old members)[j].0 != member.0 }
+  }
+
+  claim if succeeds {
+    every member in old members { identical(result.field(member.0), member.1) }
+  }
+
+  claim if succeeds {
+    result.fields().size == (old members).size and result.origins.is_empty()
+  }
+
   var fields = Fields()
-  for (name, value) in take members { add_field(edit fields, name, value) }
+  for at, (name, value) in take members {
+    invariant fields.size == at
+    invariant every other: Text {
+      fields.has(other) == any i in 0..at { (old members)[i].0 == other }
+    }
+
+    invariant every i in 0..at {
+      identical(fields.get((old members)[i].0), some((old members)[i].1))
+    }
+
+    invariant every i in 0..at {
+      every j in 0..i { (old members)[j].0 != (old members)[i].0 }
+    }
+
+    add_field(edit fields, name, value)
+  }
+
   Value { content: :record(fields), origins: no_origins() }
 }
 
@@ -142,5 +170,15 @@ pub spec fn Value.is_same_except(self, before: Value, names: [Str]) -> Bool {
     and before.content is :record(old_fields)
     and every name: Text {
       names.has(name) or identical(fields.get(name), old_fields.get(name))
+    }
+}
+
+// Whether this record has each field that `before` had, with the same value and origins, apart from
+// those that the program gave up. It's only for claims.
+pub spec fn Value.keeps_fields_of(self, before: Value, given_up: [Str]) -> Bool {
+  @content is :record(fields)
+    and before.content is :record(old_fields)
+    and every name, field in old_fields {
+      given_up.has(name) or (fields.get(name) is some(kept) and identical(kept, field))
     }
 }

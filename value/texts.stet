@@ -71,10 +71,43 @@ fn Value.spelled(self) -> Marked fails Error {
 pub fn Value.split_field(take self, name: Str, separator: Str, into: [Str]) -> Value fails Error {
   require not into.is_empty()
 
+  claim succeeds
+    == ((old self).has(name)
+      and (old self).field(name).kind() == :text
+      and every i, new_name in into {
+        (new_name == name or not (old self).has(new_name))
+          and every j in 0..i { into[j] != new_name }
+      })
+
+  claim if succeeds { result.is_same_except(old self, [name] + into) }
+  claim if succeeds { result.has(name) == into.has(name) }
+  claim if succeeds {
+    every i, piece in (old self).field(name).marked().split(separator, into.size) {
+      result.field(into[i]).marked() == piece
+    }
+  }
+
+  // No other field is overwritten, whatever names are asked for.
+  claim if succeeds { result.keeps_fields_of(old self, given_up: [name]) }
+
   whole = copy @field(name).marked()
   pieces = whole.split(separator, into.size)
   var rest = @remove(name)
   for index, new_name in into {
+    invariant rest.is_same_except(old self, [name] + into[..index])
+    invariant rest.keeps_fields_of(old self, [name])
+    invariant rest.has(name) == into[..index].has(name)
+    invariant every i in 0..index {
+      (into[i] == name or not (old self).has(into[i])) and every j in 0..i { into[j] != into[i] }
+    }
+
+    invariant every i in 0..index {
+      rest.content is :record(fields)
+        and fields.get(into[i]) is some(field)
+        and field.content is :text(piece)
+        and (i >= pieces.size or piece == pieces[i])
+    }
+
     rest.add(new_name, Value.of_text(pieces.get(index) else whole.emptied()))
   }
 
@@ -83,8 +116,39 @@ pub fn Value.split_field(take self, name: Str, separator: Str, into: [Str]) -> V
 
 // Replaces some fields of a record with one that joins them, at the end of the record.
 pub fn Value.join_fields(take self, names: [Str], separator: Str, into: Str) -> Value fails Error {
+  claim if (old self).kind() == :record
+      and (names.has(into) or not (old self).has(into))
+      and every name in names {
+        (old self).has(name) and (old self).field(name).kind() == :text
+      } {
+    succeeds
+  }
+
+  claim if succeeds { result.is_same_except(old self, names + [into]) }
+  claim if succeeds {
+    every name in names { result.has(name) == (name == into) }
+  }
+
+  claim if succeeds {
+    identical(result.field(into), list(names.map(name => (old self).field(name))).join(separator))
+  }
+
+  // No other field is overwritten, whatever name is asked for.
+  claim if succeeds { result.keeps_fields_of(old self, given_up: names) }
+
   joined = list(names.map(name => @field(name))).join(separator)
-  for name in names { self = @remove(name) }
+  for index, name in names {
+    invariant if (old self).kind() == :record {
+      @is_same_except(old self, names[..index])
+    } else {
+      identical(self, old self)
+    }
+
+    invariant every i in 0..index { not @has(names[i]) }
+
+    self = @remove(name)
+  }
+
   @add(into, joined)
   self
 }
