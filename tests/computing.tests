@@ -26,6 +26,28 @@ test "an empty part outlasts a change to the text around it" {
   expect blame(name.map_chars(_ => 'x')) == "form: [0]; form: [1]"
 }
 
+test "an empty part at either edge of a text outlasts a trim, a replacement or a change of case" {
+  fields = form(each(`{"a": " x", "b": ""}`, `{"a": "", "b": "x "}`))
+  joined = copy fields.join_fields(["a", "b"], "", into: "both").field("both")
+  changed = each(
+    joined.trim(),
+    joined.replace(" ", "_"),
+    joined.replace("?", ""),
+    joined.map_chars(unicode.upper_char),
+    joined.map_chars(char => char),
+  )
+
+  expect changed.locations().map(location => traced.format_path(location.path)) == ["a", "b"]
+}
+
+test "an empty part goes with the whitespace, the match or the separator that it's inside" {
+  expect blame(form(`["", "Lee"]`).join(" ").trim()) == "form: [1]"
+
+  dashes = form(`["a-", "", "-b"]`).join("")
+  rest = "form: [0], bytes 0..1; form: [2], bytes 1..2"
+  expect blame(dashes.replace("--", "+")) == rest and item_blames(dashes.split("--")) == rest
+}
+
 test "characters that change their size keep their origins" {
   // The Kelvin sign takes three bytes, and its lower case takes one.
   lower = form(`"\u212am,Mi"`).map_chars(unicode.lower_char)

@@ -1,4 +1,5 @@
-// Compares the package with a model in which each character carries its own origin.
+// Compares the package with a model in which each character, and each empty part, carries its own
+// origin.
 
 import json
 import traced { Location, Value }
@@ -32,88 +33,148 @@ type Step =
 
 type Steps = List<Step> where it.size <= 12
 
-// An input's name, and the offset of one byte in it.
-type Byte = (Text, Int)
+// An input's name, and a range of bytes in it.
+type Span = (Text, Int, Int)
 
-data Cell { char: Char, typed_at: List<Byte> }
+// One character, or an empty part if it has none. A character is exact until it's changed.
+data Cell { char: Char?, typed_at: List<Span> = [], is_exact: Bool = false }
 
-// An empty text has no characters to carry its origin, so it may add locations that the model
-// lacks.
-data Line { cells: List<Cell>, has_empty_part: Bool = false }
+type Line = List<Cell>
+
+// `typed_at` is what the list itself traces to, apart from its lines.
+data Model { lines: List<Line> = [], typed_at: List<Span> = [] }
 
 fn spelled(letters: [Letter]) -> Text { Text.from_chars(letters.map(letter => letter.char)) }
 
-fn Line.text(self) -> Text { Text.from_chars(@cells.map(cell => cell.char)) }
+fn chars_of(line: [Cell]) -> List<Char> { line.filter_map(cell => cell.char) }
 
-fn constant_cells(letters: [Letter]) -> List<Cell> {
-  letters.map(letter => Cell { char: letter.char, typed_at: [] })
-}
+fn text_of(line: [Cell]) -> Text { Text.from_chars(chars_of(line)) }
 
-fn typed_cells(name: Str, letters: [Letter]) -> List<Cell> {
-  var cells = List<Cell>(), offset = 0
+fn spans_of(line: [Cell]) -> List<Span> { line.flat_map(cell => cell.typed_at) }
+
+fn empty_line(take typed_at: List<Span>) -> Line { [Cell { char: none, typed_at }] }
+
+fn constant_line(letters: [Letter]) -> Line { letters.map(letter => Cell { char: letter.char }) }
+
+fn typed_line(name: Str, letters: [Letter]) -> Line {
+  if letters.is_empty() { return empty_line([(copy name, 0, 0)]) }
+
+  var line = Line(), start = 0
   for letter in letters {
-    size = letter.char.utf8_size()
-    cells.push(Cell {
-      char: letter.char,
-      typed_at: List.filled_by(size, i => (copy name, offset + i)),
-    })
-
-    offset += size
+    end = start + letter.char.utf8_size()
+    line.push(Cell { char: letter.char, typed_at: [(copy name, start, end)], is_exact: true })
+    start = end
   }
 
-  cells
+  line
 }
 
-fn split_cells(cells: [Cell], separator: [Letter]) -> List<List<Cell>> {
-  var pieces: List<List<Cell>> = [[]], at = 0
-  while at < cells.size {
-    if cells[at..].first_items(separator.size).map(cell => cell.char)
-        == separator.map(l => l.char) {
-      pieces.push([])
+// The characters from `from` up to `to`, with the empty parts among them and at both edges. Here
+// and below, a position counts characters.
+fn stretch(line: [Cell], from: Int, to: Int) -> Line {
+  var kept = Line(), at = 0
+  for cell in line {
+    if from <= at < to or (at == to and cell.char is none) { kept.push(cell) }
+    if cell.char is not none { at += 1 }
+  }
+
+  kept
+}
+
+// An empty piece traces to the place where it is: the edges of the characters on either side, and
+// the empty parts between those.
+fn piece(line: [Cell], from: Int, to: Int) -> Line {
+  if from < to { return stretch(line, from, to) }
+
+  chars = line.filter(cell => cell.char is not none)
+  var typed_at = spans_of(stretch(line, from, to))
+  if chars.get(from - 1) is some(before) {
+    typed_at += before.typed_at.map(((name, start, end)) => {
+      (copy name, if before.is_exact { end } else { start }, end)
+    })
+  }
+
+  if chars.get(from) is some(after) {
+    typed_at += after.typed_at.map(((name, start, end)) => {
+      (copy name, start, if after.is_exact { start } else { end })
+    })
+  }
+
+  empty_line(typed_at)
+}
+
+// A slice leaves out the empty parts that it only touches, unless it's empty or the whole line.
+fn sliced(line: [Cell], from: Int, to: Int) -> Line {
+  cells = piece(line, from, to)
+  if from == to or to - from == chars_of(line).size { return cells }
+  from_first_to_last(cells, cell => cell.char is not none)
+}
+
+fn from_first_to_last(line: [Cell], is_wanted: fn(Cell) -> Bool) -> Line {
+  copy line[(line.find_where(is_wanted) else 0)..(line.find_last_where(is_wanted) else -1) + 1]
+}
+
+// Where each stretch between the separators starts and ends.
+fn between(line: [Cell], separator: [Letter]) -> List<(Int, Int)> {
+  chars = chars_of(line)
+  var found = List<(Int, Int)>(), from = 0, at = 0
+  while at < chars.size {
+    if chars[at..].first_items(separator.size) == separator.map(letter => letter.char) {
+      found.push((from, at))
       at += separator.size
+      from = at
     } else {
-      pieces[pieces.size - 1].push(cells[at])
       at += 1
     }
   }
 
-  pieces
+  found + [(from, chars.size)]
 }
 
-fn trim_cells(cells: [Cell]) -> List<Cell> {
-  first = cells.find_where(cell => cell.char != ' ') else return []
-  last = cells.find_last_where(cell => cell.char != ' ') else return []
-  copy cells[first..last + 1]
+fn trimmed(line: [Cell]) -> Line {
+  first = chars_of(line).find_where(char => char != ' ') else return empty_line(spans_of(line))
+  last = chars_of(line).find_last_where(char => char != ' ') else first
+  stretch(line, first, last + 1)
 }
 
-fn model_after(lines: [Line], step: Step, name: Str) -> List<Line> {
+fn replaced(line: [Cell], part: [Letter], by: [Letter]) -> Line {
+  cells = between(line, part).map(((from, to)) => stretch(line, from, to)).join(constant_line(by))
+  if chars_of(cells).is_empty() { empty_line(spans_of(line)) } else { cells }
+}
+
+fn in_upper_case(cell: Cell) -> Cell {
+  char = cell.char.map(unicode.upper_char)
+  Cell { ..cell, char, is_exact: cell.is_exact and char == cell.char }
+}
+
+fn Model.map(self, reshape: fn([Cell]) -> Line) -> Model {
+  Model { ..self, lines: @lines.map(line => reshape(line)) }
+}
+
+fn Model.spans(self) -> List<Span> { @typed_at + @lines.flat_map(line => spans_of(line)) }
+
+fn Model.after(self, step: Step, name: Str) -> Model {
   match step {
-    :add_typed(word) => lines + [Line { cells: typed_cells(name, word) }]
-    :add_constant(word) => lines + [Line { cells: constant_cells(word) }]
-    :split(separator) => lines.flat_map(line => {
-      split_cells(line.cells, separator).map(cells => Line { ..line, cells })
-    })
-    :join(separator) => [
-      Line {
-        cells: lines.map(line => line.cells).join(constant_cells(separator)),
-        has_empty_part: lines.any(line => line.has_empty_part),
-      },
-    ]
-    :trim => lines.map(line => Line { ..line, cells: trim_cells(line.cells) })
-    :drop_first_char =>
-      lines.map(line => Line { ..line, cells: line.cells[min(1, line.cells.size)..] })
-    :replace(part, by) => lines.map(line => {
-      Line { ..line, cells: split_cells(line.cells, part).join(constant_cells(by)) }
-    })
-    :upper => lines.map(line => {
-      Line {
-        ..line,
-        cells: line.cells.map(cell => Cell { ..cell, char: unicode.upper_char(cell.char) }),
-      }
-    })
-    :keep_even_sizes => lines.filter(line => line.text().size % 2 == 0)
-    :sort => lines.sorted_by(line => line.text())
-    :reverse => lines.reversed()
+    :add_typed(word) => Model { lines: @lines + [typed_line(name, word)] }
+    :add_constant(word) => Model { lines: @lines + [constant_line(word)] }
+    :split(separator) => Model {
+      lines: @lines.flat_map(line => {
+        between(line, separator).map(((from, to)) => piece(line, from, to))
+      }),
+      typed_at: @spans(),
+    }
+    :join(_) if @lines.is_empty() => Model { lines: [empty_line(@typed_at)] }
+    :join(separator) => Model { lines: [@lines.join(constant_line(separator))] }
+    :trim => @map(trimmed)
+    :drop_first_char => @map(line => sliced(line, min(1, chars_of(line).size), chars_of(line).size))
+    :replace(part, by) => @map(line => replaced(line, part, by))
+    :upper => @map(line => line.map(in_upper_case))
+    :keep_even_sizes => {
+      lines = @lines.filter(line => text_of(line).size % 2 == 0)
+      Model { lines, typed_at: if lines.is_empty() { @spans() } else { @typed_at } }
+    }
+    :sort => Model { ..self, lines: @lines.sorted_by(line => text_of(line)) }
+    :reverse => Model { ..self, lines: @lines.reversed() }
   }
 }
 
@@ -135,32 +196,51 @@ fn value_after(take list: Value, step: Step, name: Str) -> Value {
   }
 }
 
-fn bytes_of(locations: [Location]) -> List<Byte> {
-  locations.flat_map(location => {
+// Sorts the spans, and makes one of any that overlap or touch.
+fn merged(spans: [Span]) -> List<Span> {
+  var kept = List<Span>()
+  for span in spans.sorted() {
+    if edit kept.last() is some(last) and last.0 == span.0 and span.1 <= last.2 {
+      last.2 = max(last.2, span.2)
+    } else {
+      kept.push(span)
+    }
+  }
+
+  kept
+}
+
+fn spans_at(locations: [Location]) -> List<Span> {
+  locations.map(location => {
     start = location.range?.start else 0
     size = location.excerpt?.size else panic("each input is a text")
-    List.filled_by(size, i => (copy location.input, start + i))
+    (copy location.input, start, start + size)
   })
 }
 
-fn expect_same(item: Value, line: Line) {
-  expect item.text() == line.text()
+fn expect_same(item: Value, line: [Cell]) {
+  expect item.text() == text_of(line)
+  expect spans_at(item.locations()) == merged(spans_of(line))
 
-  var start = 0
-  for cell in line.cells {
-    end = start + cell.char.utf8_size()
-    found = item.locate_range("", start, end)
-    if line.cells.size > 1 or not line.has_empty_part {
-      expect bytes_of(found) == cell.typed_at and found.is_empty() == cell.typed_at.is_empty()
+  // Each place between characters, each character, and each pair, which may surround an empty part.
+  offsets = unicode.char_indices(item.text()).map(((at, _)) => Int(at)) + [item.text().size]
+  for from in 0..offsets.size {
+    for to in from..min(from + 3, offsets.size) {
+      found = item.locate_range("", offsets[from], offsets[to])
+      expect spans_at(found) == merged(spans_of(sliced(line, from, to)))
     }
-
-    start = end
   }
+}
 
-  wanted = line.cells.flat_map(cell => cell.typed_at).sorted()
-  found = bytes_of(item.locations())
-  expect wanted.all(byte => found.has(byte))
-  if not line.has_empty_part { expect found == wanted }
+fn expect_same_after_each(steps: [Step]) {
+  var list = traced.list([]), model = Model {}
+  for index, step in steps {
+    list = value_after(list, step, "input {index}")
+    model = model.after(step, "input {index}")
+    expect list.items().size == model.lines.size
+    expect spans_at(list.locations()) == merged(model.spans())
+    for at, line in model.lines { expect_same(list.items()[at], line) }
+  }
 }
 
 test "each character traces to where it was typed, after any steps" (
@@ -168,17 +248,17 @@ test "each character traces to where it was typed, after any steps" (
   second: Word,
   steps: Steps,
 ) {
-  var list = traced.list([]), lines = List<Line>()
-  for index, step in [Step.add_typed(first), :add_typed(second)] + steps {
-    list = value_after(list, step, "input {index}")
-    lines = model_after(lines, step, "input {index}")
-    for edit line in lines {
-      if line.cells.is_empty() { line.has_empty_part = true }
-    }
+  expect_same_after_each([Step.add_typed(first), :add_typed(second)] + steps)
+}
 
-    expect list.items().size == lines.size
-    for at, line in lines { expect_same(list.items()[at], line) }
-  }
+// Few generated series join an empty part and then reshape it, so these all start that way.
+test "an empty part keeps its place in a joined text, after any steps" (
+  first: Word,
+  second: Word,
+  steps: Steps,
+) {
+  parts: List<Word> = [[], first, [], second, []]
+  expect_same_after_each(parts.map(word => Step.add_typed(word)) + [:join([])] + steps)
 }
 
 test "a split of a join gives back each part's origin" (words: List<(Word, Bool)>) {
