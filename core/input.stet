@@ -16,6 +16,10 @@ pub type Input {
   nodes: List<Node>,
   pub readonly source: Source?,
 }
+  claim every node in 0..@nodes.size { is_nested(@nodes, node) }
+  claim every node in 0..@nodes.size {
+    not (@nodes[node].parent is some(link) and link.node >= node)
+  }
 
 // `end` is the number of the first value that comes after this one and isn't inside it.
 type Node { parent: Link?, end: Size, text: Text? }
@@ -40,14 +44,31 @@ pub fn Input.of_tree(name: Str, tree: json.Tree, take source: Source? = none) ->
 }
 
 fn add_nodes(edit nodes: List<Node>, tree: json.Tree, take parent: Link?) {
+  claim nodes.size > old nodes.size and nodes[old nodes.size].parent == old parent
+  claim every earlier in 0..old nodes.size { nodes[earlier] == (old nodes)[earlier] }
+  claim every added in old nodes.size..nodes.size { is_nested(nodes, added) }
+  claim nodes[old nodes.size].end == nodes.size
+
   node = nodes.size
   nodes.push(Node { parent, end: node + 1, text: tree.as_text() })
   if tree is :list(items) {
     for index, item in items {
+      invariant nodes.size > node and nodes[node].parent == old parent
+      invariant every earlier in 0..node { nodes[earlier] == (old nodes)[earlier] }
+      invariant every inner in node + 1..nodes.size {
+        is_nested(nodes, inner) and nodes[inner].parent is some(link) and node <= link.node < inner
+      }
+
       add_nodes(edit nodes, item, Link { node, step: :item(index) })
     }
   } else if tree is :object(fields) {
     for index, name in fields.names {
+      invariant nodes.size > node and nodes[node].parent == old parent
+      invariant every earlier in 0..node { nodes[earlier] == (old nodes)[earlier] }
+      invariant every inner in node + 1..nodes.size {
+        is_nested(nodes, inner) and nodes[inner].parent is some(link) and node <= link.node < inner
+      }
+
       add_nodes(edit nodes, fields.values[index], Link { node, step: :field(name) })
     }
   }
@@ -56,8 +77,12 @@ fn add_nodes(edit nodes: List<Node>, tree: json.Tree, take parent: Link?) {
 }
 
 pub fn Place.path(self) -> List<Step> {
+  claim result == @steps()
+
   var steps = List<Step>(), node = @node
   while @input.nodes[node].parent is some(link) {
+    invariant path_of(@input.nodes, node) + steps.reversed() == @steps()
+
     steps.push(link.step)
     node = link.node
   }
@@ -71,11 +96,49 @@ pub fn Place.text(self) -> Str? { try @input.nodes[@node].text }
 
 // Whether `other` is this value, or is somewhere inside it.
 pub fn Place.contains(self, other: Place) -> Bool {
+  claim if result { @input.digest == other.input.digest }
+  claim if result and @input == other.input { @steps().is_prefix_of(other.steps()) } by {
+    path_of_inner(@input.nodes, @node, other.node)
+  }
+
   @input.digest == other.input.digest and @node <= other.node < @input.nodes[@node].end
 }
 
 // Sorts by the input's name, and then in the order that the values are written.
 pub fn Place.sort_key(self) -> (Str, [u8], Size) { (@input.name[..], @input.digest[..], @node) }
+
+// The claims above are written in terms of these definitions, which are never compiled.
+
+// Whether each value that's numbered within this one has its parent there too.
+spec fn is_nested(nodes: [Node], node: Int) -> Bool {
+  0 <= node < nodes.size
+    and node < nodes[node].end <= nodes.size
+    and every inner in node + 1..nodes[node].end {
+      nodes[inner].parent is some(link) and node <= link.node < inner
+    }
+}
+
+spec fn path_of(nodes: [Node], node: Int) -> [Step] {
+  decreases node
+
+  if 0 <= node < nodes.size and nodes[node].parent is some(link) and link.node < node {
+    path_of(nodes, link.node) + [link.step]
+  } else {
+    []
+  }
+}
+
+proof fn path_of_inner(nodes: [Node], outer: Int, inner: Int) {
+  require is_nested(nodes, outer) and outer <= inner < nodes[outer].end
+  decreases inner
+
+  claim path_of(nodes, outer).is_prefix_of(path_of(nodes, inner))
+
+  if inner > outer and nodes[inner].parent is some(link) { path_of_inner(nodes, outer, link.node) }
+}
+
+// The path from the top of the input to this value.
+pub spec fn Place.steps(self) -> [Step] { path_of(@input.nodes, @node) }
 
 // Whether this value is a text that has a byte at an offset.
 pub spec fn Place.has_byte(self, at: Int, byte: u8) -> Bool {
