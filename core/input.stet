@@ -104,6 +104,10 @@ pub fn Place.contains(self, other: Place) -> Bool {
   @input.digest == other.input.digest and @node <= other.node < @input.nodes[@node].end
 }
 
+pub fn Place.is_same(self, other: Place) -> Bool {
+  @input.digest == other.input.digest and @node == other.node
+}
+
 // Sorts by the input's name, and then in the order that the values are written.
 pub fn Place.sort_key(self) -> (Str, [u8], Size) { (@input.name[..], @input.digest[..], @node) }
 

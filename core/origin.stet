@@ -50,10 +50,31 @@ pub fn Origin.location(self) -> Location {
 // Returns the fewest origins that cover the same input, in the input's order. Ranges that overlap
 // or touch become one, and a value is left out if a list or a record around it is there too.
 pub fn merged(take origins: List<Origin>) -> List<Origin> {
+  claim if (old origins).is_empty() { result.is_empty() }
+  claim if has_distinct_inputs(origin => (old origins).has(origin)) {
+    sums_up(result, origin => (old origins).has(origin))
+  }
+
   origins.sort_by(origin => (origin.place.sort_key(), origin.range?.start else 0))
 
+  spec sorted = origins
+  spec is_distinct = has_distinct_inputs(origin => (old origins).has(origin))
+  prove every origin in sorted { (old origins).has(origin) }
+  prove every origin in old origins { sorted.has(origin) }
+
   var kept = List<Origin>()
-  for origin in take origins {
+  for done, origin in take origins {
+    invariant kept.size <= done
+    invariant if is_distinct {
+      every i in 0..done {
+        any each in kept { each.covers(sorted[i]) }
+      }
+    }
+
+    invariant if is_distinct {
+      every each in kept { each.is_made_of(given => (old origins).has(given)) }
+    }
+
     if edit kept.last() is some(last) and last.absorb(origin) { continue }
     kept.push(origin)
   }
@@ -63,10 +84,14 @@ pub fn merged(take origins: List<Origin>) -> List<Origin> {
 
 // Grows to cover an origin that sorts after this one. Returns false if there's a gap between them.
 fn Origin.absorb(edit self, next: Origin) -> Bool {
-  if not @place.contains(next.place) { return false }
-  range = @range else return true
-  next_range = next.range else panic("a text holds no other value")
-  if next_range.start > range.end { return false }
+  claim @place == old @place and @covers(old self)
+  claim if result { @place.input.digest == next.place.input.digest } else { self == old self }
+  claim if result and @place.input == next.place.input { @covers(next) }
+
+  range = @range else return @place.contains(next.place)
+  if not @place.is_same(next.place) { return false }
+  next_range = next.range else panic("each origin in a text has a range")
+  if not range.start <= next_range.start <= range.end { return false }
   @range = Range { start: range.start, end: max(range.end, next_range.end) }
   true
 }
@@ -111,3 +136,56 @@ pub fn Collector.add_all(edit self, origins: Origins) {
 }
 
 pub fn Collector.finish(take self) -> Origins { Origins.of(merged(take @found)) }
+
+// The claims above are written in terms of these definitions, which are never compiled. In each,
+// `is_cited` says which origins are being traced.
+
+// Whether `other` is somewhere in this stretch, or if this has no range, in this value.
+pub spec fn Origin.covers(self, other: Origin) -> Bool {
+  @place.input == other.place.input and match @range {
+    none => @place.steps().is_prefix_of(other.place.steps())
+    some(range) => @place.node == other.place.node
+      and other.range is some(inner)
+      and range.start <= inner.start
+      and inner.end <= range.end
+  }
+}
+
+// Whether all of this is cited. It starts with a cited origin, and each of its bytes is in one.
+pub spec fn Origin.is_made_of(self, is_cited: fn(Origin) -> Bool) -> Bool {
+  range = @range else return is_cited(self)
+  (any first: Origin {
+    is_cited(first)
+      and first.place == @place
+      and first.range is some(part)
+      and part.start == range.start
+      and part.end <= range.end
+  })
+    and every at in range.start..range.end {
+      any origin: Origin {
+        is_cited(origin) and origin.place == @place and origin.has_byte(at)
+      }
+    }
+}
+
+pub spec fn Origin.has_byte(self, at: Int) -> Bool {
+  @range is some(range) and range.start <= at < range.end
+}
+
+// Whether a list covers every cited origin, and nothing else.
+pub spec fn sums_up(summary: [Origin], is_cited: fn(Origin) -> Bool) -> Bool {
+  (every origin: Origin {
+    not is_cited(origin) or any each in summary { each.covers(origin) }
+  }) and every each in summary { each.is_made_of(is_cited) }
+}
+
+// Inputs are told apart by their digests, so this is true unless SHA-256 has a collision.
+pub spec fn has_distinct_inputs(is_cited: fn(Origin) -> Bool) -> Bool {
+  every one: Origin {
+    every other: Origin {
+      if is_cited(one) and is_cited(other) and one.place.input.digest == other.place.input.digest {
+        one.place.input == other.place.input
+      }
+    }
+  }
+}
