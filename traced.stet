@@ -19,7 +19,7 @@ import json { Json }
 import ./core/input { Input, Place }
 import ./core/json_spans
 import ./core/marked { Marked }
-import ./core/origin { Collector, Origin, Origins }
+import ./core/origin { Collector, Origin, Origins, has_distinct_digests, sums_up }
 import ./core/path
 import ./core/source { Source }
 
@@ -170,4 +170,30 @@ pub spec fn Value.is_constant(self) -> Bool {
     :list(items) => every item in items { item.is_constant() }
     :record(fields) => every _, field in fields { field.is_constant() }
   }
+}
+
+// Whether this is an origin of this value, or of anything in it.
+spec fn Value.cites(self, origin: Origin) -> Bool {
+  @origins.cites(origin) or match @content {
+    :null | :bool(_) | :number(_) => false
+    :text(marked) => marked.cites(origin)
+    :list(items) => any item in items { item.cites(origin) }
+    :record(fields) => any _, field in fields { field.cites(origin) }
+  }
+}
+
+// Whether this value, or anything in it, has this list of origins.
+spec fn Value.carries(self, list: Origins) -> Bool {
+  @origins == list or match @content {
+    :null | :bool(_) | :number(_) => false
+    :text(marked) => marked.carries(list)
+    :list(items) => any item in items { item.carries(list) }
+    :record(fields) => any _, field in fields { field.carries(list) }
+  }
+}
+
+// Inputs and long lists of origins are told apart by their SHA-256 digests. This says that no two
+// in this value collide, which can't be proved of any hash.
+pub spec fn Value.has_distinct_digests(self) -> Bool {
+  has_distinct_digests(origin => @cites(origin), list => @carries(list))
 }

@@ -3,7 +3,7 @@
 import unicode
 
 import ./input { Place }
-import ./origin { Collector, Origin, Origins, Range }
+import ./origin { Collector, Origin, Origins, Range, has_distinct_digests, sums_up }
 
 // What no mark covers was supplied by the program.
 pub type Marked { pub readonly text: Text, marks: List<Mark> }
@@ -47,7 +47,28 @@ pub fn Marked.computed(text: Str, origins: Origins) -> Marked {
 }
 
 pub fn Marked.collect(self, edit collector: Collector) {
-  for mark in @marks {
+  claim every origin: Origin {
+    collector.cites(origin) == ((old collector).cites(origin) or @cites(origin))
+  }
+
+  claim every list: Origins {
+    collector.carries(list) == ((old collector).carries(list) or @carries(list))
+  }
+
+  claim if @is_constant() { collector.is_empty() == (old collector).is_empty() }
+
+  for done, mark in @marks {
+    invariant every origin: Origin {
+      collector.cites(origin)
+        == ((old collector).cites(origin) or any i in 0..done { @marks[i].cites(origin) })
+    }
+
+    invariant every list: Origins {
+      collector.carries(list)
+        == ((old collector).carries(list)
+          or any i in 0..done { @marks[i].source == :computed(list) })
+    }
+
     match mark.source {
       :copied(place, offset) => {
         range = Range { start: offset, end: offset + (mark.end - mark.start) }
@@ -59,6 +80,9 @@ pub fn Marked.collect(self, edit collector: Collector) {
 }
 
 pub fn Marked.origins(self) -> Origins {
+  claim if @is_constant() { result.is_empty() }
+  claim if @has_distinct_digests() { sums_up(result.list.value, origin => @cites(origin)) }
+
   // This shares the list, which matters when it's asked for each character of a computed text.
   if @marks is [only] and only.source is :computed(origins) { return origins }
 
@@ -284,4 +308,13 @@ spec fn Mark.cites(self, origin: Origin) -> Bool {
       and range.end == offset + @end - @start
     :computed(origins) => origins.list.has(origin)
   }
+}
+
+// Whether some of the text was computed from this list.
+pub spec fn Marked.carries(self, list: Origins) -> Bool {
+  any mark in @marks { mark.source == :computed(list) }
+}
+
+pub spec fn Marked.has_distinct_digests(self) -> Bool {
+  has_distinct_digests(origin => @cites(origin), list => @carries(list))
 }

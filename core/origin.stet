@@ -103,6 +103,8 @@ pub type Origins { pub readonly list: Frozen<List<Origin>>, digest: Frozen<[u8; 
 const longest_without_digest = 8
 
 pub fn Origins.of(take list: List<Origin>) -> Origins {
+  claim result.list.value == old list
+
   if list.size <= longest_without_digest { return Origins { list: Frozen.of(list), digest: none } }
 
   var hash = sha256.Sha256.new()
@@ -116,17 +118,45 @@ pub fn Origins.of(take list: List<Origin>) -> Origins {
 
 pub fn Origins.is_empty(self) -> Bool { @list.is_empty() }
 
-// Collects the origins of a value's parts.
-pub type Collector { found: List<Origin>, digests: Set<[u8; 32]> }
+// Collects the origins of a value's parts. Only proofs know all the lists that it was given.
+pub type Collector { found: List<Origin>, digests: Set<[u8; 32]>, lists: ProofOnly<List<Origins>> }
+  claim every given in @lists {
+    if given.digest is some(digest) { @digests.has(digest.value) } else { given.is_in(@found) }
+  }
 
-pub fn Collector.new() -> Collector { Collector { found: [], digests: Set() } }
+  claim every digest in @digests {
+    any given in @lists {
+      given.digest is some(own) and own.value == digest and given.is_in(@found)
+    }
+  }
+
+pub fn Collector.new() -> Collector {
+  Collector { found: [], digests: Set(), lists: proof_only([]) }
+}
 
 pub spec fn Collector.is_empty(self) -> Bool { @found.is_empty() }
 
-pub fn Collector.add(edit self, take origin: Origin) { @found.push(origin) }
+pub fn Collector.add(edit self, take origin: Origin) {
+  claim every other: Origin {
+    @cites(other) == ((old self).cites(other) or other == old origin)
+  }
+
+  claim every list: Origins { @carries(list) == (old self).carries(list) }
+
+  @found.push(origin)
+}
 
 // A long list is added only once, or n parts that share m origins would take n * m.
 pub fn Collector.add_all(edit self, origins: Origins) {
+  claim every origin: Origin {
+    @cites(origin) == ((old self).cites(origin) or origins.cites(origin))
+  }
+
+  claim every list: Origins {
+    @carries(list) == ((old self).carries(list) or list == origins)
+  }
+
+  @lists = proof_only(@lists + [origins])
   if origins.digest is some(digest) {
     if @digests.has(digest.value) { return }
     @digests.add(digest.value)
@@ -135,7 +165,21 @@ pub fn Collector.add_all(edit self, origins: Origins) {
   @found.extend(origins.list.value)
 }
 
-pub fn Collector.finish(take self) -> Origins { Origins.of(merged(take @found)) }
+pub fn Collector.finish(take self) -> Origins {
+  claim if (old self).is_empty() { result.is_empty() }
+  claim if has_distinct_digests(
+    origin => (old self).cites(origin),
+    list => (old self).carries(list),
+  ) {
+    sums_up(result.list.value, origin => (old self).cites(origin))
+  }
+
+  prove if has_distinct_digests(origin => @cites(origin), list => @carries(list)) {
+    every origin: Origin { @cites(origin) == @found.has(origin) }
+  }
+
+  Origins.of(merged(take @found))
+}
 
 // The claims above are written in terms of these definitions, which are never compiled. In each,
 // `is_cited` says which origins are being traced.
@@ -189,3 +233,33 @@ pub spec fn has_distinct_inputs(is_cited: fn(Origin) -> Bool) -> Bool {
     }
   }
 }
+
+// The same goes for the lists that `is_carried` names.
+pub spec fn has_distinct_digests(
+  is_cited: fn(Origin) -> Bool,
+  is_carried: fn(Origins) -> Bool,
+) -> Bool {
+  has_distinct_inputs(is_cited) and every one: Origins {
+    every other: Origins {
+      if is_carried(one)
+          and is_carried(other)
+          and one.digest is not none
+          and one.digest == other.digest {
+        one.list == other.list
+      }
+    }
+  }
+}
+
+pub spec fn Origins.cites(self, origin: Origin) -> Bool { @list.has(origin) }
+
+spec fn Origins.is_in(self, found: [Origin]) -> Bool {
+  every origin in @list.value { found.has(origin) }
+}
+
+// Whether it was given this origin, alone or in a list.
+pub spec fn Collector.cites(self, origin: Origin) -> Bool {
+  @found.has(origin) or any given in @lists { given.cites(origin) }
+}
+
+pub spec fn Collector.carries(self, list: Origins) -> Bool { @lists.has(list) }

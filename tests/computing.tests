@@ -95,3 +95,18 @@ test "values with long lists of origins are told apart by a name, a place or a r
   totals = [one, other, one].map(last => traced.computed(tree("[1, 2]"), [digits, last]))
   expect traced.list(totals).locations().size == 22
 }
+
+// The proofs assume that different lists have different digests, so they'd miss a part that's left
+// out of one.
+test "long lists of origins are told apart by either end of a range, or by how an input is spaced" {
+  digits = traced.list(List.filled_by(20, n => traced.input("digit {n}", json.from_int(n))))
+  (one, other) = each(
+    (form(`"ab"`).slice(0, 1), form(`"ab"`)),
+    (form(`"ab"`).slice(1, 2), form(`"ab"`)),
+    (traced.read_json("f", "1"), traced.read_json("f", " 1")),
+  )
+
+  totals = [one, other].map(last => traced.computed(tree("0"), [digits, last]))
+  expect traced.list(totals).locations() == traced.list([digits, one, other]).locations()
+  expect traced.list(totals).locations() != totals[0].locations()
+}

@@ -63,6 +63,9 @@ fn locations_of(origins: Origins) -> List<Location> {
 }
 
 fn Value.all_origins(self) -> Origins {
+  claim if @is_constant() { result.is_empty() }
+  claim if @has_distinct_digests() { sums_up(result.list.value, origin => @cites(origin)) }
+
   var collector = Collector.new()
   @collect(edit collector)
   collector.finish()
@@ -70,12 +73,34 @@ fn Value.all_origins(self) -> Origins {
 
 fn Value.collect(self, edit collector: Collector) {
   claim if @is_constant() { collector.is_empty() == (old collector).is_empty() }
+  claim every origin: Origin {
+    collector.cites(origin) == ((old collector).cites(origin) or @cites(origin))
+  }
+
+  claim every list: Origins {
+    collector.carries(list) == ((old collector).carries(list) or @carries(list))
+  }
 
   collector.add_all(@origins)
+  spec before = collector
   match @content {
     :null | :bool(_) | :number(_) => {}
     :text(marked) => marked.collect(edit collector)
     :list(items) => for item in items { item.collect(edit collector) }
-    :record(fields) => for _, field in fields { field.collect(edit collector) }
+    :record(fields) => for _, field in fields {
+      invariant every origin: Origin {
+        collector.cites(origin)
+          == (before.cites(origin)
+            or any name, done in fields { not _rest.has(name) and done.cites(origin) })
+      }
+
+      invariant every list: Origins {
+        collector.carries(list)
+          == (before.carries(list)
+            or any name, done in fields { not _rest.has(name) and done.carries(list) })
+      }
+
+      field.collect(edit collector)
+    }
   }
 }
