@@ -19,7 +19,7 @@ import json { Json }
 import ./core/input { Input, Place }
 import ./core/json_spans
 import ./core/marked { Marked }
-import ./core/origin { Collector, Origin, Origins, has_distinct_digests, sums_up }
+import ./core/origin { Collector, Origin, Origins, has_distinct_digests, reports, sums_up }
 import ./core/path
 import ./core/source { Source }
 

@@ -92,7 +92,11 @@ pub fn Place.path(self) -> List<Step> {
 }
 
 // Returns none unless the value is a text.
-pub fn Place.text(self) -> Str? { try @input.nodes[@node].text }
+pub fn Place.text(self) -> Str? {
+  claim if result is some(text) { @typed() == text.bytes } else { @typed() is none }
+
+  try @input.nodes[@node].text
+}
 
 // Whether `other` is this value, or is somewhere inside it.
 pub fn Place.contains(self, other: Place) -> Bool {
@@ -143,6 +147,15 @@ proof fn path_of_inner(nodes: [Node], outer: Int, inner: Int) {
 
 // The path from the top of the input to this value.
 pub spec fn Place.steps(self) -> [Step] { path_of(@input.nodes, @node) }
+
+// What was typed for this value, if it's a text.
+pub spec fn Place.typed(self) -> [u8]? {
+  if @node < @input.nodes.size and @input.nodes[@node].text is some(text) {
+    text.bytes
+  } else {
+    none
+  }
+}
 
 // Whether this value is a text that has a byte at an offset.
 pub spec fn Place.has_byte(self, at: Int, byte: u8) -> Bool {

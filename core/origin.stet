@@ -33,6 +33,8 @@ Location is Shown {
 }
 
 pub fn Origin.location(self) -> Location {
+  claim result.is_for(self)
+
   var location = Location { input: @place.input.name, path: @place.path() }
   if @range is some(range) {
     text = @place.text() else panic("an origin with a range is in a text")
@@ -117,6 +119,13 @@ pub fn Origins.of(take list: List<Origin>) -> Origins {
 }
 
 pub fn Origins.is_empty(self) -> Bool { @list.is_empty() }
+
+pub fn Origins.locations(self) -> List<Location> {
+  claim result.size == @list.size
+  claim every i, origin in @list.value { result[i].is_for(origin) }
+
+  @list.map(origin => origin.location())
+}
 
 // Collects the origins of a value's parts. Only proofs know all the lists that it was given.
 pub type Collector { found: List<Origin>, digests: Set<[u8; 32]>, lists: ProofOnly<List<Origins>> }
@@ -222,6 +231,67 @@ pub spec fn sums_up(summary: [Origin], is_cited: fn(Origin) -> Bool) -> Bool {
     not is_cited(origin) or any each in summary { each.covers(origin) }
   }) and every each in summary { each.is_made_of(is_cited) }
 }
+
+// The same for locations, in the terms that a caller sees.
+pub spec fn reports(locations: [Location], is_cited: fn(Origin) -> Bool) -> Bool {
+  reports_all(locations, is_cited) and reports_only(locations, is_cited)
+}
+
+pub spec fn reports_all(locations: [Location], is_cited: fn(Origin) -> Bool) -> Bool {
+  every origin: Origin {
+    not is_cited(origin) or any location in locations { location.covers(origin) }
+  }
+}
+
+pub spec fn reports_only(locations: [Location], is_cited: fn(Origin) -> Bool) -> Bool {
+  every location in locations { location.is_made_of(is_cited) }
+}
+
+// Whether the origin is in this range of a text, or if this has no range, at or below this path.
+spec fn Location.covers(self, origin: Origin) -> Bool {
+  @input == origin.place.input.name and match @range {
+    none => @path.is_prefix_of(origin.place.steps())
+    some(range) => @path == origin.place.steps()
+      and origin.range is some(inner)
+      and range.start <= inner.start
+      and inner.end <= range.end
+  }
+}
+
+// Whether this is a cited value, or a stretch that starts with a cited origin and has only cited
+// bytes.
+spec fn Location.is_made_of(self, is_cited: fn(Origin) -> Bool) -> Bool {
+  (any first: Origin { is_cited(first) and @starts_with(first) }) and every at in @start()..@end() {
+    any origin: Origin {
+      is_cited(origin) and @is_in(origin.place) and origin.has_byte(at)
+    }
+  }
+}
+
+spec fn Location.starts_with(self, origin: Origin) -> Bool {
+  @is_in(origin.place) and match origin.range {
+    none => @excerpt is none
+    some(range) => @excerpt is not none and @start() == range.start and range.end <= @end()
+  }
+}
+
+// Whether this is exactly the origin's value or stretch.
+spec fn Location.is_for(self, origin: Origin) -> Bool {
+  @starts_with(origin) and @end() == (origin.range?.end else 0)
+}
+
+// Whether this names a value by its input and its path, and any excerpt is what was typed there.
+spec fn Location.is_in(self, place: Place) -> Bool {
+  if @input != place.input.name or @path != place.steps() { return false }
+  excerpt = @excerpt else return @range is none
+  typed = place.typed() else return false
+  range = @range else return excerpt.bytes == typed
+  range.end <= typed.size and excerpt.bytes == typed[range.start..range.end]
+}
+
+// The bytes that are meant. There are none unless the value is a text.
+spec fn Location.start(self) -> Int { @range?.start else 0 }
+spec fn Location.end(self) -> Int { @range?.end else @excerpt?.size else 0 }
 
 // Inputs are told apart by their digests, so this is true unless SHA-256 has a collision.
 pub spec fn has_distinct_inputs(is_cited: fn(Origin) -> Bool) -> Bool {

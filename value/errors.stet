@@ -54,7 +54,10 @@ fn Value.lacks(self, step: Step) -> Error {
 // What's missing from a list or a record is missing from the original, and not from whatever was
 // moved into it.
 fn Value.gap_locations(self) -> List<Location> {
-  if @origins.is_empty() { @locations() } else { locations_of(@origins) }
+  claim if not @origins.is_empty() { reports(result, origin => @origins.cites(origin)) }
+  claim if @origins.is_empty() { @traces_to(result) }
+
+  if @origins.is_empty() { @locations() } else { @origins.locations() }
 }
 
 // This is called on the field that already has the name.

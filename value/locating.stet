@@ -14,9 +14,17 @@ pub fn Value.at(self, path: Str) -> read Value fails Error {
   from self
 
   claim if succeeds and @is_constant() { result.is_constant() }
+  claim succeeds == @leads_somewhere(path)
+  claim if succeeds { identical(some(result), @below(parse_path(path))) }
 
   var value: read Value = self
-  for step in parse_path(path) { value = value.child(step) else fail value.lacks(step) }
+  steps = parse_path(path)
+  for done, step in steps {
+    invariant identical(value.below(steps[done..]), @below(steps))
+
+    value = value.child(step) else fail value.lacks(step)
+  }
+
   value
 }
 
@@ -32,13 +40,22 @@ fn Value.child(self, step: Step) -> read Value? {
 // Returns the input locations that are responsible for the value at a path, sorted by the input's
 // name and then in its own order. There are none for a constant.
 pub fn Value.locate(self, path: Str) -> List<Location> fails Error {
-  claim if succeeds and @is_constant() { result.is_empty() }
+  claim succeeds == @leads_somewhere(path)
+  claim if succeeds {
+    result == @at(path).locations() and @at(path).traces_to(result)
+  }
+
+  claim if succeeds and (@is_constant() or @at(path).is_constant()) { result.is_empty() }
 
   @at(path).locations()
 }
 
 // The same, for the bytes from `start` up to `end` of the text at a path.
 pub fn Value.locate_range(self, path: Str, start: Int, end: Int) -> List<Location> fails Error {
+  claim succeeds == (@at(path) returns text and text.slice(start, end) returns _)
+  claim if succeeds { result == @at(path).slice(start, end).locations() }
+  claim if succeeds { @at(path).slice(start, end).traces_to(result) }
+
   @at(path).slice(start, end).locations()
 }
 
@@ -54,12 +71,9 @@ pub fn Value.locate_nearest(self, path: Str) -> List<Location> fails Error {
 // Returns the input locations that are responsible for this value and everything in it.
 pub fn Value.locations(self) -> List<Location> {
   claim if @is_constant() { result.is_empty() }
+  claim @traces_to(result)
 
-  locations_of(@all_origins())
-}
-
-fn locations_of(origins: Origins) -> List<Location> {
-  origins.list.map(origin => origin.location())
+  @all_origins().locations()
 }
 
 fn Value.all_origins(self) -> Origins {
@@ -103,4 +117,29 @@ fn Value.collect(self, edit collector: Collector) {
       field.collect(edit collector)
     }
   }
+}
+
+// The claims above are written in terms of these definitions, which are never compiled.
+
+// Whether the locations report every origin of this value and of all that's in it, and no other.
+// It says nothing if two of the value's digests collide.
+pub spec fn Value.traces_to(self, locations: [Location]) -> Bool {
+  not @has_distinct_digests() or reports(locations, origin => @cites(origin))
+}
+
+// The value that some steps lead to.
+pub spec fn Value.below(self, steps: [Step]) -> Value? {
+  decreases steps.size
+
+  step = steps.first() else return self
+  inner = match step {
+    :field(name) => if @content is :record(fields) { fields.get(name) } else { none }
+    :item(index) => if @content is :list(items) { items.get(index) } else { none }
+  }
+
+  (try inner).below(steps[1..])
+}
+
+pub spec fn Value.leads_somewhere(self, written: Str) -> Bool {
+  path.parse(written) is some(steps) and @below(steps) is not none
 }

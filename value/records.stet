@@ -63,6 +63,13 @@ pub fn Value.has(self, name: Str) -> Bool { @content is :record(fields) and fiel
 pub fn Value.field(self, name: Str) -> read Value fails Error {
   from self
 
+  claim succeeds == @has(name)
+
+  // A missing field is blamed on the record that was typed.
+  claim if fails Error { locations, .. } and @kind() == :record and not @origins.is_empty() {
+    reports(locations, origin => @origins.cites(origin))
+  }
+
   @fields().get(name) else fail @lacks(:field(name))
 }
 
