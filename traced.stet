@@ -33,6 +33,7 @@ pub type Step = path.Step
 // The origins are the value's own, and don't cover its items or fields, which each have theirs. A
 // text keeps its origins in its marks instead.
 pub type Value { content: Content, origins: Origins }
+  claim if @content is :text(_) { @origins.is_empty() }
 
 type Content =
   | null
@@ -93,6 +94,7 @@ pub fn constant_text(text: Str) -> Value {
 // Returns a value in which every part traces to all of the origins.
 fn due_to(tree: json.Tree, origins: Origins) -> Value {
   claim if origins.is_empty() { result.is_constant() }
+  claim every origin: Origin { result.cites(origin) == origins.cites(origin) }
 
   content: Content = match tree {
     :null => :null
@@ -196,4 +198,9 @@ spec fn Value.carries(self, list: Origins) -> Bool {
 // in this value collide, which can't be proved of any hash.
 pub spec fn Value.has_distinct_digests(self) -> Bool {
   has_distinct_digests(origin => @cites(origin), list => @carries(list))
+}
+
+// Whether this traces to all that `whole` does, and to nothing else.
+pub spec fn Value.stands_for(self, whole: Value) -> Bool {
+  not whole.has_distinct_digests() or sums_up(kept => @cites(kept), origin => whole.cites(origin))
 }

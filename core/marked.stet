@@ -41,6 +41,7 @@ pub fn Marked.of_input(place: Place) -> Marked {
 
 pub fn Marked.computed(text: Str, origins: Origins) -> Marked {
   claim result.text == text and result.is_constant() == origins.is_empty()
+  claim every origin: Origin { result.cites(origin) == origins.cites(origin) }
 
   if origins.is_empty() { return Marked.supplied(text) }
   Marked { text, marks: [Mark { start: 0, end: text.size, source: :computed(origins) }] }
@@ -81,7 +82,9 @@ pub fn Marked.collect(self, edit collector: Collector) {
 
 pub fn Marked.origins(self) -> Origins {
   claim if @is_constant() { result.is_empty() }
-  claim if @has_distinct_digests() { sums_up(result.list.value, origin => @cites(origin)) }
+  claim if @has_distinct_digests() {
+    sums_up(kept => result.cites(kept), origin => @cites(origin))
+  }
 
   // This shares the list, which matters when it's asked for each character of a computed text.
   if @marks is [only] and only.source is :computed(origins) { return origins }
@@ -209,7 +212,11 @@ pub fn Marked.map_chars(self, change: fn(Char) -> Char) -> Marked {
 }
 
 // Returns an empty text that traces to all of this one, for when nothing is left of it.
-pub fn Marked.emptied(self) -> Marked { Marked.computed("", @origins()) }
+pub fn Marked.emptied(self) -> Marked {
+  claim result.text.is_empty() and result.stands_for(self)
+
+  Marked.computed("", @origins())
+}
 
 // A piece has no neighbor that could claim an empty part at its edge, so it keeps those.
 fn Marked.piece(self, start: Size, end: Size) -> Marked {
@@ -317,4 +324,11 @@ pub spec fn Marked.carries(self, list: Origins) -> Bool {
 
 pub spec fn Marked.has_distinct_digests(self) -> Bool {
   has_distinct_digests(origin => @cites(origin), list => @carries(list))
+}
+
+// Whether this traces to all that `whole` does, and to nothing else.
+pub spec fn Marked.stands_for(self, whole: Marked) -> Bool {
+  (not whole.is_constant() or @is_constant())
+    and (not whole.has_distinct_digests()
+      or sums_up(kept => @cites(kept), origin => whole.cites(origin)))
 }

@@ -54,7 +54,7 @@ pub fn Origin.location(self) -> Location {
 pub fn merged(take origins: List<Origin>) -> List<Origin> {
   claim if (old origins).is_empty() { result.is_empty() }
   claim if has_distinct_inputs(origin => (old origins).has(origin)) {
-    sums_up(result, origin => (old origins).has(origin))
+    sums_up(kept => result.has(kept), origin => (old origins).has(origin))
   }
 
   origins.sort_by(origin => (origin.place.sort_key(), origin.range?.start else 0))
@@ -180,7 +180,7 @@ pub fn Collector.finish(take self) -> Origins {
     origin => (old self).cites(origin),
     list => (old self).carries(list),
   ) {
-    sums_up(result.list.value, origin => (old self).cites(origin))
+    sums_up(kept => result.cites(kept), origin => (old self).cites(origin))
   }
 
   prove if has_distinct_digests(origin => @cites(origin), list => @carries(list)) {
@@ -225,11 +225,11 @@ pub spec fn Origin.has_byte(self, at: Int) -> Bool {
   @range is some(range) and range.start <= at < range.end
 }
 
-// Whether a list covers every cited origin, and nothing else.
-pub spec fn sums_up(summary: [Origin], is_cited: fn(Origin) -> Bool) -> Bool {
+// Whether the origins that are kept cover every cited origin, and nothing else.
+pub spec fn sums_up(is_kept: fn(Origin) -> Bool, is_cited: fn(Origin) -> Bool) -> Bool {
   (every origin: Origin {
-    not is_cited(origin) or any each in summary { each.covers(origin) }
-  }) and every each in summary { each.is_made_of(is_cited) }
+    not is_cited(origin) or any kept: Origin { is_kept(kept) and kept.covers(origin) }
+  }) and every kept: Origin { not is_kept(kept) or kept.is_made_of(is_cited) }
 }
 
 // The same for locations, in the terms that a caller sees.

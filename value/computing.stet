@@ -16,6 +16,8 @@ pub fn Value.map_chars(self, change: fn(Char) -> Char) -> Value fails Error {
 // Reads a text as a number: a JSON one, or an Int with a plus sign or leading zeros. A number is
 // left as it is.
 pub fn Value.to_number(self) -> Value fails Error {
+  claim if succeeds { identical(result, self) or result.stands_for(self) }
+
   if @content is :number(_) { return self }
   text = @text()
   number = json.Number.of(text)
@@ -27,8 +29,30 @@ pub fn Value.to_number(self) -> Value fails Error {
 
 // Returns what your own code worked out from some values. There's no telling which part is due to
 // which, so every part of the result traces to all of them.
-pub fn computed(result: json.Tree, sources: [Value]) -> Value {
+pub fn computed(tree: json.Tree, sources: [Value]) -> Value {
+  claim result.stands_for(list(sources))
+
   var collector = Collector.new()
-  for source in sources { source.collect(edit collector) }
-  due_to(result, collector.finish())
+  for done, source in sources {
+    invariant every origin: Origin {
+      collector.cites(origin) == any i in 0..done { sources[i].cites(origin) }
+    }
+
+    invariant every carried: Origins {
+      collector.carries(carried) == any i in 0..done { sources[i].carries(carried) }
+    }
+
+    source.collect(edit collector)
+  }
+
+  spec all = list(sources)
+  prove every origin: Origin { collector.cites(origin) == all.cites(origin) }
+  prove every carried: Origins { not collector.carries(carried) or all.carries(carried) }
+
+  origins = collector.finish()
+  prove if all.has_distinct_digests() {
+    sums_up(kept => origins.cites(kept), origin => all.cites(origin))
+  }
+
+  due_to(tree, origins)
 }

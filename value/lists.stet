@@ -44,14 +44,18 @@ pub fn Value.filter<E>(take self, keep: fn(Value) -> Bool fails E) -> Value fail
   }
 
   claim if succeeds and not result.items().is_empty() { result.origins == old @origins }
+  claim if succeeds and result.items().is_empty() { result.stands_for(old self) }
 
   var kept = List<Value>(), dropped = List<Value>()
-  for item in take @take_items() {
+  for done, item in take @take_items() {
+    invariant if kept.is_empty() { identical(dropped, (old self).items()[..done]) }
+
     if keep(item) { kept.push(item) } else { dropped.push(item) }
   }
 
   if not kept.is_empty() { return Value { content: :list(kept), origins: @origins } }
   @content = :list(dropped)
+  prove identical(self, old self)
   Value { content: :list([]), origins: @all_origins() }
 }
 
@@ -78,13 +82,53 @@ pub fn Value.reverse(take self) -> Value fails Error {
 
 // Turns a list of lists into one list of all their items, which traces to each of those lists.
 pub fn Value.flatten(take self) -> Value fails Error {
+  claim succeeds == (old @content is :list(lists) and lists.all(inner => inner.kind() == :list))
+  claim if succeeds {
+    identical(
+      result.items(),
+      (old self).items().flat_map(inner => if inner.content is :list(items) { items } else { [] }),
+    )
+  }
+
+  claim if succeeds and (old self).has_distinct_digests() {
+    sums_up(kept => result.origins.cites(kept), origin => (old self).cites_as_lists(origin))
+  }
+
   var items = List<Value>(), collector = Collector.new()
   collector.add_all(@origins)
-  for inner in take @take_items() {
+  for done, inner in take @take_items() {
+    spec lists = (old self).items()
+
+    invariant lists[..done].all(each => each.kind() == :list)
+    invariant identical(items, lists[..done].flat_map(each => if each.content is :list(moved) {
+      moved
+    } else {
+      []
+    }))
+
+    invariant every origin: Origin {
+      collector.cites(origin)
+        == (old @origins.cites(origin) or any i in 0..done { lists[i].origins.cites(origin) })
+    }
+
+    invariant every list: Origins { not collector.carries(list) or (old self).carries(list) }
+
     var emptied = inner
     items.append(emptied.take_items())
     collector.add_all(emptied.origins)
   }
 
+  prove every origin: Origin { collector.cites(origin) == (old self).cites_as_lists(origin) }
+  prove every origin: Origin { not collector.cites(origin) or (old self).cites(origin) }
+  prove if (old self).has_distinct_digests() {
+    has_distinct_digests(origin => collector.cites(origin), list => collector.carries(list))
+  }
+
   Value { content: :list(items), origins: collector.finish() }
+}
+
+// Whether this is an origin of a list of lists, or of one of those, and not just of what's in them.
+spec fn Value.cites_as_lists(self, origin: Origin) -> Bool {
+  @origins.cites(origin)
+    or (@content is :list(lists) and any inner in lists { inner.origins.cites(origin) })
 }

@@ -78,7 +78,9 @@ pub fn Value.locations(self) -> List<Location> {
 
 fn Value.all_origins(self) -> Origins {
   claim if @is_constant() { result.is_empty() }
-  claim if @has_distinct_digests() { sums_up(result.list.value, origin => @cites(origin)) }
+  claim if @has_distinct_digests() {
+    sums_up(kept => result.cites(kept), origin => @cites(origin))
+  }
 
   var collector = Collector.new()
   @collect(edit collector)

@@ -36,6 +36,10 @@ pub fn Value.split(self, separator: Str, max_parts: PartCount = Int.max_value())
       }
   }
 
+  claim if succeeds and @has_distinct_digests() {
+    sums_up(kept => result.origins.cites(kept), origin => @cites(origin))
+  }
+
   var pieces = List<Value>()
   for piece in take @marked().split(separator, max_parts) { pieces.push(Value.of_text(piece)) }
   Value { content: :list(pieces), origins: @all_origins() }
@@ -49,6 +53,17 @@ pub fn Value.join(self, separator: Str) -> Value fails Error {
     result.marked() == marked.joined(@items().map(item => item.spelled()), separator)
   }
 
+  claim if succeeds {
+    every origin: Origin {
+      result.cites(origin)
+        == if @items().is_empty() {
+          @cites(origin)
+        } else {
+          any item in @items() { item.cites(origin) }
+        }
+    }
+  }
+
   items = @items()
   if items.is_empty() { return Value.of_text(Marked.computed("", @origins)) }
   Value.of_text(marked.joined(items.map(item => item.spelled()), separator))
@@ -56,6 +71,9 @@ pub fn Value.join(self, separator: Str) -> Value fails Error {
 
 fn Value.spelled(self) -> Marked fails Error {
   claim if @content is :text(marked) { succeeds and result == marked }
+  claim if succeeds {
+    every origin: Origin { result.cites(origin) == @cites(origin) }
+  }
 
   match @content {
     :text(marked) => marked
