@@ -157,17 +157,66 @@ pub fn Marked.split(self, separator: Str, max_parts: Int) -> List<Marked> {
   claim offset_of(result, result.size, separator) == @text.size + separator.size
   claim 1 <= result.size <= max(max_parts, 1)
 
-  var pieces = List<Marked>(), start = 0
-  while pieces.size + 1 < max_parts and @find(separator, start) is some(end) {
-    invariant start == offset_of(pieces, pieces.size, separator) and 0 <= start <= @text.size
-    invariant every i, piece in pieces { @has_stretch(offset_of(pieces, i, separator), piece) }
+  var pieces = List<Marked>()
+  ranges = @between(separator, max_parts)
+  for done, range in ranges {
+    invariant pieces.size == done
+    invariant offset_of(pieces, done, separator)
+      == if done == 0 { 0 } else { ranges[done - 1].end + separator.size }
+    invariant every i, piece in pieces {
+      offset_of(pieces, i, separator) == ranges[i].start and @has_stretch(ranges[i].start, piece)
+    }
 
-    pieces.push(@piece(start, end))
+    pieces.push(@piece(range.start, range.end))
+  }
+
+  pieces
+}
+
+// Returns the stretches between the separators, until there are `max_parts`.
+pub fn Marked.between(self, separator: Str, max_parts: Int = Int.max_value()) -> List<Range> {
+  claim 1 <= result.size <= max(max_parts, 1)
+  claim result[0].start == 0 and result[result.size - 1].end == @text.size
+  claim every range in result { range.end <= @text.size }
+  claim every i in 1..result.size {
+    result[i].start == result[i - 1].end + separator.size
+      and appears_at(@text.bytes, separator.bytes, result[i - 1].end)
+  }
+
+  // No separator is passed over, except in the last stretch when no more are allowed.
+  claim if separator.is_empty() {
+    result.size == 1
+  } else {
+    every i, range in result {
+      i + 1 >= max_parts
+        or every at in range.start..range.end { not appears_at(@text.bytes, separator.bytes, at) }
+    }
+  }
+
+  var ranges = List<Range>(), start = 0
+  while ranges.size + 1 < max_parts and @find(separator, start) is some(end) {
+    invariant 0 <= start <= @text.size and ranges.size < max(max_parts, 1)
+    invariant if ranges.last() is some(last) {
+      ranges[0].start == 0 and start == last.end + separator.size and not separator.is_empty()
+    } else {
+      start == 0
+    }
+
+    invariant every range in ranges {
+      range.end <= @text.size and appears_at(@text.bytes, separator.bytes, range.end)
+    }
+
+    invariant every i in 1..ranges.size { ranges[i].start == ranges[i - 1].end + separator.size }
+    invariant every range in ranges {
+      every at in range.start..range.end { not appears_at(@text.bytes, separator.bytes, at) }
+    }
+
+    ranges.push(Range { start, end })
     start = end + separator.size
   }
 
-  pieces.push(@piece(start, @text.size))
-  pieces
+  ranges.push(Range { start, end: @text.size })
+  ranges
 }
 
 // Returns where `part` next occurs, at or after `start`.
@@ -185,14 +234,8 @@ pub fn Marked.trimmed(self) -> Marked {
 
 // The replacement is supplied by the program.
 pub fn Marked.replaced(self, part: Str, replacement: Str) -> Marked {
-  var changed = Marked.supplied(""), start = 0
-  while @find(part, start) is some(end) {
-    changed.append(@cut(start, end, :empty_marks))
-    changed.append(Marked.supplied(replacement))
-    start = end + part.size
-  }
-
-  changed.append(@cut(start, @text.size, :empty_marks))
+  changed =
+    joined(@between(part).map(range => @cut(range.start, range.end, :empty_marks)), replacement)
   if changed.text.is_empty() { @emptied() } else { changed }
 }
 
