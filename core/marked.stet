@@ -11,6 +11,9 @@ pub type Marked { pub readonly text: Text, marks: List<Mark> }
   claim every i in 0..@marks.size {
     every j in 0..i { @marks[j].end <= @marks[i].start }
   }
+  claim every mark in @marks {
+    @text.is_boundary(mark.start) and @text.is_boundary(mark.end)
+  }
 
   // A stretch that's said to be copied from the input really is what was typed there.
   claim every mark in @marks { mark.is_truthful(@text.bytes) }
@@ -143,6 +146,9 @@ fn Mark.shifted(self, shift: Size) -> Mark {
 pub fn Marked.slice(self, start: Int, end: Int) -> Marked? {
   claim (result is none) == (@text.slice(start, end) is none)
   claim if result is some(part) { part.text.size == end - start and @has_stretch(start, part) }
+  claim if result is some(part) {
+    every origin: Origin { part.cites(origin) == @range_cites(start, end, origin) }
+  }
 
   if @text.slice(start, end) is none { return none }
 
@@ -155,6 +161,11 @@ pub fn Marked.slice(self, start: Int, end: Int) -> Marked? {
 pub fn Marked.split(self, separator: Str, max_parts: Int) -> List<Marked> {
   claim every i, piece in result { @has_stretch(offset_of(result, i, separator), piece) }
   claim offset_of(result, result.size, separator) == @text.size + separator.size
+  claim result.size == @between(separator, max_parts).size
+  claim every i, range in @between(separator, max_parts) {
+    result[i].text.size == range.end - range.start and @has_piece(range.start, result[i])
+  }
+
   claim 1 <= result.size <= max(max_parts, 1)
 
   var pieces = List<Marked>()
@@ -164,7 +175,9 @@ pub fn Marked.split(self, separator: Str, max_parts: Int) -> List<Marked> {
     invariant offset_of(pieces, done, separator)
       == if done == 0 { 0 } else { ranges[done - 1].end + separator.size }
     invariant every i, piece in pieces {
-      offset_of(pieces, i, separator) == ranges[i].start and @has_stretch(ranges[i].start, piece)
+      offset_of(pieces, i, separator) == ranges[i].start
+        and piece.text.size == ranges[i].end - ranges[i].start
+        and @has_piece(ranges[i].start, piece)
     }
 
     pieces.push(@piece(range.start, range.end))
@@ -226,6 +239,13 @@ fn Marked.find(self, part: Str, start: Size) -> Size? {
 }
 
 pub fn Marked.trimmed(self) -> Marked {
+  claim result.text.size == unicode.trim(@text).size
+  claim if result.text.is_empty() {
+    result.stands_for(self)
+  } else {
+    any start in 0..@text.size { @has_piece(start, result) }
+  }
+
   trimmed = unicode.trim(@text)
   if trimmed.is_empty() { return @emptied() }
   (leading, _) = unicode.split_prefix_where(@text, c => c.is_space())
@@ -234,6 +254,15 @@ pub fn Marked.trimmed(self) -> Marked {
 
 // The replacement is supplied by the program.
 pub fn Marked.replaced(self, part: Str, replacement: Str) -> Marked {
+  claim if result.text.is_empty() {
+    result.stands_for(self)
+  } else {
+    every origin: Origin {
+      result.cites(origin)
+        == any range in @between(part) { @stretch_cites(range.start, range.end, origin) }
+    }
+  }
+
   changed =
     joined(@between(part).map(range => @cut(range.start, range.end, :empty_marks)), replacement)
   if changed.text.is_empty() { @emptied() } else { changed }
@@ -241,8 +270,18 @@ pub fn Marked.replaced(self, part: Str, replacement: Str) -> Marked {
 
 // A character that changes may change its size too, so it gets a mark of its own.
 pub fn Marked.map_chars(self, change: fn(Char) -> Char) -> Marked {
+  claim every origin: Origin {
+    not @has_empty_part(0, @text.size, origin) or result.cites(origin)
+  }
+
+  claim if @is_constant() { result.is_constant() }
+
   var changed = Marked.supplied(""), start = 0
   for (at, before) in unicode.char_indices(@text) {
+    invariant every origin: Origin {
+      not @has_empty_part(0, start - 1, origin) or changed.cites(origin)
+    }
+
     after = change(before)
     if after == before { continue }
     changed.append(@cut(start, at, :empty_marks))
@@ -263,6 +302,8 @@ pub fn Marked.emptied(self) -> Marked {
 
 // A piece has no neighbor that could claim an empty part at its edge, so it keeps those.
 fn Marked.piece(self, start: Size, end: Size) -> Marked {
+  claim result.text.size == end - start and @has_piece(start, result)
+
   @cut(start, end, if start == end { :all_marks } else { :empty_marks })
 }
 
@@ -271,6 +312,13 @@ fn Marked.cut(self, start: Size, end: Size, edges: Edges) -> Marked {
 
   claim result.text.size == end - start and @has_stretch(start, result)
   claim if @is_constant() { result.is_constant() }
+  claim every origin: Origin {
+    result.cites(origin) == match edges {
+      :nothing => @bytes_cite(start, end, origin) or @has_empty_part(start + 1, end - 1, origin)
+      :empty_marks => @stretch_cites(start, end, origin)
+      :all_marks => @touches(start, end, origin)
+    }
+  }
 
   first = @marks.partition_point(mark => mark.end < start)
   after = @marks.partition_point(mark => mark.start <= end)
@@ -350,14 +398,66 @@ pub spec fn Marked.cites(self, origin: Origin) -> Bool {
   any mark in @marks { mark.cites(origin) }
 }
 
-spec fn Mark.cites(self, origin: Origin) -> Bool {
+spec fn Mark.cites(self, origin: Origin) -> Bool { @cites_within(@start, @end, origin) }
+
+// The same, for the part of a mark that's from `start` up to `end` in its text.
+spec fn Mark.cites_within(self, start: Int, end: Int, origin: Origin) -> Bool {
   match @source {
     :copied(place, offset) => origin.place == place
       and origin.range is some(range)
-      and range.start == offset
-      and range.end == offset + @end - @start
+      and range.start == offset + max(start - @start, 0)
+      and range.end == offset + min(end, @end) - @start
     :computed(origins) => origins.list.has(origin)
   }
+}
+
+// Whether this is where some of the bytes from `start` up to `end` came from.
+pub spec fn Marked.bytes_cite(self, start: Int, end: Int, origin: Origin) -> Bool {
+  start < end and any mark in @marks {
+    mark.start < mark.end
+      and mark.start < end
+      and start < mark.end
+      and mark.cites_within(start, end, origin)
+  }
+}
+
+// Whether an empty part with this origin is at `first`, at `last` or between them.
+pub spec fn Marked.has_empty_part(self, first: Int, last: Int, origin: Origin) -> Bool {
+  any mark in @marks {
+    mark.start == mark.end and first <= mark.start <= last and mark.cites(origin)
+  }
+}
+
+// Whether this is an origin of a stretch's bytes, or of an empty part in it or at either edge.
+pub spec fn Marked.stretch_cites(self, start: Int, end: Int, origin: Origin) -> Bool {
+  @bytes_cite(start, end, origin) or @has_empty_part(start, end, origin)
+}
+
+// This also counts the edge of what's next to the stretch.
+pub spec fn Marked.touches(self, start: Int, end: Int, origin: Origin) -> Bool {
+  any mark in @marks {
+    mark.start <= end and start <= mark.end and mark.cites_within(start, end, origin)
+  }
+}
+
+// Whether `piece` is at this offset, and traces to just that stretch, or if it's empty, that place.
+pub spec fn Marked.has_piece(self, start: Int, piece: Marked) -> Bool {
+  end = start + piece.text.size
+  @has_stretch(start, piece) and every origin: Origin {
+    piece.cites(origin)
+      == if start == end {
+        @touches(start, end, origin)
+      } else {
+        @stretch_cites(start, end, origin)
+      }
+  }
+}
+
+// Whether an error about a range is blamed on this origin.
+pub spec fn Marked.range_cites(self, start: Int, end: Int, origin: Origin) -> Bool {
+  if start == end { return @touches(start, end, origin) }
+  if end - start == @text.size { return @cites(origin) }
+  @bytes_cite(start, end, origin) or @has_empty_part(start + 1, end - 1, origin)
 }
 
 // Whether some of the text was computed from this list.

@@ -5,11 +5,22 @@ part of traced
 // Replaces each occurrence of `part` in a text, as Str.replace does. The replacement is a constant,
 // and the rest keeps its origins. If nothing is left, the empty text traces to all that was there.
 pub fn Value.replace(self, part: Str, replacement: Str) -> Value fails Error {
+  claim succeeds == (@kind() == :text)
+  claim if succeeds { result.marked() == @marked().replaced(part, replacement) }
+
   Value.of_text(@marked().replaced(part, replacement))
 }
 
 // Changes each character of a text, as with unicode.lower_char. Each traces to the one that it was.
 pub fn Value.map_chars(self, change: fn(Char) -> Char) -> Value fails Error {
+  claim succeeds == (@kind() == :text)
+  claim if succeeds and @is_constant() { result.is_constant() }
+  claim if succeeds {
+    every origin: Origin {
+      not @marked().has_empty_part(0, @text().size, origin) or result.cites(origin)
+    }
+  }
+
   Value.of_text(@marked().map_chars(change))
 }
 

@@ -12,6 +12,12 @@ pub fn Value.slice(self, start: Int, end: Int) -> Value fails Error {
     result.text().size == end - start and @marked().has_stretch(start, result.marked())
   }
 
+  claim if succeeds {
+    every origin: Origin {
+      result.cites(origin) == @marked().range_cites(start, end, origin)
+    }
+  }
+
   stretch = @marked().slice(start, end)
     else fail Error { problem: :bad_range(start, end), locations: @locations() }
 
@@ -19,7 +25,12 @@ pub fn Value.slice(self, start: Int, end: Int) -> Value fails Error {
 }
 
 // Removes the whitespace around a text. If that's all there was, the result traces to all of it.
-pub fn Value.trim(self) -> Value fails Error { Value.of_text(@marked().trimmed()) }
+pub fn Value.trim(self) -> Value fails Error {
+  claim succeeds == (@kind() == :text)
+  claim if succeeds { result.marked() == @marked().trimmed() }
+
+  Value.of_text(@marked().trimmed())
+}
 
 // Splits a text into a list, which traces to the whole text. Each piece traces to its own stretch,
 // and an empty one to the place where it is. If there would be more than `max_parts`, the last
