@@ -105,6 +105,14 @@ pub fn Marked.append(edit self, other: Marked) {
     @cites(origin) == ((old self).cites(origin) or other.cites(origin))
   }
 
+  claim every start in 0..=old @text.size {
+    every end in start..=old @text.size {
+      not (old self).is_unmarked(start, end) or @is_unmarked(start, end)
+    }
+  }
+
+  claim if other.is_constant() { @is_unmarked(old @text.size, @text.size) }
+
   shift = @text.size
   @text.add(other.text)
   @marks.append(other.marks.map(mark => mark.shifted(shift)))
@@ -116,6 +124,9 @@ pub fn joined(parts: [Marked], separator: Str) -> Marked {
   claim every i in 1..parts.size {
     result.supplies(offset_of(parts, i, separator) - separator.size, separator)
   }
+
+  claim parts.is_empty()
+    or result.text.size == offset_of(parts, parts.size, separator) - separator.size
 
   // No part is forgotten, even if it's empty, and nothing else is blamed.
   claim every origin: Origin {
@@ -148,6 +159,10 @@ pub fn Marked.slice(self, start: Int, end: Int) -> Marked? {
   claim if result is some(part) { part.text.size == end - start and @has_stretch(start, part) }
   claim if result is some(part) {
     every origin: Origin { part.cites(origin) == @range_cites(start, end, origin) }
+  }
+
+  claim if result is some(part) and 0 < end - start < @text.size and @is_unmarked(start, end) {
+    part.is_constant()
   }
 
   if @text.slice(start, end) is none { return none }
@@ -263,8 +278,28 @@ pub fn Marked.replaced(self, part: Str, replacement: Str) -> Marked {
     }
   }
 
-  changed =
-    joined(@between(part).map(range => @cut(range.start, range.end, :empty_marks)), replacement)
+  spec ranges = @between(part)
+  claim result.text.size == @text.size + (ranges.size - 1) * (replacement.size - part.size)
+  claim if not result.text.is_empty() {
+    every i in 0..ranges.size - 1 {
+      result.supplies(ranges[i].end + i * (replacement.size - part.size), replacement)
+    }
+  }
+
+  claim if not result.text.is_empty() {
+    every i, range in ranges {
+      every at in range.start..range.end {
+        result.blame(at + i * (replacement.size - part.size)) == @blame(at)
+      }
+    }
+  }
+
+  kept = @between(part).map(range => @cut(range.start, range.end, :empty_marks))
+  prove every i in 0..kept.size {
+    offset_of(kept, i, replacement) == ranges[i].start + i * (replacement.size - part.size)
+  }
+
+  changed = joined(kept, replacement)
   if changed.text.is_empty() { @emptied() } else { changed }
 }
 
@@ -319,6 +354,8 @@ fn Marked.cut(self, start: Size, end: Size, edges: Edges) -> Marked {
       :all_marks => @touches(start, end, origin)
     }
   }
+
+  claim if edges == :nothing and @is_unmarked(start, end) { result.is_constant() }
 
   first = @marks.partition_point(mark => mark.end < start)
   after = @marks.partition_point(mark => mark.start <= end)
@@ -381,9 +418,17 @@ spec fn Mark.is_truthful(self, bytes: [u8]) -> Bool {
 
 // Whether `text` is at this offset, and none of it is blamed on any input.
 pub spec fn Marked.supplies(self, start: Int, text: Str) -> Bool {
-  0 <= start and start + text.size <= @text.size and every at in 0..text.size {
-    @text.bytes[start + at] == text.bytes[at] and @blame(start + at) == :supplied
-  }
+  0 <= start
+    and start + text.size <= @text.size
+    and @is_unmarked(start, start + text.size)
+    and every at in 0..text.size {
+      @text.bytes[start + at] == text.bytes[at] and @blame(start + at) == :supplied
+    }
+}
+
+// Whether a stretch has nothing from an input in it, not even an empty part.
+pub spec fn Marked.is_unmarked(self, start: Int, end: Int) -> Bool {
+  every mark in @marks { mark.end <= start or end <= mark.start }
 }
 
 // Where a part starts when the parts are joined.

@@ -18,6 +18,10 @@ pub fn Value.slice(self, start: Int, end: Int) -> Value fails Error {
     }
   }
 
+  claim if succeeds and 0 < end - start < @text().size and @marked().is_unmarked(start, end) {
+    result.is_constant()
+  }
+
   stretch = @marked().slice(start, end)
     else fail Error { problem: :bad_range(start, end), locations: @locations() }
 
