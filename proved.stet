@@ -1,12 +1,209 @@
-// A function that takes a closure is proved for the closures that it's given, so this gives some.
-// It has no "pub module" line, so the package's users can't import it.
+// The rules of NOTES.md, proved of the locations that a caller gets. `locate` returns the
+// `locations` of the value at its path, so those that don't name a path hold at any. Rule 6 isn't
+// about locations, and is claimed by the functions that it names.
+//
+// This has no "pub module" line, so the package's users can't import it.
 
-import ./traced { Value }
+import ./core/input { Place }
+import ./core/marked { Marked, offset_of }
+import ./core/origin { Origin, reports, reports_all }
+import ./core/path
+import ./traced { PartCount, Value }
 
+// Rule 1.
+pub proof fn a_renamed_field_points_where_it_did(record: Value, name: Str, new_name: Str) {
+  claim if record.rename(name, new_name) returns renamed
+      and renamed.field(new_name).locations() returns found {
+    record.field(name).traces_to(found)
+  }
+}
+
+// Rule 2. A function that takes a closure is proved for the closures that it's given, so these
+// give some.
 pub fn keep_those_with(take records: Value, name: Str) -> Value {
   records.filter(record => record.has(name))
 }
 
 pub fn sort_by_presence(take records: Value, name: Str) -> Value {
   records.sort_by(record => record.has(name))
+}
+
+pub proof fn a_filtered_item_points_at_itself(records: Value, name: Str, i: Size) {
+  claim if keep_those_with(records, name) returns kept
+      and kept.items().get(i) is some(item)
+      and item.locations() returns found {
+    records.items().filter(record => record.has(name))[i].traces_to(found)
+  }
+}
+
+pub proof fn a_sorted_item_points_at_itself(records: Value, name: Str, i: Size) {
+  claim if sort_by_presence(records, name) returns sorted
+      and sorted.items().get(i) is some(item)
+      and item.locations() returns found {
+    any before in records.items() { identical(before, item) and before.traces_to(found) }
+  }
+}
+
+// Rule 3.
+pub proof fn a_join_points_at_all_its_parts(parts: Value, separator: Str) {
+  claim if parts.join(separator) returns joined
+      and not parts.items().is_empty()
+      and joined.has_distinct_digests()
+      and joined.locations() returns found {
+    reports(found, origin => any part in parts.items() { part.cites(origin) })
+  }
+}
+
+pub proof fn joined_fields_are_all_pointed_at(
+  record: Value,
+  names: [Str],
+  separator: Str,
+  into: Str,
+) {
+  claim if record.join_fields(names, separator, into) returns changed
+      and changed.field(into).has_distinct_digests()
+      and changed.field(into).locations() returns found {
+    reports(found, origin => any name in names { record.field_cites(name, origin) })
+  }
+}
+
+// It still holds of an empty part after the text around it is changed. Where that leaves nothing,
+// `stands_for` says more.
+pub proof fn a_trim_keeps_the_empty_parts_at_its_edges(text: Value) {
+  claim if text.trim() returns trimmed
+      and not trimmed.text().is_empty()
+      and trimmed.has_distinct_digests()
+      and trimmed.locations() returns found {
+    start = marked.leading_space(text.text())
+    reports(
+      found,
+      origin => text.marked().stretch_cites(start, start + trimmed.text().size, origin),
+    )
+  }
+}
+
+pub proof fn a_replacement_keeps_the_empty_parts_at_the_ends(text: Value, part: Str, by: Str) {
+  claim if text.replace(part, by) returns changed
+      and not changed.text().is_empty()
+      and changed.has_distinct_digests()
+      and changed.locations() returns found {
+    whole = text.marked()
+    end = whole.text.size
+    reports_all(
+      found,
+      origin => whole.has_empty_part(0, 0, origin) or whole.has_empty_part(end, end, origin),
+    )
+  }
+}
+
+pub proof fn a_change_of_characters_keeps_the_empty_parts(text: Value) {
+  claim if text.map_chars(char => char.lower_ascii()) returns changed
+      and changed.has_distinct_digests()
+      and changed.locations() returns found {
+    whole = text.marked()
+    reports_all(found, origin => whole.has_empty_part(0, whole.text.size, origin))
+  }
+}
+
+// Rule 4.
+pub proof fn a_piece_points_at_its_own_stretch(
+  text: Value,
+  separator: Str,
+  most: PartCount,
+  i: Size,
+) {
+  claim if text.split(separator, most) returns pieces
+      and pieces.items().get(i) is some(piece)
+      and piece.has_distinct_digests()
+      and piece.locations() returns found {
+    whole = text.marked()
+    range = whole.between(separator, most)[i]
+    reports(found, origin => whole.piece_cites(range.start, range.end, origin))
+  }
+}
+
+// In a text that's just as it was typed, that's the very range between the separators.
+pub proof fn a_typed_piece_points_at_its_range(
+  text: Value,
+  place: Place,
+  separator: Str,
+  most: PartCount,
+  i: Size,
+) {
+  claim if Marked.of_input(place) returns whole
+      and text.split(separator, most) returns pieces
+      and text.marked() == whole
+      and pieces.items().get(i) is some(piece)
+      and piece.has_distinct_digests()
+      and piece.locations() returns found {
+    range = whole.between(separator, most)[i]
+    reports(found, origin => origin == Origin { range, place })
+  } by {
+    a_piece_points_at_its_own_stretch(text, separator, most, i)
+  }
+}
+
+// Rule 5. The path may lead to the default, or to anything inside it.
+pub proof fn a_default_is_not_blamed(record: Value, name: Str, default: Value, written: Str) {
+  claim if default.is_constant()
+      and not record.has(name)
+      and record.with_default(name, default) returns filled
+      and path.parse(written) is some([:field(first), ..])
+      and first == name
+      and filled.locate(written) returns found {
+    found.is_empty()
+  }
+}
+
+// The range is anywhere in the ith replacement, but isn't the whole text, which is blamed on its
+// empty parts too.
+pub proof fn a_replacement_is_not_blamed(
+  text: Value,
+  part: Str,
+  by: Str,
+  i: Size,
+  start: Int,
+  end: Int,
+  written: Str,
+  document: Value,
+) {
+  claim if text.replace(part, by) returns changed
+      and document.at(written) returns target
+      and identical(target, changed)
+      and i + 1 < text.marked().between(part).size
+      and is_inside(
+        start,
+        end,
+        text.marked().between(part)[i].end + i * (by.size - part.size),
+        by.size,
+      )
+      and end - start < changed.text().size
+      and document.locate_range(written, start, end) returns found {
+    found.is_empty()
+  }
+}
+
+pub proof fn a_separator_is_not_blamed(
+  parts: [Marked],
+  separator: Str,
+  i: Size,
+  start: Int,
+  end: Int,
+  written: Str,
+  document: Value,
+) {
+  claim if marked.joined(parts, separator) returns whole
+      and document.at(written) returns target
+      and target.marked() returns text
+      and text == whole
+      and 1 <= i < parts.size
+      and is_inside(start, end, offset_of(parts, i, separator) - separator.size, separator.size)
+      and end - start < whole.text.size
+      and document.locate_range(written, start, end) returns found {
+    found.is_empty()
+  }
+}
+
+spec fn is_inside(start: Int, end: Int, offset: Int, size: Int) -> Bool {
+  offset <= start < end <= offset + size
 }

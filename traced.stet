@@ -149,7 +149,7 @@ pub fn Value.kind(self) -> Kind {
 
 pub fn Value.text(self) -> Str fails Error { @marked().text }
 
-fn Value.marked(self) -> read Marked fails Error {
+internal fn Value.marked(self) -> read Marked fails Error {
   :text(marked) = @content else fail @wrong_kind(:text)
   marked
 }
@@ -175,7 +175,7 @@ pub spec fn Value.is_constant(self) -> Bool {
 }
 
 // Whether this is an origin of this value, or of anything in it.
-spec fn Value.cites(self, origin: Origin) -> Bool {
+internal spec fn Value.cites(self, origin: Origin) -> Bool {
   @origins.cites(origin) or match @content {
     :null | :bool(_) | :number(_) => false
     :text(marked) => marked.cites(origin)

@@ -258,13 +258,18 @@ pub fn Marked.trimmed(self) -> Marked {
   claim if result.text.is_empty() {
     result.stands_for(self)
   } else {
-    any start in 0..@text.size { @has_piece(start, result) }
+    @has_piece(leading_space(@text), result)
   }
 
   trimmed = unicode.trim(@text)
   if trimmed.is_empty() { return @emptied() }
-  (leading, _) = unicode.split_prefix_where(@text, c => c.is_space())
-  @piece(leading.size, leading.size + trimmed.size)
+  start = leading_space(@text)
+  @piece(start, start + trimmed.size)
+}
+
+// Returns how many bytes of whitespace a text starts with.
+pub fn leading_space(text: Str) -> Size {
+  unicode.split_prefix_where(text, c => c.is_space()).0.size
 }
 
 // The replacement is supplied by the program.
@@ -485,16 +490,15 @@ pub spec fn Marked.touches(self, start: Int, end: Int, origin: Origin) -> Bool {
   }
 }
 
-// Whether `piece` is at this offset, and traces to just that stretch, or if it's empty, that place.
+// A piece traces to its stretch, or if it's empty, to the place where it is.
+pub spec fn Marked.piece_cites(self, start: Int, end: Int, origin: Origin) -> Bool {
+  if start == end { @touches(start, end, origin) } else { @stretch_cites(start, end, origin) }
+}
+
+// Whether `piece` is at this offset, and traces to all of that and nothing else.
 pub spec fn Marked.has_piece(self, start: Int, piece: Marked) -> Bool {
-  end = start + piece.text.size
   @has_stretch(start, piece) and every origin: Origin {
-    piece.cites(origin)
-      == if start == end {
-        @touches(start, end, origin)
-      } else {
-        @stretch_cites(start, end, origin)
-      }
+    piece.cites(origin) == @piece_cites(start, start + piece.text.size, origin)
   }
 }
 

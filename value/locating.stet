@@ -133,6 +133,8 @@ pub spec fn Value.traces_to(self, locations: [Location]) -> Bool {
 pub spec fn Value.below(self, steps: [Step]) -> Value? {
   decreases steps.size
 
+  claim if @is_constant() and result is some(value) { value.is_constant() }
+
   step = steps.first() else return self
   inner = match step {
     :field(name) => if @content is :record(fields) { fields.get(name) } else { none }

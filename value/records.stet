@@ -189,3 +189,7 @@ pub spec fn Value.keeps_fields_of(self, before: Value, given_up: [Str]) -> Bool 
       given_up.has(name) or (fields.get(name) is some(kept) and identical(kept, field))
     }
 }
+
+internal spec fn Value.field_cites(self, name: Str, origin: Origin) -> Bool {
+  @content is :record(fields) and fields.get(name) is some(field) and field.cites(origin)
+}

@@ -32,6 +32,9 @@ pub fn Value.slice(self, start: Int, end: Int) -> Value fails Error {
 pub fn Value.trim(self) -> Value fails Error {
   claim succeeds == (@kind() == :text)
   claim if succeeds { result.marked() == @marked().trimmed() }
+  claim if succeeds {
+    every origin: Origin { result.cites(origin) == result.marked().cites(origin) }
+  }
 
   Value.of_text(@marked().trimmed())
 }
@@ -49,6 +52,14 @@ pub fn Value.split(self, separator: Str, max_parts: PartCount = Int.max_value())
       and every i, item in items {
         item.content is :text(piece) and piece == whole.split(separator, max_parts)[i]
       }
+  }
+
+  claim if succeeds {
+    every i, range in @marked().between(separator, max_parts) {
+      every origin: Origin {
+        result.items()[i].cites(origin) == @marked().piece_cites(range.start, range.end, origin)
+      }
+    }
   }
 
   claim if succeeds and @has_distinct_digests() {
@@ -164,6 +175,12 @@ pub fn Value.join_fields(take self, names: [Str], separator: Str, into: Str) -> 
 
   claim if succeeds {
     identical(result.field(into), list(names.map(name => (old self).field(name))).join(separator))
+  }
+
+  claim if succeeds {
+    every origin: Origin {
+      result.field_cites(into, origin) == any name in names { (old self).field_cites(name, origin) }
+    }
   }
 
   // No other field is overwritten, whatever name is asked for.
