@@ -8,9 +8,34 @@ import ./core/input { Place }
 import ./core/marked { Marked, offset_of }
 import ./core/origin { Origin, reports, reports_all }
 import ./core/path
-import ./traced { PartCount, Value }
+import ./traced { PartCount, Step, Value }
 
-// Rule 1.
+// Rule 1. `input`, `read_json` and `read_text` claim that their results are typed at the empty
+// path.
+pub proof fn a_typed_value_points_at_its_own_path(document: Value, name: Str, written: Str) {
+  claim if document.is_typed_at(name, [])
+      and path.parse(written) is some(steps)
+      and document.locate(written) returns found
+      and document.at(written).has_distinct_digests() {
+    (any location in found { location.path == steps })
+      and every location in found { location.input == name and steps.is_prefix_of(location.path) }
+  } by {
+    if path.parse(written) is some(steps) { typed_below(document, name, [], steps) }
+  }
+}
+
+proof fn typed_below(value: Value, name: Str, above: [Step], steps: [Step]) {
+  decreases steps.size
+
+  claim if value.is_typed_at(name, above) and value.below(steps) is some(inner) {
+    inner.is_typed_at(name, above + steps)
+  }
+
+  if steps.size > 0 and value.below(steps[..1]) is some(child) {
+    typed_below(child, name, above + [steps[0]], steps[1..])
+  }
+}
+
 pub proof fn a_renamed_field_points_where_it_did(record: Value, name: Str, new_name: Str) {
   claim if record.rename(name, new_name) returns renamed
       and renamed.field(new_name).locations() returns found {
@@ -96,8 +121,10 @@ pub proof fn a_replacement_keeps_the_empty_parts_at_the_ends(text: Value, part: 
   }
 }
 
+pub fn in_lower_case(text: Value) -> Value { text.map_chars(char => char.lower_ascii()) }
+
 pub proof fn a_change_of_characters_keeps_the_empty_parts(text: Value) {
-  claim if text.map_chars(char => char.lower_ascii()) returns changed
+  claim if in_lower_case(text) returns changed
       and changed.has_distinct_digests()
       and changed.locations() returns found {
     whole = text.marked()

@@ -16,7 +16,7 @@ part value/texts
 
 import json { Json }
 
-import ./core/input { Input, Place }
+import ./core/input { Input, Place, child_at, count, steps_of_child }
 import ./core/json_spans
 import ./core/marked { Marked }
 import ./core/origin { Collector, Origin, Origins, has_distinct_digests, reports, sums_up }
@@ -53,15 +53,26 @@ pub table Kind | label: Str {
 }
 
 // Starts tracing a document. Its locations will have this name, such as a file's or a form's.
-pub fn input(name: Str, tree: json.Tree) -> Value { trace_input(name, tree, none) }
+pub fn input(name: Str, tree: json.Tree) -> Value {
+  claim result.is_typed_at(name, [])
+
+  trace_input(name, tree, none)
+}
 
 fn trace_input(name: Str, tree: json.Tree, take source: Source?) -> Value {
+  claim result.is_typed_at(name, [])
+
   var next_node: Size = 0
   trace_nodes(Frozen.of(Input.of_tree(name, tree, source)), tree, edit next_node)
 }
 
 // This visits the values in the order that Input numbers them.
 fn trace_nodes(input: Frozen<Input>, tree: json.Tree, edit next_node: Size) -> Value {
+  proved require input.describes(next_node, tree)
+
+  claim next_node == old next_node + count(tree)
+  claim result.is_typed_at(input.name, Place { node: old next_node, input }.steps())
+
   place = Place { node: next_node, input }
   next_node += 1
   content: Content = match tree {
@@ -69,9 +80,33 @@ fn trace_nodes(input: Frozen<Input>, tree: json.Tree, edit next_node: Size) -> V
     :bool(flag) => :bool(flag)
     :number(number) => :number(number)
     :text(_) => return Value.of_text(Marked.of_input(place))
-    :list(items) => :list(items.map(item => trace_nodes(input, item, edit next_node)))
+    :list(items) => {
+      var traced = List<Value>()
+      for index, item in items {
+        invariant traced.size == index and next_node == child_at(place.node, items, index)
+        invariant every i, done in traced {
+          done.is_typed_at(input.name, place.steps() + [:item(i)])
+        }
+
+        proof steps_of_child(place, tree, Place { node: next_node, input }, index)
+        traced.push(trace_nodes(input, item, edit next_node))
+      }
+
+      :list(traced)
+    }
     :object(fields) => {
-      record_of(fields, fields.values.map(field => trace_nodes(input, field, edit next_node)))
+      var traced = List<Value>()
+      for index, field in fields.values {
+        invariant traced.size == index and next_node == child_at(place.node, fields.values, index)
+        invariant every i, done in traced {
+          done.is_typed_at(input.name, place.steps() + [:field(fields.names[i])])
+        }
+
+        proof steps_of_child(place, tree, Place { node: next_node, input }, index)
+        traced.push(trace_nodes(input, field, edit next_node))
+      }
+
+      record_of(fields, traced)
     }
   }
 
@@ -109,8 +144,10 @@ fn due_to(tree: json.Tree, origins: Origins) -> Value {
 }
 
 fn record_of(fields: json.Fields, take values: List<Value>) -> Content {
-  claim result is :record(named) and every _, field in named {
-    any value in old values { identical(field, value) }
+  claim result is :record(named) and every name, field in named {
+    any i, value in old values {
+      identical(field, value) and i < fields.names.size and fields.names[i] == name
+    }
   }
 
   var named = Map<Text, Value>()
@@ -203,4 +240,20 @@ pub spec fn Value.has_distinct_digests(self) -> Bool {
 // Whether this traces to all that `whole` does, and to nothing else.
 pub spec fn Value.stands_for(self, whole: Value) -> Bool {
   not whole.has_distinct_digests() or sums_up(kept => @cites(kept), origin => whole.cites(origin))
+}
+
+// Whether this is an input's value at a path, and so is each value in it at the path below that.
+pub spec fn Value.is_typed_at(self, name: Str, steps: [Step]) -> Bool {
+  (any origin: Origin { @cites(origin) and origin.place.steps() == steps })
+    and (every origin: Origin {
+      not @cites(origin)
+        or (origin.place.input.name == name and steps.is_prefix_of(origin.place.steps()))
+    })
+    and match @content {
+      :null | :bool(_) | :number(_) | :text(_) => true
+      :list(items) => every i, item in items { item.is_typed_at(name, steps + [:item(i)]) }
+      :record(fields) => every key, field in fields {
+        field.is_typed_at(name, steps + [:field(key)])
+      }
+    }
 }

@@ -29,6 +29,8 @@ type Link { node: Size, step: Step }
 pub data Place { node: Size, input: Frozen<Input> }
 
 pub fn Input.of_tree(name: Str, tree: json.Tree, take source: Source? = none) -> Input {
+  claim result.name == name and result.describes(0, tree)
+
   var nodes = List<Node>()
   add_nodes(edit nodes, tree, none)
 
@@ -48,6 +50,7 @@ fn add_nodes(edit nodes: List<Node>, tree: json.Tree, take parent: Link?) {
   claim every earlier in 0..old nodes.size { nodes[earlier] == (old nodes)[earlier] }
   claim every added in old nodes.size..nodes.size { is_nested(nodes, added) }
   claim nodes[old nodes.size].end == nodes.size
+  claim nodes.size == old nodes.size + count(tree) and describes(nodes, old nodes.size, tree)
 
   node = nodes.size
   nodes.push(Node { parent, end: node + 1, text: tree.as_text() })
@@ -59,7 +62,17 @@ fn add_nodes(edit nodes: List<Node>, tree: json.Tree, take parent: Link?) {
         is_nested(nodes, inner) and nodes[inner].parent is some(link) and node <= link.node < inner
       }
 
+      invariant nodes.size == child_at(node, items, index)
+      invariant every i in 0..index {
+        has_child(nodes, node, items, i, :item(i))
+          and describes(nodes, child_at(node, items, i), items[i])
+      }
+
+      spec before = nodes
       add_nodes(edit nodes, item, Link { node, step: :item(index) })
+      prove every i in 0..index { describes(nodes, child_at(node, items, i), items[i]) } by {
+        still_describes(before, nodes, child_at(node, items, i), items[i])
+      }
     }
   } else if tree is :object(fields) {
     for index, name in fields.names {
@@ -69,11 +82,26 @@ fn add_nodes(edit nodes: List<Node>, tree: json.Tree, take parent: Link?) {
         is_nested(nodes, inner) and nodes[inner].parent is some(link) and node <= link.node < inner
       }
 
+      invariant nodes.size == child_at(node, fields.values, index)
+      invariant every i in 0..index {
+        has_child(nodes, node, fields.values, i, :field(fields.names[i]))
+          and describes(nodes, child_at(node, fields.values, i), fields.values[i])
+      }
+
+      spec before = nodes
       add_nodes(edit nodes, fields.values[index], Link { node, step: :field(name) })
+      prove every i in 0..index {
+        describes(nodes, child_at(node, fields.values, i), fields.values[i])
+      } by {
+        still_describes(before, nodes, child_at(node, fields.values, i), fields.values[i])
+      }
     }
   }
 
+  spec unfinished = nodes
+  prove describes(nodes, node, tree)
   nodes[node].end = nodes.size
+  proof still_describes(unfinished, nodes, node, tree)
 }
 
 pub fn Place.path(self) -> List<Step> {
@@ -163,4 +191,94 @@ pub spec fn Place.has_byte(self, at: Int, byte: u8) -> Bool {
     and @input.nodes[@node].text is some(text)
     and 0 <= at < text.size
     and text.bytes[at] == byte
+}
+
+// How many values there are in a tree, with the tree itself.
+pub spec fn count(tree: json.Tree) -> Int {
+  claim result >= 1
+
+  match tree {
+    :list(items) => 1 + items.sum(item => count(item))
+    :object(fields) => 1 + fields.values.sum(field => count(field))
+    else => 1
+  }
+}
+
+// The number of a value's ith item or field.
+pub spec fn child_at(node: Int, children: [json.Tree], i: Int) -> Int {
+  require 0 <= i <= children.size
+
+  claim result > node
+
+  node + 1 + children[..i].sum(child => count(child))
+}
+
+spec fn has_child(nodes: [Node], node: Int, children: [json.Tree], i: Int, step: Step) -> Bool {
+  require 0 <= i < children.size
+
+  child = child_at(node, children, i)
+  0 <= child < nodes.size
+    and nodes[child].parent is some(link)
+    and link.node == node
+    and link.step == step
+}
+
+// Whether the values from this number on are those of the tree, each linked to its parent.
+spec fn describes(nodes: [Node], node: Int, tree: json.Tree) -> Bool {
+  0 <= node < nodes.size and match tree {
+    :list(items) => every i, item in items {
+      has_child(nodes, node, items, i, :item(i))
+        and describes(nodes, child_at(node, items, i), item)
+    }
+    :object(fields) => every i, field in fields.values {
+      has_child(nodes, node, fields.values, i, :field(fields.names[i]))
+        and describes(nodes, child_at(node, fields.values, i), field)
+    }
+    :text(text) => nodes[node].text == text
+    else => true
+  }
+}
+
+pub spec fn Input.describes(self, node: Int, tree: json.Tree) -> Bool {
+  describes(@nodes, node, tree)
+}
+
+// An item's or a field's path is its parent's, and one more step.
+pub proof fn steps_of_child(parent: Place, tree: json.Tree, child: Place, i: Int) {
+  require parent.input.describes(parent.node, tree) and child.input == parent.input
+
+  claim if tree is :list(items)
+      and 0 <= i < items.size
+      and child.node == child_at(parent.node, items, i) {
+    child.steps() == parent.steps() + [:item(i)]
+  }
+
+  claim if tree is :object(fields)
+      and 0 <= i < fields.values.size
+      and child.node == child_at(parent.node, fields.values, i) {
+    child.steps() == parent.steps() + [:field(fields.names[i])]
+  }
+}
+
+proof fn still_describes(before: [Node], nodes: [Node], node: Int, tree: json.Tree) {
+  require describes(before, node, tree) and before.size <= nodes.size
+  require every i, each in before {
+    nodes[i].parent == each.parent and nodes[i].text == each.text
+  }
+
+  claim describes(nodes, node, tree)
+
+  if tree is :list(items) {
+    prove every i, item in items { describes(nodes, child_at(node, items, i), item) } by {
+      still_describes(before, nodes, child_at(node, items, i), item)
+    }
+  }
+
+  if tree is :object(fields) {
+    prove every i, field in fields.values {
+      describes(nodes, child_at(node, fields.values, i), field)
+    } by {
+      still_describes(before, nodes, child_at(node, fields.values, i), field)
+    }
+  }
 }

@@ -37,6 +37,8 @@ pub fn Marked.supplied(text: Str) -> Marked {
 pub fn Marked.of_input(place: Place) -> Marked {
   claim result.text == place.text()
   claim every at in 0..result.text.size { result.blame(at) == :typed(place, at) }
+  claim result.cites(Origin { range: Range { start: 0, end: result.text.size }, place })
+  claim every origin: Origin { not result.cites(origin) or origin.place == place }
 
   text = place.text() else panic("the place holds a text")
   Marked { text, marks: [Mark { start: 0, end: text.size, source: :copied(place, 0) }] }

@@ -4,6 +4,8 @@ part of traced
 
 // Starts tracing a whole file as one text, for you to split.
 pub fn read_text(name: Str, text: Str) -> Value {
+  claim result.is_typed_at(name, [])
+
   trace_input(name, json.from_text(text), Source.of_text(text))
 }
 
@@ -12,6 +14,8 @@ const max_json_depth = 10_000
 
 // Starts tracing a JSON text. A repeated name is refused, since one of its values would be lost.
 pub fn read_json(name: Str, text: Str) -> Value fails Error {
+  claim if succeeds { result.is_typed_at(name, []) }
+
   // std doesn't say where a repeated name is, so those are left to json_spans.
   options = json.Options { max_depth: max_json_depth, allow_duplicates: true }
   tree = json.parse_with(text, options).tree() catch e {
