@@ -167,6 +167,13 @@ pub proof fn a_typed_piece_points_at_its_range(
     reports(found, origin => origin == Origin { range, place })
   } by {
     a_piece_points_at_its_own_stretch(text, separator, most, i)
+    if Marked.of_input(place) returns whole
+        and whole.between(separator, most).get(i) is some(range) {
+      // A typed text is copied in one stretch, so a piece of it has just one origin.
+      prove every origin: Origin {
+        whole.piece_cites(range.start, range.end, origin) == (origin == Origin { range, place })
+      }
+    }
   }
 }
 

@@ -69,12 +69,6 @@ pub fn Marked.collect(self, edit collector: Collector) {
         == ((old collector).cites(origin) or any i in 0..done { @marks[i].cites(origin) })
     }
 
-    invariant every list: Origins {
-      collector.carries(list)
-        == ((old collector).carries(list)
-          or any i in 0..done { @marks[i].source == :computed(list) })
-    }
-
     match mark.source {
       :copied(place, offset) => {
         range = Range { start: offset, end: offset + (mark.end - mark.start) }

@@ -62,7 +62,6 @@ pub fn merged(take origins: List<Origin>) -> List<Origin> {
   spec sorted = origins
   spec is_distinct = has_distinct_inputs(origin => (old origins).has(origin))
   prove every origin in sorted { (old origins).has(origin) }
-  prove every origin in old origins { sorted.has(origin) }
 
   var kept = List<Origin>()
   for done, origin in take origins {
@@ -181,10 +180,6 @@ pub fn Collector.finish(take self) -> Origins {
     list => (old self).carries(list),
   ) {
     sums_up(kept => result.cites(kept), origin => (old self).cites(origin))
-  }
-
-  prove if has_distinct_digests(origin => @cites(origin), list => @carries(list)) {
-    every origin: Origin { @cites(origin) == @found.has(origin) }
   }
 
   Origins.of(merged(take @found))
