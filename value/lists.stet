@@ -83,13 +83,7 @@ pub fn Value.reverse(take self) -> Value fails Error {
 // Turns a list of lists into one list of all their items, which traces to each of those lists.
 pub fn Value.flatten(take self) -> Value fails Error {
   claim succeeds == (old @content is :list(lists) and lists.all(inner => inner.kind() == :list))
-  claim if succeeds {
-    identical(
-      result.items(),
-      (old self).items().flat_map(inner => if inner.content is :list(items) { items } else { [] }),
-    )
-  }
-
+  claim if succeeds { identical(result.items(), items_of((old self).items())) }
   claim if succeeds and (old self).has_distinct_digests() {
     sums_up(kept => result.origins.cites(kept), origin => (old self).cites_as_lists(origin))
   }
@@ -100,12 +94,7 @@ pub fn Value.flatten(take self) -> Value fails Error {
     spec lists = (old self).items()
 
     invariant lists[..done].all(each => each.kind() == :list)
-    invariant identical(items, lists[..done].flat_map(each => if each.content is :list(moved) {
-      moved
-    } else {
-      []
-    }))
-
+    invariant identical(items, items_of(lists[..done]))
     invariant every origin: Origin {
       collector.cites(origin)
         == (old @origins.cites(origin) or any i in 0..done { lists[i].origins.cites(origin) })
@@ -125,6 +114,12 @@ pub fn Value.flatten(take self) -> Value fails Error {
   }
 
   Value { content: :list(items), origins: collector.finish() }
+}
+
+// The claims above are written in terms of these definitions, which are never compiled.
+
+spec fn items_of(lists: [Value]) -> [Value] {
+  lists.flat_map(inner => if inner.content is :list(items) { items } else { [] })
 }
 
 // Whether this is an origin of a list of lists, or of one of those, and not just of what's in them.

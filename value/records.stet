@@ -190,6 +190,7 @@ pub spec fn Value.keeps_fields_of(self, before: Value, given_up: [Str]) -> Bool 
     }
 }
 
+// Whether this is an origin of a field, or of anything in it.
 internal spec fn Value.field_cites(self, name: Str, origin: Origin) -> Bool {
   @content is :record(fields) and fields.get(name) is some(field) and field.cites(origin)
 }
