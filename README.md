@@ -69,14 +69,41 @@ A `Location` has the `input`'s name and a `path` in it. For a text it has an `ex
 | From `computed` or `to_number` | Every part of it traces to all of its sources, so split first and compute last |
 
 ## What's proved
-These are about the origins that values carry.
-- Slicing and splitting give each byte the origin that it had in the whole text. The pieces of a split are in order, a separator's length apart, and reach the text's end.
-- Joining one or more parts keeps each byte's origin and the origins of every part, even an empty one, and adds none. The separator's bytes have none.
-- A stretch that's recorded as copied from an input has the very bytes that the input has there, after any operations.
-- `rename` moves a field with its origins, leaves the other fields alone, and succeeds unless the field is missing or the name is taken.
-- `reverse`, `filter` and `sort_by` move items whole, with their origins. The last two are proved for the closures that proved.stet, the demo and test/large.stet give them.
-- `locate` finds nothing anywhere in a value from `constant` or `constant_text`.
+proved.stet states the rules of NOTES.md in terms of the locations that a caller gets. They rest on the claims beside each function.
 
-Turning origins into locations is only tested: collecting and merging them, paths, lines, columns and escapes. So are the other operations, where `split` finds its separators, and the origins of empty pieces. Generated series of text and list operations are compared with a model in which each character carries its own origin. test/large.stet reshapes and locates 100,000 records or pieces, which takes under a second each.
+**Locating**
+- `locate` succeeds just when its path leads to a value. It then reports every origin of that value and of all that's in it, and no other: each location is one of those values, or a stretch in which each byte is from one. Each has the right input, path, range and excerpt. The same goes for `locations`, and for `locate_range` and its range.
+- Each value from `input`, `read_json` or `read_text` points at its own path, and at nothing outside it.
+- `field` blames a missing field on the record's own origins, if it has any.
+
+**Lists and records**
+- `rename`, `reverse`, `filter`, `sort_by` and `flatten` move values whole, with their origins. `rename`, `put`, `with_default`, `remove`, `split_field` and `join_fields` leave the fields that they don't name as they were.
+- All of those, and `map`, keep the list's or the record's own origins. `flatten` adds those of the inner lists, and a list that `filter` empties traces to all that was there.
+- `rename`, `record`, `split_field` and `join_fields` never overwrite another field. If the names are free, they succeed whenever the fields that they need are there, and for the last two, are texts.
+
+**Texts**
+- A join points at every part, even an empty one, and at nothing else. Each byte keeps its origin.
+- `split` finds each separator, from the left. Each piece points at its own stretch and the empty parts in it or at its edges, or if it's empty, at the place where it is. In a text that's just as it was typed, that's the range between the separators.
+- `trim` and `replace` point at just the stretches that they keep and the empty parts in those or at their edges, or if nothing is left, at all that was there. `map_chars` keeps every empty part.
+- `slice`, `split`, `trim` and `replace` give each byte that they keep the origin that it had. A stretch that's recorded as copied from an input has the very bytes that the input has there, after any operations.
+- A value from `computed` or `to_number`, taken as a whole, traces to all of its sources and to nothing else.
+
+**Constants**
+- `locate` finds nothing at or inside a value from `constant` or `constant_text`, even if it's a default in a record that was typed.
+- In the result of `join` or `replace`, `locate_range` finds nothing within a separator or a replacement. That leaves out an empty range and the whole text, which are also blamed on what they touch.
+
+### Where the proofs stop
+- Inputs, and long lists of origins, are told apart by SHA-256 digests. What's said above of merged origins, and so of locations, assumes that no two different ones in a value have the same digest. What goes into a digest is only tested. The proofs about constants don't need this.
+- `map`, `filter`, `sort_by` and `map_chars` are proved for the closures that proved.stet, the demo and test/large.stet give them.
+- The proofs are about calls that return. They don't rule out a panic.
+
+### What's only tested
+- How a path is read and written, and lines, columns and escapes.
+- That locations are sorted, and are as few as they can be.
+- `update`, `locate_nearest`, `decode`, `tree`, and the locations of errors other than that of `field`.
+- What `map` makes of each item, the order that `sort_by` gives, which characters `trim` takes for whitespace, and the text that `replace` leaves between its replacements.
+- The characters that `map_chars` gives and their origins, the parts of a computed value, and the fields that `split_field` has no piece for.
+
+Generated series of text and list operations are compared with a model in which each character and each empty part carries its own origin, and have to give exactly its locations. test/large.stet reshapes and locates 100,000 records or pieces, which takes under a second each.
 
 It's checked at run time that `split_field` is given at least one name, and that indexes inside the package are in range. `read_json` reads up to 10,000 levels, as std's parser does.
