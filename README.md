@@ -72,7 +72,7 @@ A `Location` has the `input`'s name and a `path` in it. For a text it has an `ex
 proved.stet states the rules of NOTES.md in terms of the locations that a caller gets. They rest on the claims beside each function.
 
 **Locating**
-- `locate` succeeds just when its path leads to a value. It then reports every origin of that value and of all that's in it, and no other: each location is one of those values, or a stretch in which each byte is from one. Each has the right input, path, range and excerpt. The same goes for `locations`, and for `locate_range` and its range.
+- `locate` succeeds just when its path leads to a value. It then reports every origin of that value and of all that's in it, and no other: each location is one of those values, or a stretch in which each byte is from one. Each has the right input, path, range and excerpt. `locations` reports the same of a whole value, and `locate_range` of a range of a text.
 - Each value from `input`, `read_json` or `read_text` points at its own path, and at nothing outside it.
 - `field` blames a missing field on the record's own origins, if it has any.
 
