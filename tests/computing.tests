@@ -110,3 +110,20 @@ test "long lists of origins are told apart by either end of a range, or by how a
   expect traced.list(totals).locations() == traced.list([digits, one, other]).locations()
   expect traced.list(totals).locations() != totals[0].locations()
 }
+
+test "a blank line is found after the line ends are replaced" {
+  lines = traced.read_text("f", "a\r\n\r\nb\r\n").replace("\r\n", "\n").split("\n")
+  expect item_blames(lines) == "f:1:1; f:2:1; f:3:1; f:4:1"
+}
+
+test "an empty piece is found after the text beside it is trimmed or sliced away" {
+  expect item_blames(form(`[" ", "b"]`).join(",").trim().split(","))
+    == "form: [0], bytes 1..1; form: [1]"
+
+  expect item_blames(form(`"[;b]"`).replace(";", ",").slice(1, 3).split(","))
+    == "form, bytes 1..1; form, bytes 2..3"
+}
+
+test "a text that's replaced by whitespace and then trimmed isn't taken for a constant" {
+  expect blame(form(`"_"`).replace("_", " ").trim()) == "form, bytes 0..0; form, bytes 1..1"
+}
