@@ -108,6 +108,12 @@ pub fn Marked.append(edit self, other: Marked) {
   }
 
   claim if other.is_constant() { @is_unmarked(old @text.size, @text.size) }
+  claim every at: Int {
+    every origin: Origin {
+      @is_at(at, origin)
+        == ((old self).is_at(at, origin) or other.is_at(at - old @text.size, origin))
+    }
+  }
 
   shift = @text.size
   @text.add(other.text)
@@ -117,6 +123,7 @@ pub fn Marked.append(edit self, other: Marked) {
 // The separator is supplied by the program.
 pub fn joined(parts: [Marked], separator: Str) -> Marked {
   claim every i, part in parts { result.has_stretch(offset_of(parts, i, separator), part) }
+  claim every i, part in parts { result.has_places(offset_of(parts, i, separator), part) }
   claim every i in 1..parts.size {
     result.supplies(offset_of(parts, i, separator) - separator.size, separator)
   }
@@ -134,6 +141,7 @@ pub fn joined(parts: [Marked], separator: Str) -> Marked {
     invariant whole.text.size
       == if index == 0 { 0 } else { offset_of(parts, index, separator) - separator.size }
     invariant every i in 0..index { whole.has_stretch(offset_of(parts, i, separator), parts[i]) }
+    invariant every i in 0..index { whole.has_places(offset_of(parts, i, separator), parts[i]) }
     invariant every i in 1..index {
       whole.supplies(offset_of(parts, i, separator) - separator.size, separator)
     }
@@ -160,6 +168,8 @@ pub fn Marked.slice(self, start: Int, end: Int) -> Marked? {
   claim if result is some(part) and 0 < end - start < @text.size and @is_unmarked(start, end) {
     part.is_constant()
   }
+
+  claim if result is some(part) and not @is_unmarked(start, end) { part.keeps_places(self, start) }
 
   if @text.slice(start, end) is none { return none }
 
@@ -291,6 +301,16 @@ pub fn Marked.replaced(self, part: Str, replacement: Str) -> Marked {
     every i, range in ranges {
       every at in range.start..range.end {
         result.blame(at + i * (replacement.size - part.size)) == @blame(at)
+      }
+    }
+  }
+
+  claim if not result.text.is_empty() {
+    every i, range in ranges {
+      every at in range.start..=range.end {
+        every origin: Origin {
+          not @is_at(at, origin) or result.is_at(at + i * (replacement.size - part.size), origin)
+        }
       }
     }
   }
@@ -486,6 +506,24 @@ pub spec fn Marked.touches(self, start: Int, end: Int, origin: Origin) -> Bool {
   }
 }
 
+// Whether this is an origin of the place between two bytes, and so of an empty piece there.
+pub spec fn Marked.is_at(self, at: Int, origin: Origin) -> Bool { @touches(at, at, origin) }
+
+// Whether each place in this text, and at both its ends, has just the origins that it had in
+// `whole`, where this text began at `start`.
+pub spec fn Marked.keeps_places(self, whole: Marked, start: Int) -> Bool {
+  every at in 0..=@text.size {
+    every origin: Origin { @is_at(at, origin) == whole.is_at(start + at, origin) }
+  }
+}
+
+// Whether each place in `part` still has its origins here, where it may have a neighbor's too.
+pub spec fn Marked.has_places(self, start: Int, part: Marked) -> Bool {
+  every at in 0..=part.text.size {
+    every origin: Origin { not part.is_at(at, origin) or @is_at(start + at, origin) }
+  }
+}
+
 // A piece traces to its stretch, or if it's empty, to the place where it is.
 pub spec fn Marked.piece_cites(self, start: Int, end: Int, origin: Origin) -> Bool {
   if start == end { @touches(start, end, origin) } else { @stretch_cites(start, end, origin) }
@@ -493,7 +531,7 @@ pub spec fn Marked.piece_cites(self, start: Int, end: Int, origin: Origin) -> Bo
 
 // Whether `piece` is at this offset, and traces to all of that and nothing else.
 pub spec fn Marked.has_piece(self, start: Int, piece: Marked) -> Bool {
-  @has_stretch(start, piece) and every origin: Origin {
+  @has_stretch(start, piece) and piece.keeps_places(self, start) and every origin: Origin {
     piece.cites(origin) == @piece_cites(start, start + piece.text.size, origin)
   }
 }

@@ -36,8 +36,9 @@ type Steps = List<Step> where it.size <= 12
 // An input's name, and a range of bytes in it.
 type Span = (Text, Int, Int)
 
-// One character, or an empty part if it has none. A character is exact until it's changed.
-data Cell { char: Char?, typed_at: List<Span> = [], is_exact: Bool = false }
+// One character, or an empty part if it has none. A character is exact until it's changed. A stub
+// is the edge of something that was cut away, which only an empty text is blamed on.
+data Cell { char: Char?, typed_at: List<Span> = [], is_exact: Bool = false, is_stub: Bool = false }
 
 type Line = List<Cell>
 
@@ -50,7 +51,9 @@ fn chars_of(line: [Cell]) -> List<Char> { line.filter_map(cell => cell.char) }
 
 fn text_of(line: [Cell]) -> Text { Text.from_chars(chars_of(line)) }
 
-fn spans_of(line: [Cell]) -> List<Span> { line.flat_map(cell => cell.typed_at) }
+fn spans_of(line: [Cell]) -> List<Span> {
+  line.filter(cell => not cell.is_stub).flat_map(cell => cell.typed_at)
+}
 
 fn empty_line(take typed_at: List<Span>) -> Line { [Cell { char: none, typed_at }] }
 
@@ -69,49 +72,58 @@ fn typed_line(name: Str, letters: [Letter]) -> Line {
   line
 }
 
-// The characters from `from` up to `to`, with the empty parts among them and at both edges. Here
-// and below, a position counts characters.
+// The characters from `from` up to `to`, with the empty parts among them and at both edges, and a
+// stub of the character on either side. Here and below, a position counts characters.
 fn stretch(line: [Cell], from: Int, to: Int) -> Line {
   var kept = Line(), at = 0
   for cell in line {
-    if from <= at < to or (at == to and cell.char is none) { kept.push(cell) }
+    if from <= at < to or (at == to and cell.char is none) {
+      kept.push(cell)
+    } else if cell.char is not none and (at == from - 1 or at == to) {
+      kept.push(stub_of(cell, is_before: at < from))
+    }
+
     if cell.char is not none { at += 1 }
   }
 
   kept
 }
 
+fn stub_of(cell: Cell, is_before: Bool) -> Cell {
+  typed_at = cell.typed_at.map(((name, start, end)) => {
+    edge = if is_before { end } else { start }
+    if cell.is_exact { (copy name, edge, edge) } else { (copy name, start, end) }
+  })
+
+  Cell { char: none, typed_at, is_stub: true }
+}
+
 // An empty piece traces to the place where it is: the edges of the characters on either side, and
 // the empty parts between those.
 fn piece(line: [Cell], from: Int, to: Int) -> Line {
-  if from < to { return stretch(line, from, to) }
-
-  chars = line.filter(cell => cell.char is not none)
-  var typed_at = spans_of(stretch(line, from, to))
-  if chars.get(from - 1) is some(before) {
-    typed_at += before.typed_at.map(((name, start, end)) => {
-      (copy name, if before.is_exact { end } else { start }, end)
-    })
-  }
-
-  if chars.get(from) is some(after) {
-    typed_at += after.typed_at.map(((name, start, end)) => {
-      (copy name, start, if after.is_exact { start } else { end })
-    })
-  }
-
-  empty_line(typed_at)
+  cells = stretch(line, from, to)
+  if from < to { cells } else { empty_line(cells.flat_map(cell => cell.typed_at)) }
 }
 
-// A slice leaves out the empty parts that it only touches, unless it's empty or the whole line.
+// A slice isn't blamed on the empty parts that it only touches, unless it's empty or the whole
+// line. If there's nothing typed inside it, it's a constant.
 fn sliced(line: [Cell], from: Int, to: Int) -> Line {
   cells = piece(line, from, to)
   if from == to or to - from == chars_of(line).size { return cells }
-  from_first_to_last(cells, cell => cell.char is not none)
+
+  first = cells.find_where(cell => cell.char is not none) else panic("it isn't empty")
+  last = cells.find_last_where(cell => cell.char is not none) else first
+  inside = copy cells[first..last + 1]
+  if inside.all(cell => cell.typed_at.is_empty()) { return inside }
+  as_stubs(cells[..first]) + inside + as_stubs(cells[last + 1..])
 }
 
-fn from_first_to_last(line: [Cell], is_wanted: fn(Cell) -> Bool) -> Line {
-  copy line[(line.find_where(is_wanted) else 0)..(line.find_last_where(is_wanted) else -1) + 1]
+fn as_stubs(cells: [Cell]) -> Line { cells.map(cell => Cell { ..cell, is_stub: true }) }
+
+// What's left empty traces to all that was there, or if that's nothing, to the stubs.
+fn emptied(line: [Cell]) -> Line {
+  spans = spans_of(line)
+  empty_line(if spans.is_empty() { line.flat_map(cell => cell.typed_at) } else { spans })
 }
 
 // Where each stretch between the separators starts and ends.
@@ -132,14 +144,14 @@ fn between(line: [Cell], separator: [Letter]) -> List<(Int, Int)> {
 }
 
 fn trimmed(line: [Cell]) -> Line {
-  first = chars_of(line).find_where(char => char != ' ') else return empty_line(spans_of(line))
+  first = chars_of(line).find_where(char => char != ' ') else return emptied(line)
   last = chars_of(line).find_last_where(char => char != ' ') else first
   stretch(line, first, last + 1)
 }
 
 fn replaced(line: [Cell], part: [Letter], by: [Letter]) -> Line {
   cells = between(line, part).map(((from, to)) => stretch(line, from, to)).join(constant_line(by))
-  if chars_of(cells).is_empty() { empty_line(spans_of(line)) } else { cells }
+  if chars_of(cells).is_empty() { emptied(line) } else { cells }
 }
 
 fn in_upper_case(cell: Cell) -> Cell {
@@ -259,6 +271,24 @@ test "an empty part keeps its place in a joined text, after any steps" (
 ) {
   parts: List<Word> = [[], first, [], second, []]
   expect_same_after_each(parts.map(word => Step.add_typed(word)) + [:join([])] + steps)
+}
+
+// This doesn't use the model, since the answer is known from how the row was put together.
+test "each cell is found where it was typed, however its separators are respelled" (
+  first: Word,
+  others: List<Word>,
+) {
+  (typed, respelled) = each((";", "|"), ("\r\n", "\n"), ("\t", " | "))
+  cells = ([first] + others).map(word => spelled(word))
+  row = traced.read_text("row", cells.join(typed)).replace(typed, respelled)
+  pieces = row.split(respelled)
+  expect pieces.items().size == cells.size
+
+  var start = 0
+  for index, cell in cells {
+    expect spans_at(pieces.items()[index].locations()) == [("row", start, start + cell.size)]
+    start += cell.size + typed.size
+  }
 }
 
 test "a split of a join gives back each part's origin" (words: List<(Word, Bool)>) {
