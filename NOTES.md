@@ -22,6 +22,7 @@
 - `rename`, `record`, `split_field` and `join_fields` fail rather than overwrite a field. `put` and `update` replace a value. `remove` accepts a missing field, and `with_default` leaves a null as it is.
 - `split_field` and `join_fields` put their new fields last. If `split_field` finds too few pieces, the other fields are empty and trace to the whole text.
 - An empty part of a joined text is blamed for the whole text, for a range that surrounds it and for the piece of a split that it's in. It isn't blamed for a range that only touches it, unless that range is empty too.
+- An empty piece points at the place where it is even if what was next to it has been replaced, trimmed or sliced away. So one at either end of a replacement points at that end of what was replaced. But a slice with nothing typed inside it is a constant, and so are its pieces.
 - An empty separator matches nowhere.
 - `join` spells out numbers and Bools, and refuses null, lists and records. A join of no items traces to the list.
 - `to_number` accepts a JSON number, or a whole one with a plus sign or leading zeros, and no whitespace.

@@ -65,7 +65,7 @@ A `Location` has the `input`'s name and a `path` in it. For a text it has an `ex
 | A piece of a text | Its own stretch, or if it's empty, the place where it is |
 | A constant, a default, a separator or a replacement | None |
 | A list or a record | The input that it was, if any, and whatever is in it from elsewhere |
-| Left empty by `filter`, `trim` or `replace` | Everything that was there |
+| Left empty by `filter`, `trim` or `replace` | Everything that was there. If a text had only constants left, the places where they meet what was typed |
 | From `computed` or `to_number` | Every part of it traces to all of its sources, so split first and compute last |
 
 ## What's proved
@@ -84,8 +84,8 @@ proved.stet states the rules of NOTES.md in terms of the locations that a caller
 **Texts**
 - A join points at every part, even an empty one, and at nothing else. Each byte keeps its origin.
 - `split` finds each separator, from the left. Each piece points at its own stretch and the empty parts in it or at its edges, or if it's empty, at the place where it is. In a text that's just as it was typed, that's the range between the separators.
-- `trim` and `replace` point at just the stretches that they keep and the empty parts in those or at their edges, or if nothing is left, at all that was there. `map_chars` keeps every empty part.
-- `slice`, `split`, `trim` and `replace` give each byte that they keep the origin that it had. A stretch that's recorded as copied from an input has the very bytes that the input has there, after any operations.
+- `trim` and `replace` point at just the stretches that they keep and the empty parts in those or at their edges, or if nothing is left, at what the table above says. `map_chars` keeps every empty part.
+- `slice`, `split`, `trim` and `replace` give each byte that they keep the origin that it had. So they do each place between or beside those bytes, which is what an empty piece points at, except that a slice of a constant is a constant. A stretch that's recorded as copied from an input has the very bytes that the input has there, after any operations.
 - A value from `computed` or `to_number`, taken as a whole, traces to all of its sources and to nothing else.
 
 **Constants**

@@ -93,7 +93,7 @@ pub proof fn joined_fields_are_all_pointed_at(
 }
 
 // It still holds of an empty part after the text around it is changed. Where that leaves nothing,
-// `stands_for` says more.
+// `is_remnant_of` says more.
 pub proof fn a_trim_keeps_the_empty_parts_at_its_edges(text: Value) {
   claim if text.trim() returns trimmed
       and not trimmed.text().is_empty()
@@ -174,6 +174,23 @@ pub proof fn a_typed_piece_points_at_its_range(
         whole.piece_cites(range.start, range.end, origin) == (origin == Origin { range, place })
       }
     }
+  }
+}
+
+// The same goes for an empty piece after its separators are replaced, even if that leaves nothing
+// typed on either side. `at` is a place in the ith stretch that's kept, or at an end of it.
+pub proof fn a_place_outlasts_a_replacement(text: Value, part: Str, by: Str, i: Size, at: Size) {
+  claim if text.replace(part, by) returns changed
+      and not changed.text().is_empty()
+      and text.marked().between(part).get(i) is some(range)
+      and range.start <= at <= range.end
+      and changed.slice(
+        at + i * (by.size - part.size),
+        at + i * (by.size - part.size),
+      ) returns empty
+      and empty.has_distinct_digests()
+      and empty.locations() returns found {
+    reports_all(found, origin => text.marked().is_at(at, origin))
   }
 }
 

@@ -19,14 +19,18 @@ pub type Marked { pub readonly text: Text, marks: List<Mark> }
   claim every mark in @marks { mark.is_truthful(@text.bytes) }
 
 // A mark may be empty, so that an empty part of a text isn't forgotten.
-type Mark { start: Size, end: Size, source: Source } where start <= end
+//
+// A stub is what's left of a mark when a cut takes all its bytes. The text isn't blamed on it, but
+// it says where that place was typed, in case a later split leaves an empty piece there.
+type Mark { start: Size, end: Size, source: Source, is_stub: Bool = false }
+  where start <= end and (start == end or not is_stub)
 
 type Source =
   | copied(place: Place, offset: Size)  // Byte for byte, from this offset in an input's text.
   | computed(Origins)                   // Each part of the stretch is due to all of these.
 
-// Which marks a cut keeps, of those that only touch one of its ends.
-type Edges = nothing | empty_marks | all_marks
+// What a cut makes of the empty parts at its two ends.
+type Ends = parts | stubs
 
 pub fn Marked.supplied(text: Str) -> Marked {
   claim result.text == text and result.is_constant()
@@ -69,6 +73,7 @@ pub fn Marked.collect(self, edit collector: Collector) {
         == ((old collector).cites(origin) or any i in 0..done { @marks[i].cites(origin) })
     }
 
+    if mark.is_stub { continue }
     match mark.source {
       :copied(place, offset) => {
         range = Range { start: offset, end: offset + (mark.end - mark.start) }
@@ -86,7 +91,7 @@ pub fn Marked.origins(self) -> Origins {
   }
 
   // This shares the list, which matters when it's asked for each character of a computed text.
-  if @marks is [only] and only.source is :computed(origins) { return origins }
+  if @marks is [only] and not only.is_stub and only.source is :computed(origins) { return origins }
 
   var collector = Collector.new()
   @collect(edit collector)
@@ -154,7 +159,7 @@ pub fn joined(parts: [Marked], separator: Str) -> Marked {
 }
 
 fn Mark.shifted(self, shift: Size) -> Mark {
-  Mark { start: @start + shift, end: @end + shift, source: @source }
+  Mark { ..self, start: @start + shift, end: @end + shift }
 }
 
 // Returns none unless both offsets are at characters' boundaries, and in order.
@@ -172,10 +177,12 @@ pub fn Marked.slice(self, start: Int, end: Int) -> Marked? {
   claim if result is some(part) and not @is_unmarked(start, end) { part.keeps_places(self, start) }
 
   if @text.slice(start, end) is none { return none }
+  if start == end or end - start == @text.size { return @piece(start, end) }
 
-  // A constant isn't blamed on an empty part that's only next to it.
-  is_whole = start == 0 and end == @text.size
-  @cut(start, end, if start == end or is_whole { :all_marks } else { :nothing })
+  // A constant isn't blamed on what's only next to it, even if it's split later.
+  part = @cut(start, end, :stubs)
+  is_constant = part.marks.all(mark => mark.end == 0 or mark.start == part.text.size)
+  if is_constant { Marked.supplied(part.text) } else { part }
 }
 
 // Splits at each separator, until there are `max_parts`. An empty separator matches nowhere.
@@ -262,7 +269,7 @@ fn Marked.find(self, part: Str, start: Size) -> Size? {
 pub fn Marked.trimmed(self) -> Marked {
   claim result.text.size == unicode.trim(@text).size
   claim if result.text.is_empty() {
-    result.stands_for(self)
+    result.is_remnant_of(self)
   } else {
     @has_piece(leading_space(@text), result)
   }
@@ -281,7 +288,7 @@ pub fn leading_space(text: Str) -> Size {
 // The replacement is supplied by the program.
 pub fn Marked.replaced(self, part: Str, replacement: Str) -> Marked {
   claim if result.text.is_empty() {
-    result.stands_for(self)
+    result.is_remnant_of(self)
   } else {
     every origin: Origin {
       result.cites(origin)
@@ -315,7 +322,7 @@ pub fn Marked.replaced(self, part: Str, replacement: Str) -> Marked {
     }
   }
 
-  kept = @between(part).map(range => @cut(range.start, range.end, :empty_marks))
+  kept = @between(part).map(range => @cut(range.start, range.end, :parts))
   prove every i in 0..kept.size {
     offset_of(kept, i, replacement) == ranges[i].start + i * (replacement.size - part.size)
   }
@@ -340,69 +347,81 @@ pub fn Marked.map_chars(self, change: fn(Char) -> Char) -> Marked {
 
     after = change(before)
     if after == before { continue }
-    changed.append(@cut(start, at, :empty_marks))
+    changed.append(@cut(start, at, :parts))
     start = at + before.utf8_size()
-    changed.append(Marked.computed("{after}", @cut(at, start, :nothing).origins()))
+    changed.append(Marked.computed("{after}", @cut(at, start, :stubs).origins()))
   }
 
-  changed.append(@cut(start, @text.size, :empty_marks))
+  changed.append(@cut(start, @text.size, :parts))
   changed
 }
 
 // Returns an empty text that traces to all of this one, for when nothing is left of it.
-pub fn Marked.emptied(self) -> Marked {
-  claim result.text.is_empty() and result.stands_for(self)
+fn Marked.emptied(self) -> Marked {
+  claim result.text.is_empty() and result.is_remnant_of(self)
 
-  Marked.computed("", @origins())
+  if @marks.all(mark => mark.is_stub) { @places() } else { Marked.computed("", @origins()) }
+}
+
+// Returns an empty text that's blamed on each mark, even a stub.
+fn Marked.places(self) -> Marked {
+  proved require every mark in @marks { mark.start == mark.end }
+
+  claim result.text.is_empty() and result.is_constant() == @is_constant()
+  claim every origin: Origin {
+    result.cites(origin) == @touches(0, @text.size, origin)
+      and result.is_at(0, origin) == @touches(0, @text.size, origin)
+  }
+
+  Marked { text: "", marks: @marks.map(mark => Mark { start: 0, end: 0, source: mark.source }) }
 }
 
 // A piece has no neighbor that could claim an empty part at its edge, so it keeps those.
 fn Marked.piece(self, start: Size, end: Size) -> Marked {
   claim result.text.size == end - start and @has_piece(start, result)
 
-  @cut(start, end, if start == end { :all_marks } else { :empty_marks })
+  part = @cut(start, end, :parts)
+  if start == end { part.places() } else { part }
 }
 
-fn Marked.cut(self, start: Size, end: Size, edges: Edges) -> Marked {
+fn Marked.cut(self, start: Size, end: Size, ends: Ends) -> Marked {
   require start <= end <= @text.size
 
   claim result.text.size == end - start and @has_stretch(start, result)
+  claim result.keeps_places(self, start)
   claim if @is_constant() { result.is_constant() }
   claim every origin: Origin {
-    result.cites(origin) == match edges {
-      :nothing => @bytes_cite(start, end, origin) or @has_empty_part(start + 1, end - 1, origin)
-      :empty_marks => @stretch_cites(start, end, origin)
-      :all_marks => @touches(start, end, origin)
+    result.cites(origin) == match ends {
+      :parts => @stretch_cites(start, end, origin)
+      :stubs => @bytes_cite(start, end, origin) or @has_empty_part(start + 1, end - 1, origin)
     }
   }
 
-  claim if edges == :nothing and @is_unmarked(start, end) { result.is_constant() }
+  claim if start < end {
+    result.is_unmarked(0, end - start) == @is_unmarked(start, end)
+  }
 
   first = @marks.partition_point(mark => mark.end < start)
   after = @marks.partition_point(mark => mark.start <= end)
-  kept = @marks[first..after].filter(mark => mark.is_kept(start, end, edges))
-  Marked { text: @text[start..end], marks: kept.map(mark => mark.clipped(start, end)) }
-}
-
-fn Mark.is_kept(self, start: Size, end: Size, edges: Edges) -> Bool {
-  shares_a_byte = max(@start, start) < min(@end, end)
-  is_empty = @start == @end
-  match edges {
-    :nothing => shares_a_byte or (is_empty and start < @start < end)
-    :empty_marks => shares_a_byte or (is_empty and start <= @start <= end)
-    :all_marks => @start <= end and start <= @end
-  }
+  marks = @marks[first..after].map(mark => mark.clipped(start, end, ends))
+  Marked { text: @text[start..end], marks }
 }
 
 // Returns the part of this mark that's within a cut, with offsets from the start of the cut.
-fn Mark.clipped(self, start: Size, end: Size) -> Mark {
-  from = max(@start, start)
+fn Mark.clipped(self, start: Size, end: Size, ends: Ends) -> Mark {
+  (from, to) = (max(@start, start), min(@end, end))
   source: Source = match @source {
     :copied(place, offset) => :copied(place, offset + (from - @start))
     :computed(origins) => :computed(origins)
   }
 
-  Mark { start: from - start, end: min(@end, end) - start, source }
+  is_stub = if @start < @end {
+    from == to
+  } else {
+    @is_stub or (ends == :stubs and (from == start or from == end))
+  }
+
+  Mark { start: from - start, end: to - start, source, is_stub }
 }
 
 // The claims above are written in terms of these definitions, which are never compiled.
@@ -464,7 +483,9 @@ pub spec fn Marked.cites(self, origin: Origin) -> Bool {
   any mark in @marks { mark.cites(origin) }
 }
 
-spec fn Mark.cites(self, origin: Origin) -> Bool { @cites_within(@start, @end, origin) }
+spec fn Mark.cites(self, origin: Origin) -> Bool {
+  not @is_stub and @cites_within(@start, @end, origin)
+}
 
 // The same, for the part of a mark that's from `start` up to `end` in its text.
 spec fn Mark.cites_within(self, start: Int, end: Int, origin: Origin) -> Bool {
@@ -499,7 +520,7 @@ pub spec fn Marked.stretch_cites(self, start: Int, end: Int, origin: Origin) -> 
   @bytes_cite(start, end, origin) or @has_empty_part(start, end, origin)
 }
 
-// This also counts the edge of what's next to the stretch.
+// This also counts stubs, and the edge of what's next to the stretch.
 pub spec fn Marked.touches(self, start: Int, end: Int, origin: Origin) -> Bool {
   any mark in @marks {
     mark.start <= end and start <= mark.end and mark.cites_within(start, end, origin)
@@ -545,16 +566,21 @@ pub spec fn Marked.range_cites(self, start: Int, end: Int, origin: Origin) -> Bo
 
 // Whether some of the text was computed from this list.
 pub spec fn Marked.carries(self, list: Origins) -> Bool {
-  any mark in @marks { mark.source == :computed(list) }
+  any mark in @marks { not mark.is_stub and mark.source == :computed(list) }
 }
 
 pub spec fn Marked.has_distinct_digests(self) -> Bool {
   has_distinct_digests(origin => @cites(origin), list => @carries(list))
 }
 
-// Whether this traces to all that `whole` does, and to nothing else.
-pub spec fn Marked.stands_for(self, whole: Marked) -> Bool {
+// Whether this traces to all that `whole` does, and to nothing else. If that would be nothing, it
+// traces to the places where `whole` was cut from the input.
+pub spec fn Marked.is_remnant_of(self, whole: Marked) -> Bool {
   (not whole.is_constant() or @is_constant())
-    and (not whole.has_distinct_digests()
-      or sums_up(kept => @cites(kept), origin => whole.cites(origin)))
+    and if every mark in whole.marks { mark.is_stub } {
+      every origin: Origin { @cites(origin) == whole.touches(0, whole.text.size, origin) }
+    } else {
+      not whole.has_distinct_digests()
+        or sums_up(kept => @cites(kept), origin => whole.cites(origin))
+    }
 }

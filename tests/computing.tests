@@ -127,3 +127,18 @@ test "an empty piece is found after the text beside it is trimmed or sliced away
 test "a text that's replaced by whitespace and then trimmed isn't taken for a constant" {
   expect blame(form(`"_"`).replace("_", " ").trim()) == "form, bytes 0..0; form, bytes 1..1"
 }
+
+test "a constant isn't blamed on the place of what it replaced, or of what it was cut from" {
+  path = traced.list([form(`"example.com"`), traced.constant_text("/a")]).join("").slice(11, 13)
+  expect blame(path.split("/")) == ""
+  expect item_blames(form(`"a-b"`).replace("-", ",,").split(","))
+    == "form, bytes 0..1; ; form, bytes 2..3"
+
+  unknown = form(`{"name": "?"}`).update("name", name => name.replace("?", "Unknown"))
+  named = unknown.split_field("name", " ", ["first", "last"])
+  expect blame(named, each("first", "last")) == ""
+}
+
+test "a blank piece that's trimmed points at itself, and not at the parts beside it" {
+  expect blame(form(`["a,", " ", ",b"]`).join("").split(",").at("[1]").trim()) == "form: [1]"
+}

@@ -152,7 +152,7 @@ pub fn Value.split_field(take self, name: Str, separator: Str, into: [Str]) -> V
         and (i >= pieces.size or piece == pieces[i])
     }
 
-    rest.add(new_name, Value.of_text(pieces.get(index) else whole.emptied()))
+    rest.add(new_name, Value.of_text(pieces.get(index) else Marked.computed("", whole.origins())))
   }
 
   rest
