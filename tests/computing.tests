@@ -142,3 +142,16 @@ test "a constant isn't blamed on the place of what it replaced, or of what it wa
 test "a blank piece that's trimmed points at itself, and not at the parts beside it" {
   expect blame(form(`["a,", " ", ",b"]`).join("").split(",").at("[1]").trim()) == "form: [1]"
 }
+
+// A file that's tidied and then given to the program's own code, so that each of its lines traces
+// to them all.
+fn computed_lines(line: Str, count: Size) -> traced.Value {
+  tidied = traced.read_text("f", "{line}\r\n".repeat(count)).replace("\r\n", "\n").trim()
+  traced.computed(:text(tidied.text()), [tidied]).split("\n")
+}
+
+// This takes minutes if each line copies the list of origins.
+test "the lines of a long computed text are split in a moment" {
+  lines = computed_lines("1,2", 20_000)
+  expect lines.items().all(line => line.split(",").items().size == 2)
+}
