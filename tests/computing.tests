@@ -155,3 +155,40 @@ test "the lines of a long computed text are split in a moment" {
   lines = computed_lines("1,2", 20_000)
   expect lines.items().all(line => line.split(",").items().size == 2)
 }
+
+type Reshaping =
+  | split
+  | split_field
+  | trim
+  | replace
+  | map_chars
+  | to_number
+  | compute
+  | filter
+  | flatten
+  | join
+
+fn after(number: traced.Value, how: Reshaping) -> traced.Value {
+  twice = traced.list([number, number])
+  match how {
+    :split => number.split("")
+    :split_field => traced.record([("n", number)]).split_field("n", ",", ["a", "b"]).at("b")
+    :trim => twice.join(" ").map_chars(_ => ' ').trim()
+    :replace => twice.join("").replace("7", "")
+    :map_chars => number.map_chars(_ => 'a').map_chars(_ => 'b')
+    :to_number => number.to_number()
+    :compute => traced.computed(:null, [twice, traced.constant_text("x")])
+    :filter => twice.filter(_ => false)
+    :flatten => twice.map(item => traced.computed(:list([]), [item])).flatten()
+    :join => twice.filter(_ => false).join(",")
+  }
+}
+
+// These are all the operations that gather origins. Any that copied the list would take minutes.
+test "no operation on a part of a computed value takes longer for its many origins" {
+  count = 20_000
+  lines = computed_lines("7", count)
+  how = each(Reshaping.all)
+  for line in lines.items() { _ = after(line, how) }
+  expect after(lines.items()[0], how).locations().size == count
+}
