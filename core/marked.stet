@@ -90,9 +90,6 @@ pub fn Marked.origins(self) -> Origins {
     sums_up(kept => result.cites(kept), origin => @cites(origin))
   }
 
-  // This shares the list, which matters when it's asked for each character of a computed text.
-  if @marks is [only] and not only.is_stub and only.source is :computed(origins) { return origins }
-
   var collector = Collector.new()
   @collect(edit collector)
   collector.finish()
@@ -349,6 +346,9 @@ pub fn Marked.map_chars(self, change: fn(Char) -> Char) -> Marked {
     if after == before { continue }
     changed.append(@cut(start, at, :parts))
     start = at + before.utf8_size()
+    prove every mark in @marks { mark.start <= at or start <= mark.start }
+    prove every origin: Origin { not @has_empty_part(0, at, origin) or changed.cites(origin) }
+
     changed.append(Marked.computed("{after}", @cut(at, start, :stubs).origins()))
   }
 

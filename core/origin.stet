@@ -100,6 +100,7 @@ fn Origin.absorb(edit self, next: Origin) -> Bool {
 // A list that many values can share, as do all the parts of something that was computed. A long one
 // has a digest, since comparing it with another would cost as much as copying it.
 pub type Origins { pub readonly list: Frozen<List<Origin>>, digest: Frozen<[u8; 32]>? }
+  claim (@digest is none) == (@list.size <= longest_without_digest)
 
 const longest_without_digest = 8
 
@@ -126,23 +127,29 @@ pub fn Origins.locations(self) -> List<Location> {
   @list.map(origin => origin.location())
 }
 
-// Collects the origins of a value's parts. Only proofs know all the lists that it was given.
-pub type Collector { found: List<Origin>, digests: Set<[u8; 32]>, lists: ProofOnly<List<Origins>> }
+// Collects the origins of a value's parts.
+pub type Collector {
+  found: List<Origin>,
+  held: Origins?,  // The first long list. If nothing else is found, it's shared and not copied.
+  digests: Set<[u8; 32]>,
+  lists: ProofOnly<List<Origins>>,  // All the lists that it was given.
+}
+  claim if @held is some(held) { @lists.has(held) }
   claim every given in @lists {
     if given.digest is some(digest) { @digests.has(digest.value) } else { given.is_in(@found) }
   }
 
   claim every digest in @digests {
     any given in @lists {
-      given.digest is some(own) and own.value == digest and given.is_in(@found)
+      given.digest is some(own) and own.value == digest and (@held == given or given.is_in(@found))
     }
   }
 
 pub fn Collector.new() -> Collector {
-  Collector { found: [], digests: Set(), lists: proof_only([]) }
+  Collector { found: [], held: none, digests: Set(), lists: proof_only([]) }
 }
 
-pub spec fn Collector.is_empty(self) -> Bool { @found.is_empty() }
+pub spec fn Collector.is_empty(self) -> Bool { @found.is_empty() and @held is none }
 
 pub fn Collector.add(edit self, take origin: Origin) {
   claim every other: Origin {
@@ -168,6 +175,10 @@ pub fn Collector.add_all(edit self, origins: Origins) {
   if origins.digest is some(digest) {
     if @digests.has(digest.value) { return }
     @digests.add(digest.value)
+    if @held is none {
+      @held = origins
+      return
+    }
   }
 
   @found.extend(origins.list.value)
@@ -180,6 +191,11 @@ pub fn Collector.finish(take self) -> Origins {
     list => (old self).carries(list),
   ) {
     sums_up(kept => result.cites(kept), origin => (old self).cites(origin))
+  }
+
+  if @held is some(held) {
+    if @found.is_empty() { return held }
+    @found.extend(held.list.value)
   }
 
   Origins.of(merged(take @found))

@@ -45,7 +45,8 @@ fn totals() -> Bool {
   readings = List.filled_by(size, n => traced.input("reading {n}", json.from_int(n)))
   summary = traced.computed(:list(List.filled_by(size, n => json.from_text("{n}"))), readings)
   report = summary.join(" ").slice(0, 9999).map_chars(_ => '#')
-  [summary, report].all(value => value.locations().size == size)
+  numbers = summary.map(item => item.split(",").at("[0]").to_number())
+  [summary, report, numbers].all(value => value.locations().size == size)
 }
 
 fn run<E>(workload: Str, is_right: fn() -> Bool fails E) {
