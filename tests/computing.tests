@@ -116,6 +116,11 @@ test "a blank line is found after the line ends are replaced" {
   expect item_blames(lines) == "f:1:1; f:2:1; f:3:1; f:4:1"
 }
 
+test "an empty cell points at its own place, and not at the separators that were changed" {
+  row = form(`"a;;b"`).map_chars(char => if char == ';' { ',' } else { char })
+  expect blame(row.split(","), "[1]") == "form, bytes 2..2"
+}
+
 test "an empty piece is found after the text beside it is trimmed or sliced away" {
   expect item_blames(form(`[" ", "b"]`).join(",").trim().split(","))
     == "form: [0], bytes 1..1; form: [1]"
