@@ -36,9 +36,9 @@ type Steps = List<Step> where it.size <= 12
 // An input's name, and a range of bytes in it.
 type Span = (Text, Int, Int)
 
-// One character, or an empty part if it has none. A character is exact until it's changed. A stub
-// is the edge of something that was cut away, which only an empty text is blamed on.
-data Cell { char: Char?, typed_at: List<Span> = [], is_exact: Bool = false, is_stub: Bool = false }
+// One character, or an empty part if it has none. A stub is the edge of something that was cut
+// away, which only an empty text is blamed on.
+data Cell { char: Char?, typed_at: List<Span> = [], is_stub: Bool = false }
 
 type Line = List<Cell>
 
@@ -65,7 +65,7 @@ fn typed_line(name: Str, letters: [Letter]) -> Line {
   var line = Line(), start = 0
   for letter in letters {
     end = start + letter.char.utf8_size()
-    line.push(Cell { char: letter.char, typed_at: [(copy name, start, end)], is_exact: true })
+    line.push(Cell { char: letter.char, typed_at: [(copy name, start, end)] })
     start = end
   }
 
@@ -92,7 +92,7 @@ fn stretch(line: [Cell], from: Int, to: Int) -> Line {
 fn stub_of(cell: Cell, is_before: Bool) -> Cell {
   typed_at = cell.typed_at.map(((name, start, end)) => {
     edge = if is_before { end } else { start }
-    if cell.is_exact { (copy name, edge, edge) } else { (copy name, start, end) }
+    (copy name, edge, edge)
   })
 
   Cell { char: none, typed_at, is_stub: true }
@@ -154,10 +154,7 @@ fn replaced(line: [Cell], part: [Letter], by: [Letter]) -> Line {
   if chars_of(cells).is_empty() { emptied(line) } else { cells }
 }
 
-fn in_upper_case(cell: Cell) -> Cell {
-  char = cell.char.map(unicode.upper_char)
-  Cell { ..cell, char, is_exact: cell.is_exact and char == cell.char }
-}
+fn in_upper_case(cell: Cell) -> Cell { Cell { ..cell, char: cell.char.map(unicode.upper_char) } }
 
 fn Model.map(self, reshape: fn([Cell]) -> Line) -> Model {
   Model { ..self, lines: @lines.map(line => reshape(line)) }
@@ -278,10 +275,16 @@ test "each cell is found where it was typed, however its separators are respelle
   first: Word,
   others: List<Word>,
 ) {
-  (typed, respelled) = each((";", "|"), ("\r\n", "\n"), ("\t", " | "))
+  (typed, respelled) = each((";", "|"), ("\r\n", "\n"), ("\t", " | "), ("§", "|"), (";", "§"))
   cells = ([first] + others).map(word => spelled(word))
-  row = traced.read_text("row", cells.join(typed)).replace(typed, respelled)
-  pieces = row.split(respelled)
+  row = traced.read_text("row", cells.join(typed))
+  changed = if [typed.char_list(), respelled.char_list()] is [[from], [to]] and each(true, false) {
+    row.map_chars(char => if char == from { to } else { char })
+  } else {
+    row.replace(typed, respelled)
+  }
+
+  pieces = changed.split(respelled)
   expect pieces.items().size == cells.size
 
   var start = 0
