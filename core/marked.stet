@@ -15,6 +15,12 @@ pub type Marked { pub readonly text: Text, marks: List<Mark> }
     @text.is_boundary(mark.start) and @text.is_boundary(mark.end)
   }
 
+  // A changed character is never cut in two.
+  claim every mark in @marks {
+    mark.source is not :changed(_, _)
+      or every at in mark.start + 1..mark.end { not @text.is_boundary(at) }
+  }
+
   // A stretch that's said to be copied from the input really is what was typed there.
   claim every mark in @marks { mark.is_truthful(@text.bytes) }
 
@@ -23,11 +29,12 @@ pub type Marked { pub readonly text: Text, marks: List<Mark> }
 // A stub is what's left of a mark when a cut takes all its bytes. The text isn't blamed on it, but
 // it says where that place was typed, in case a later split leaves an empty piece there.
 type Mark { start: Size, end: Size, source: Source, is_stub: Bool = false }
-  where start <= end and (start == end or not is_stub)
+  where if start < end { not is_stub } else { start == end and source is not :changed(_, _) }
 
 type Source =
-  | copied(place: Place, offset: Size)  // Byte for byte, from this offset in an input's text.
-  | computed(Origins)                   // Each part of the stretch is due to all of these.
+  | copied(place: Place, offset: Size)   // Byte for byte, from this offset in an input's text.
+  | changed(place: Place, typed: Range)  // One character, in place of the one that's there.
+  | computed(Origins)                    // Each part of the stretch is due to all of these.
 
 // What a cut makes of the empty parts at its two ends.
 type Ends = parts | stubs
@@ -79,6 +86,7 @@ pub fn Marked.collect(self, edit collector: Collector) {
         range = Range { start: offset, end: offset + (mark.end - mark.start) }
         collector.add(Origin { range, place })
       }
+      :changed(place, typed) => collector.add(Origin { range: typed, place })
       :computed(origins) => collector.add_all(origins)
     }
   }
@@ -349,11 +357,25 @@ pub fn Marked.map_chars(self, change: fn(Char) -> Char) -> Marked {
     prove every mark in @marks { mark.start <= at or start <= mark.start }
     prove every origin: Origin { not @has_empty_part(0, at, origin) or changed.cites(origin) }
 
-    changed.append(Marked.computed("{after}", @cut(at, start, :stubs).origins()))
+    changed.append(@cut(at, start, :stubs).changed_to(after))
   }
 
   changed.append(@cut(start, @text.size, :parts))
   changed
+}
+
+// Returns a character that stands in for this text, which is one character too.
+fn Marked.changed_to(self, char: Char) -> Marked {
+  claim if @is_constant() { result.is_constant() }
+
+  text = "{char}"
+  mark = @marks.first_where(mark => mark.start < mark.end) else return Marked.supplied(text)
+  source: Source = match mark.source {
+    :copied(place, offset) => :changed(place, Range { start: offset, end: offset + @text.size })
+    else => mark.source
+  }
+
+  Marked { text, marks: [Mark { start: 0, end: text.size, source }] }
 }
 
 // Returns an empty text that traces to all of this one, for when nothing is left of it.
@@ -412,7 +434,9 @@ fn Mark.clipped(self, start: Size, end: Size, ends: Ends) -> Mark {
   (from, to) = (max(@start, start), min(@end, end))
   source: Source = match @source {
     :copied(place, offset) => :copied(place, offset + (from - @start))
-    :computed(origins) => :computed(origins)
+    :changed(place, typed) if from == to =>
+      :copied(place, if from == @start { typed.start } else { typed.end })
+    else => @source
   }
 
   is_stub = if @start < @end {
@@ -427,7 +451,7 @@ fn Mark.clipped(self, start: Size, end: Size, ends: Ends) -> Mark {
 // The claims above are written in terms of these definitions, which are never compiled.
 
 // Where one byte of a text came from.
-pub spec type Blame = supplied | typed(Place, Int) | computed(Origins)
+pub spec type Blame = supplied | typed(Place, Int) | changed(Place, Range) | computed(Origins)
 
 pub spec fn Marked.blame(self, at: Int) -> Blame {
   index = @marks.find_where(mark => mark.start <= at < mark.end) else return :supplied
@@ -437,6 +461,7 @@ pub spec fn Marked.blame(self, at: Int) -> Blame {
 spec fn Mark.blame(self, at: Int) -> Blame {
   match @source {
     :copied(place, offset) => :typed(place, offset + at - @start)
+    :changed(place, typed) => :changed(place, typed)
     :computed(origins) => :computed(origins)
   }
 }
@@ -494,6 +519,10 @@ spec fn Mark.cites_within(self, start: Int, end: Int, origin: Origin) -> Bool {
       and origin.range is some(range)
       and range.start == offset + max(start - @start, 0)
       and range.end == offset + min(end, @end) - @start
+    :changed(place, typed) => origin.place == place
+      and origin.range is some(range)
+      and range.start == (if start < @end { typed.start } else { typed.end })
+      and range.end == (if @start < end { typed.end } else { typed.start })
     :computed(origins) => origins.list.has(origin)
   }
 }
