@@ -44,6 +44,16 @@ test "a name with a dot in it doesn't mislead" {
   expect verdict<Map<Text, Map<Text, Years>>>(ages) == `form: ["c.d"].e: must be 0 to 150`
 }
 
+data Login { user: Text }
+Login is Json { user as "user.name" }
+
+data Contact is Json { emergency_contact_telephone_number: Text }
+
+test "a missing field is named even if its name has a dot or is long" {
+  expect verdict<Login>(form(`{"name": "Ann"}`)) == `form: ["user.name"] is missing`
+  expect verdict<Contact>(form(`{}`)) == `form: ["emergency_contact_telephone_n..."] is missing`
+}
+
 test "a bad constant is reported by its path in the result, and not blamed on the input" {
   guest = form(`{"name": "Ann"}`).with_default("age", traced.constant(tree("-1")))
   expect verdict<Guest>(guest) == `"age": must be 0 to 150`
