@@ -54,6 +54,29 @@ test "a missing field is named even if its name has a dot or is long" {
   expect verdict<Contact>(form(`{}`)) == `form: ["emergency_contact_telephone_n..."] is missing`
 }
 
+type Pet = dog(Guest) | none_yet
+Pet is Json { tag = :member("pet.kind") }
+
+// The record is under two keys that anyone could have typed.
+fn expect_missing<T: Json + Owned>(name: Str, outer: Str, inner: Str) {
+  nested = form(`{` + json.quote(outer) + `: [{` + json.quote(inner) + `: {}}]}`)
+  _ = nested.decode<Map<Text, List<Map<Text, T>>>>() catch e {
+    expect e.problem == :missing(:field(name))
+    expect e.locations.map(location => location.path) == [[:field(outer), :item(0), :field(inner)]]
+    return
+  }
+
+  panic("an empty record is refused")
+}
+
+test "a missing field has its own name, whatever the names around it" (outer: Text, typed: Text) {
+  inner = each(typed, "", "user", "user.", "{typed}.".repeat(20))
+  expect_missing<Guest>("name", outer, inner)
+  expect_missing<Login>("user.name", outer, inner)
+  expect_missing<Pet>("pet.kind", outer, inner)
+  expect_missing<Contact>("emergency_contact_telephone_n...", outer, inner)
+}
+
 test "a bad constant is reported by its path in the result, and not blamed on the input" {
   guest = form(`{"name": "Ann"}`).with_default("age", traced.constant(tree("-1")))
   expect verdict<Guest>(guest) == `"age": must be 0 to 150`
