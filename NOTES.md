@@ -26,4 +26,4 @@
 - An empty separator matches nowhere.
 - `join` spells out numbers and Bools, and refuses null, lists and records. A join of no items traces to the list.
 - `to_number` accepts a JSON number, or a whole one with a plus sign or leading zeros, and no whitespace.
-- `decode` reports only the first error. If that's in a constant, it gives the path in the result and no location.
+- `decode` reports only the first error. If that's in a constant, it gives the path in the result and no location. It gives a missing field's name as std's json does, so one of over 32 bytes is cut short and ends in "...".

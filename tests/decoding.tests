@@ -77,6 +77,14 @@ test "a missing field has its own name, whatever the names around it" (outer: Te
   expect_missing<Contact>("emergency_contact_telephone_n...", outer, inner)
 }
 
+type Invitation = open(Bool) | personal(Login)
+Invitation is Json { tag = :untagged }
+
+test "if the record could have been a Bool, a missing field is given by its path in the result" {
+  expect verdict<List<Invitation>>(form(each(`[{}]`, `[{}, 3]`)))
+    == `form: [0]: "[0].user.name": is needed`
+}
+
 test "a bad constant is reported by its path in the result, and not blamed on the input" {
   guest = form(`{"name": "Ann"}`).with_default("age", traced.constant(tree("-1")))
   expect verdict<Guest>(guest) == `"age": must be 0 to 150`

@@ -6,13 +6,17 @@ part of traced
 // thing that's wrong, with the input locations that are responsible.
 pub fn Value.decode<T: Json + Owned>(self) -> T fails Error {
   written = @tree().json()
-  json.decode<T>(written) catch e { fail @rejection(written, e) }
+  json.decode<T>(written) catch e { fail @rejection<T>(written, e) }
 }
 
-fn Value.rejection(self, written: Str, cause: json.Error) -> Error {
+fn Value.rejection<T: Json + Owned>(self, written: Str, cause: json.Error) -> Error {
   // std's path is ambiguous if a name has a dot in it, and shortens a long name. Its offset is
   // exact.
-  steps = cause.offset.map(offset => @path_to(written, offset)) else []
+  offset = cause.offset else 0
+  spans = json_spans.find(written) catch _ { panic("a record has each name once") }
+  node = spans.find_last_where(span => span.range.start <= offset < span.range.end) else 0
+  steps = Place { node, input: Frozen.of(Input.of_tree("", @tree())) }.path()
+
   rejected = @at(path.format(steps)) catch _ { panic("the path was found in this value") }
   is_missing = cause.cause == :missing
   locations = if is_missing { rejected.gap_locations() } else { rejected.locations() }
@@ -23,13 +27,16 @@ fn Value.rejection(self, written: Str, cause: json.Error) -> Error {
     return Error { problem: :invalid("{cause.reason}"), locations }
   }
 
-  (only_name, last_name) = cause.path.cut_last('.')
-  Error { problem: :missing(:field(last_name else only_name)), locations }
+  name = missing_name<T>(written, spans[node].range, cause)
+    else return Error { problem: :invalid("{cause}"), locations }
+
+  Error { problem: :missing(:field(name)), locations }
 }
 
-// Returns the path of the innermost value that's at an offset in this value's JSON.
-fn Value.path_to(self, written: Str, offset: Size) -> List<Step> {
-  spans = json_spans.find(written) catch _ { panic("a record has each name once") }
-  node = spans.find_last_where(span => span.range.start <= offset < span.range.end) else return []
-  Place { node, input: Frozen.of(Input.of_tree("", @tree())) }.path()
+// std gives the missing name only at the end of a path. To see where it begins, this has std refuse
+// a Bool in the record's place, which gives the path of the record. Returns none if T takes a Bool.
+fn missing_name<T: Json + Owned>(written: Str, record: Range, cause: json.Error) -> Text? {
+  refusal = try json.find_read_error<T>("{written[..record.start]}true{written[record.end..]}")
+  if refusal.offset != record.start { return none }
+  if refusal.path.is_empty() { cause.path } else { cause.path.strip_prefix("{refusal.path}.") }
 }
