@@ -67,6 +67,11 @@ test "a number traces to the digits that it was read from" {
   expect blame(form("3").to_number()) == "form"
 }
 
+test "a whole number may have a plus sign or leading zeros, however long it is" {
+  typed = each(`"09876543210987654321"`, `"+9876543210987654321"`)
+  expect form(typed).to_number().number().source == "9876543210987654321"
+}
+
 test "a text that isn't a number is refused at its own stretch" {
   expect refusal(() => form(`"1xtwo"`).split("x").map(size => size.to_number()))
     == "form, bytes 2..5: must be a number"
