@@ -72,6 +72,25 @@ test "a whole number may have a plus sign or leading zeros, however long it is" 
   expect form(typed).to_number().number().source == "9876543210987654321"
 }
 
+type Digit = Int where 0 <= it <= 9
+
+test "a whole number is read as its value, however it's written" (first: Digit, rest: List<Digit>) {
+  digits = if first == 0 { "0" } else { ([first] + rest).map(digit => "{digit}").join("") }
+  sign = each("", "+", "-")
+  zeros = each("", "0", "0".repeat(30))
+  number = traced.read_text("f", "{sign}{zeros}{digits}").to_number().number()
+  if first == 0 {
+    expect number.source == if sign == "-" and zeros == "" { "-0" } else { "0" }
+  } else {
+    expect number.source == if sign == "-" { "-{digits}" } else { digits }
+  }
+}
+
+test "only a whole number may have a plus sign or leading zeros, and none may have whitespace" {
+  typed = each("", "+", "-", "+-1", "-+1", "0-1", "++1", "+1.5", "01.5", "01e2", " 1", "01 ", "0x1")
+  expect refusal(() => traced.read_text("f", typed).to_number()) == "f:1:1: must be a number"
+}
+
 test "a text that isn't a number is refused at its own stretch" {
   expect refusal(() => form(`"1xtwo"`).split("x").map(size => size.to_number()))
     == "form, bytes 2..5: must be a number"
