@@ -24,18 +24,27 @@ pub fn Value.map_chars(self, change: fn(Char) -> Char) -> Value fails Error {
   Value.of_text(@marked().map_chars(change))
 }
 
-// Reads a text as a number: a JSON one, or an Int with a plus sign or leading zeros. A number is
-// left as it is.
+// Reads a text as a number: a JSON one, or a whole one with a plus sign or leading zeros. A number
+// is left as it is.
 pub fn Value.to_number(self) -> Value fails Error {
   claim if succeeds { identical(result, self) or result.stands_for(self) }
 
   if @content is :number(_) { return self }
   text = @text()
   number = json.Number.of(text)
-    else text.to_int().map(whole => json.Number.from_int(whole))
+    else whole_number(text)
     else fail Error { problem: :not_a_number, locations: @locations() }
 
   computed(:number(number), [self])
+}
+
+// This doesn't go by way of an Int, since a JSON number has no largest size.
+fn whole_number(text: Str) -> json.Number? {
+  digits = text.strip_prefix("+") else text.strip_prefix("-") else text
+  if digits.is_empty() or not digits.bytes.all(byte => byte.is_digit()) { return none }
+  start = digits.bytes.find_where(byte => byte != '0') else return json.Number.from_int(0)
+  sign = if text.starts_with("-") { "-" } else { "" }
+  json.Number.of("{sign}{digits[start..]}")
 }
 
 // Returns what your own code worked out from some values. There's no telling which part is due to
