@@ -115,3 +115,16 @@ test "a list isn't treated as a record, or a record as a list" {
   expect refusal(() => form(guest).join(",")) == "form: must be a list, but is a record"
   expect refusal(() => form(guest).at("[0]")) == "form: must be a list, but is a record"
 }
+
+fn many_names() -> List<Text> { List.filled_by(60_000, n => "answer {n}") }
+
+fn record_with(names: [Text]) -> Value {
+  form(`{` + names.map(name => `"` + name + `": "x"`).join(", ") + `}`)
+}
+
+// This takes minutes if each name costs a pass over the record.
+test "all the fields of a wide record are joined in a moment" {
+  names = many_names()
+  joined = record_with(names).join_fields(names.map(name => name[..]), "", into: "all")
+  expect joined.fields().size == 1 and joined.field("all").text().size == names.size
+}
