@@ -128,3 +128,13 @@ test "all the fields of a wide record are joined in a moment" {
   joined = record_with(names).join_fields(names.map(name => name[..]), "", into: "all")
   expect joined.fields().size == 1 and joined.field("all").text().size == names.size
 }
+
+// These are all the operations that take a list of names.
+test "a wide record is built, joined and split again, and each field is still found" {
+  names = many_names()
+  all = names.map(name => name[..])
+  typed = record_with(names)
+  built = traced.record(names.map(name => (copy name, copy typed.field(name))))
+  again = built.join_fields(all, ",", into: "all").split_field("all", ",", into: all)
+  expect names.all(name => blame(again, name) == "form: {name}")
+}
