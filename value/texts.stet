@@ -187,18 +187,9 @@ pub fn Value.join_fields(take self, names: [Str], separator: Str, into: Str) -> 
   claim if succeeds { result.keeps_fields_of(old self, given_up: names) }
 
   joined = list(names.map(name => @field(name))).join(separator)
-  for index, name in names {
-    invariant if (old self).kind() == :record {
-      @is_same_except(old self, names[..index])
-    } else {
-      identical(self, old self)
-    }
-
-    invariant every i in 0..index { not @has(names[i]) }
-
-    self = @remove(name)
-  }
-
+  given_up = Set.of(names.map(name => copy name))
+  :record(fields) = edit @content else fail @wrong_kind(:record)
+  fields.retain((name, _) => not given_up.has(name))
   @add(into, joined)
   self
 }
