@@ -87,6 +87,20 @@ test "what's written at any value's region is that value" (sample: json.Sample, 
   check_regions(source, document)
 }
 
+test "damaged JSON is refused at a place in it, or else each value is found where it's written" {
+  whole = `{"a": [1.5, "\u00e9\n", {}], "b": null}`
+  at = each(0..whole.size)
+  patch = each("", " ", "\"", "\\", ",", ":", "[", "]", "\{", "}", "a", "é", "\u{feff}")
+  source = "{whole[..at]}{patch}{whole[at + each(0, 1)..]}"
+  document = traced.read_json("f", source) catch e {
+    expect json.Tree.read_json(source) is none or e.problem is :name_taken(_)
+    expect e.locations is [only] and only.region is some(region) and region.end <= source.size
+    return
+  }
+
+  check_regions(source, document)
+}
+
 test "a syntax error has its line and column" {
   expect refusal(() => traced.read_json("f", "[1,\n 2,]"))
     == "f:2:4: must be JSON, but has a syntax error at line 2, column 4"
