@@ -68,6 +68,8 @@ A `Location` has the `input`'s name and a `path` in it. For a text it has an `ex
 | Left empty by `filter`, `trim` or `replace` | Everything that was there. If a text had only constants left, the places where they meet what was typed |
 | From `computed` or `to_number` | Every part of it traces to all of its sources, so split first and compute last |
 
+The parts of a computed value share one list of origins, but a value that adds another source gets a copy. So if each of n rows is computed from itself and a total of all the rows, time and memory grow with n squared, and 4,000 rows take a few seconds. `rename` and `remove` take time for each field of the record.
+
 ## What's proved
 proved.stet states the rules of NOTES.md in terms of the locations that a caller gets. They rest on the claims beside each function.
 
@@ -85,7 +87,8 @@ proved.stet states the rules of NOTES.md in terms of the locations that a caller
 - A join points at every part, even an empty one, and at nothing else. Each byte keeps its origin.
 - `split` finds each separator, from the left. Each piece points at its own stretch and the empty parts in it or at its edges, or if it's empty, at the place where it is. In a text that's just as it was typed, that's the range between the separators.
 - `trim` and `replace` point at just the stretches that they keep and the empty parts in those or at their edges, or if nothing is left, at what the table above says. `map_chars` keeps every empty part.
-- `slice`, `split`, `trim` and `replace` give each byte that they keep the origin that it had. So they do each place between or beside those bytes, which is what an empty piece points at, except that a slice of a constant is a constant. A stretch that's recorded as copied from an input has the very bytes that the input has there, after any operations.
+- `slice`, `split`, `trim` and `replace` give each byte that they keep the origin that it had. Each place between or beside those bytes keeps its origins too, so an empty piece there is still found. That leaves out a slice with nothing typed inside it.
+- A stretch that's recorded as copied from an input has the very bytes that the input has there, after any operations.
 - A value from `computed` or `to_number`, taken as a whole, traces to all of its sources and to nothing else.
 
 **Constants**
@@ -102,7 +105,8 @@ proved.stet states the rules of NOTES.md in terms of the locations that a caller
 - That locations are sorted, and are as few as they can be.
 - `update`, `locate_nearest`, `decode`, `tree`, and the locations of errors other than that of `field`.
 - What `map` makes of each item, the order that `sort_by` gives, which characters `trim` takes for whitespace, and the text that `replace` leaves between its replacements.
-- The characters that `map_chars` gives and their origins, the parts of a computed value, and the fields that `split_field` has no piece for.
+- Which texts `to_number` accepts, and the number that it gives.
+- The characters that `map_chars` gives, their origins and the places between them, the parts of a computed value, and the fields that `split_field` has no piece for.
 
 Generated series of text and list operations are compared with a model in which each character and each empty part carries its own origin, and have to give exactly its locations. test/large.stet reshapes and locates 100,000 records or pieces, which takes under a second each.
 
