@@ -6,7 +6,7 @@
 
 import ./core/input { Place }
 import ./core/marked { Marked, offset_of }
-import ./core/origin { Origin, reports, reports_all }
+import ./core/origin { Location, Origin, reports, reports_all }
 import ./core/path
 import ./traced { PartCount, Step, Value }
 
@@ -89,6 +89,22 @@ pub proof fn joined_fields_are_all_pointed_at(
       and changed.field(into).has_distinct_digests()
       and changed.field(into).locations() returns found {
     reports(found, origin => any name in names { record.field_cites(name, origin) })
+  } by {
+    if record.join_fields(names, separator, into) returns changed
+        and changed.field(into) returns joined
+        and joined.locations() returns found {
+      reports_the_same(
+        found,
+        origin => joined.cites(origin),
+        origin => any name in names { record.field_cites(name, origin) },
+      )
+    }
+  }
+}
+
+proof fn reports_the_same(found: [Location], one: fn(Origin) -> Bool, other: fn(Origin) -> Bool) {
+  claim if reports(found, one) and every origin: Origin { one(origin) == other(origin) } {
+    reports(found, other)
   }
 }
 
@@ -104,6 +120,17 @@ pub proof fn a_trim_keeps_the_empty_parts_at_its_edges(text: Value) {
       found,
       origin => text.marked().stretch_cites(start, start + trimmed.text().size, origin),
     )
+  } by {
+    if text.trim() returns trimmed and trimmed.locations() returns found {
+      whole = text.marked()
+      from = marked.leading_space(whole.text)
+      to = from + trimmed.text().size
+      reports_the_same(
+        found,
+        origin => trimmed.cites(origin),
+        origin => whole.stretch_cites(from, to, origin),
+      )
+    }
   }
 }
 
