@@ -115,16 +115,18 @@ pub proof fn a_trim_keeps_the_empty_parts_at_its_edges(text: Value) {
       and not trimmed.text().is_empty()
       and trimmed.has_distinct_digests()
       and trimmed.locations() returns found {
+    whole = text.marked()
     start = marked.leading_space(text.text())
-    reports(
-      found,
-      origin => text.marked().stretch_cites(start, start + trimmed.text().size, origin),
-    )
+    end = start + trimmed.text().size
+    reports(found, origin => whole.stretch_cites(start, end, origin))
   } by {
-    if text.trim() returns trimmed and trimmed.locations() returns found {
+    if text.trim() returns trimmed
+        and not trimmed.text().is_empty()
+        and trimmed.locations() returns found {
       whole = text.marked()
-      from = marked.leading_space(whole.text)
+      from = marked.leading_space(text.text())
       to = from + trimmed.text().size
+
       reports_the_same(
         found,
         origin => trimmed.cites(origin),

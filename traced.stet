@@ -88,7 +88,6 @@ fn trace_nodes(input: Frozen<Input>, tree: json.Tree, edit next_node: Size) -> V
           done.is_typed_at(input.name, place.steps() + [:item(i)])
         }
 
-        proof steps_of_child(place, tree, Place { node: next_node, input }, index)
         traced.push(trace_nodes(input, item, edit next_node))
       }
 
@@ -102,7 +101,6 @@ fn trace_nodes(input: Frozen<Input>, tree: json.Tree, edit next_node: Size) -> V
           done.is_typed_at(input.name, place.steps() + [:field(fields.names[i])])
         }
 
-        proof steps_of_child(place, tree, Place { node: next_node, input }, index)
         traced.push(trace_nodes(input, field, edit next_node))
       }
 

@@ -76,14 +76,11 @@ fn add_nodes(edit nodes: List<Node>, tree: json.Tree, take parent: Link?) {
           and describes(nodes, child_at(node, fields.values, i), fields.values[i])
       }
 
-      spec before = nodes
       add_nodes(edit nodes, fields.values[index], Link { node, step: :field(name) })
 
       // Adding a field leaves the earlier ones as they were, just as adding an item does.
       prove every i in 0..index {
         describes(nodes, child_at(node, fields.values, i), fields.values[i])
-      } by {
-        still_describes(before, nodes, child_at(node, fields.values, i), fields.values[i])
       }
     }
   }

@@ -75,6 +75,7 @@ pub fn Marked.collect(self, edit collector: Collector) {
   claim if @is_constant() { collector.is_empty() == (old collector).is_empty() }
 
   for done, mark in @marks {
+    // So far, it has added just what the earlier marks cite.
     invariant every origin: Origin {
       collector.cites(origin)
         == ((old collector).cites(origin) or any i in 0..done { @marks[i].cites(origin) })
