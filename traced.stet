@@ -88,6 +88,8 @@ fn trace_nodes(input: Frozen<Input>, tree: json.Tree, edit next_node: Size) -> V
           done.is_typed_at(input.name, place.steps() + [:item(i)])
         }
 
+        // The next node is this child's, so its path is this one's and a step more.
+        proof steps_of_child(place, tree, Place { node: next_node, input }, index)
         traced.push(trace_nodes(input, item, edit next_node))
       }
 
@@ -101,6 +103,8 @@ fn trace_nodes(input: Frozen<Input>, tree: json.Tree, edit next_node: Size) -> V
           done.is_typed_at(input.name, place.steps() + [:field(fields.names[i])])
         }
 
+        // The next node is this child's, so its path is this one's and a step more.
+        proof steps_of_child(place, tree, Place { node: next_node, input }, index)
         traced.push(trace_nodes(input, field, edit next_node))
       }
 
