@@ -1,6 +1,6 @@
 import json
 import scan
-import traced { Region }
+import traced { Location, Range, Region }
 
 import ./helpers { blame, item_blames, refusal, shown, tree }
 
@@ -16,6 +16,40 @@ test "an empty file has a place too" { expect blame(traced.read_text("empty", ""
 test "a byte order mark takes no column" {
   words = traced.read_text("f", "\u{feff}a b\nc d").split(" ")
   expect item_blames(words) == "f:1:1; f:1:3; f:2:3"
+}
+
+// A location on the first line of the text file "f".
+fn on_first_line(range: Range?, excerpt: Str, start: Size, end: Size, column: Int) -> Location {
+  Location { input: "f", path: [], range, excerpt, region: Region { start, end, line: 1, column } }
+}
+
+test "a file's byte order mark isn't part of its first cell" {
+  row = traced.read_text("f", "\u{feff}12,7")
+  numbers = row.split(",").map(cell => cell.to_number())
+  expect row.text() == "12,7" and numbers.tree() == tree("[12, 7]")
+  expect row.locations() == [on_first_line(none, "12,7", 3, 7, column: 1)]
+  expect numbers.locate("[0]") == [on_first_line(Range { start: 0, end: 2 }, "12", 3, 5, column: 1)]
+  expect numbers.locate("[1]") == [on_first_line(Range { start: 3, end: 4 }, "7", 6, 7, column: 4)]
+}
+
+test "an empty file or first cell is just after the byte order mark" {
+  empty = traced.read_text("f", "\u{feff}")
+  expect empty.text() == "" and empty.locations() == [on_first_line(none, "", 3, 3, column: 1)]
+
+  cells = traced.read_text("f", "\u{feff},7").split(",")
+  expect cells.tree() == tree(`["", "7"]`)
+  expect cells.locate("[0]") == [on_first_line(Range { start: 0, end: 0 }, "", 3, 3, column: 1)]
+}
+
+test "any other U+FEFF is an ordinary character" {
+  twice = traced.read_text("f", "\u{feff}\u{feff}a")
+  expect twice.text() == "\u{feff}a"
+  expect twice.locate_range("", 3, 4)
+    == [on_first_line(Range { start: 3, end: 4 }, "a", 6, 7, column: 2)]
+
+  expect traced.read_text("f", "a\n\u{feff}b").text() == "a\n\u{feff}b"
+  expect traced.input("f", json.from_text("\u{feff}a")).text() == "\u{feff}a"
+  expect traced.constant_text("\u{feff}a").text() == "\u{feff}a"
 }
 
 test "positions agree with counting from the top, across many blocks" {
@@ -36,7 +70,7 @@ const party = """
   """
 
 // Returns the source text of the first location.
-fn written(source: Str, locations: [traced.Location]) -> Text {
+fn written(source: Str, locations: [Location]) -> Text {
   region = locations[0].region else panic("an input that was read has regions")
   source[region.start..region.end]
 }
