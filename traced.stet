@@ -61,6 +61,7 @@ pub fn input(name: Str, tree: json.Tree) -> Value {
 
 fn trace_input(name: Str, tree: json.Tree, take source: Source?) -> Value {
   claim result.is_typed_at(name, [])
+  claim if tree is :text(text) { result.text() == text }
 
   var next_node: Size = 0
   trace_nodes(Frozen.of(Input.of_tree(name, tree, source)), tree, edit next_node)
@@ -72,6 +73,7 @@ fn trace_nodes(input: Frozen<Input>, tree: json.Tree, edit next_node: Size) -> V
 
   claim next_node == old next_node + count(tree)
   claim result.is_typed_at(input.name, Place { node: old next_node, input }.steps())
+  claim if tree is :text(text) { result.text() == text }
 
   place = Place { node: next_node, input }
   next_node += 1

@@ -52,6 +52,41 @@ test "any other U+FEFF is an ordinary character" {
   expect traced.constant_text("\u{feff}a").text() == "\u{feff}a"
 }
 
+table Written | text: Str {
+  letter      | "a"
+  accent      | "é"
+  line_end    | "\r\n"
+  mark        | "\u{feff}"
+}
+
+type Contents = List<Written> where it.size <= 10
+
+// The padding puts what's drawn at the start of the file, or across the end of its first block.
+test "a file is read as an editor shows it, and each range is found there" (contents: Contents) {
+  visible = " ".repeat(each(0, 250)) + contents.map(written => written.text).join("")
+  hidden = if visible.starts_with("\u{feff}") { "\u{feff}" } else { each("", "\u{feff}") }
+  file = traced.read_text("f", "{hidden}{visible}")
+  expect file.text() == visible
+
+  for start in 0..=visible.size {
+    before = visible.slice(0, start) else continue
+    lines = before.split('\n').list()
+    for end in [start, start + 1, start + 2, start + 3, visible.size] {
+      excerpt = visible.slice(start, end) else continue
+      range: Range? = if excerpt == visible { none } else { Range { start, end } }
+      region = Region {
+        start: hidden.size + start,
+        end: hidden.size + end,
+        line: lines.size,
+        column: lines[lines.size - 1].char_count() + 1,
+      }
+
+      expect file.locate_range("", start, end)
+        == [Location { input: "f", path: [], range, excerpt, region }]
+    }
+  }
+}
+
 test "positions agree with counting from the top, across many blocks" {
   text = each("é😀 ".repeat(300), "ab\né ".repeat(300), " ".repeat(512))
   for word in traced.read_text("f", text).split(" ").items() {
@@ -140,6 +175,15 @@ test "a syntax error has its line and column" {
     == "f:2:4: must be JSON, but has a syntax error at line 2, column 4"
 
   expect refusal(() => traced.read_json("f", "")) == "f:1:1: must be JSON, but is empty"
+}
+
+test "a byte order mark moves the bytes of an error in JSON, but not its line or column" {
+  (source, start, line, column) =
+    each(("", 0, 1, 1), ("[1,]", 3, 1, 4), ("[1,\n2,]", 6, 2, 3), (`{"a":1,"a":2}`, 7, 1, 8))
+  mark = each("", "\u{feff}")
+  expect traced.read_json("f", "{mark}{source}") fails traced.Error { locations: [only], .. }
+    and only.region is some(region)
+    and (region.start, region.line, region.column) == (mark.size + start, line, column)
 }
 
 test "a repeated name is refused at its second use, however it's spelled" {

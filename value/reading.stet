@@ -5,6 +5,7 @@ part of traced
 // Starts tracing a whole file as one text, for you to split.
 pub fn read_text(name: Str, text: Str) -> Value {
   claim result.is_typed_at(name, [])
+  claim result.text() == if text.starts_with("\u{feff}") { text[3..] } else { text }
 
   trace_input(name, json.from_text(text), Source.of_text(text))
 }
