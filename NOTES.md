@@ -4,7 +4,6 @@
 - **What is an input location?** The spec doesn't say what the input looks like. Here it's the input's name, a path in it and a range of bytes if the value is a text. An input that's read from a file's text has lines and columns too.
 - **Is a value blamed on the input that chose it?** No. A default for a missing field is a constant, and traces to nothing. Nor does an item trace to the key that it was sorted or filtered by.
 - **Does an empty part outlast the text around it?** No. It stays if it's in what's kept or at an edge of it, and goes if what's removed cuts it off from that. So joining "" and "Lee" with a space points at both, but after `trim` only at "Lee". The same goes for one in the middle of a replaced match or a separator. Rule 3 could be read as asking for more. But if `trim` kept it, then joining "", "a" and "b" as lines, trimming and splitting would blame the empty item for "a", against rule 4.
-- **Is a byte order mark part of a text file?** Yes. `read_text` keeps it in the first piece and `trim` leaves it, so `to_number` refuses the first cell of such a file until the program replaces the mark. It could be dropped, as `read_json` does, and then the text would no longer be the whole file.
 
 ## Rules that must always hold
 1. An error points at what I typed for that value, whatever it's called now and wherever it has moved.
@@ -13,6 +12,7 @@
 4. A piece of a split text points at its own stretch, and at no other.
 5. I'm never blamed for a constant that the program supplied, even in the middle of my text.
 6. Reshaping never overwrites one of my fields unless the program says to.
+7. A location's bytes, line and column are right in my file, whether or not it begins with a byte order mark.
 
 ## Other rules
 - Locations are sorted by the input's name, and then in the input's own order. Ranges that touch are merged, and a value is left out if a list or a record around it is listed.

@@ -57,6 +57,8 @@ A path is written `guests[2].name`, or `prices["1.5 kg"]` for a name with a dot,
 
 A `Location` has the `input`'s name and a `path` in it. For a text it has an `excerpt`, and a `range` if only part of the text is meant. After `read_json` or `read_text` it has a `region` too: a line, a column and the bytes in the file, with escapes allowed for.
 
+`read_text` and `read_json` leave one byte order mark at the very start of a file out of the value. A `range` and an `excerpt` don't count it, but a `region`'s bytes do, so the text begins at byte 3, line 1, column 1. Any other U+FEFF is an ordinary character.
+
 ## What traces where
 | The value | Its locations |
 |-|-|
@@ -76,6 +78,7 @@ proved.stet states the rules of NOTES.md in terms of the locations that a caller
 **Locating**
 - `locate` succeeds just when its path leads to a value. It then reports every origin of that value and of all that's in it, and no other: each location is one of those values, or a stretch in which each byte is from one. Each has the right input, path, range and excerpt. `locations` reports the same of a whole value, and `locate_range` of a range of a text.
 - Each value from `input`, `read_json` or `read_text` points at its own path, and at nothing outside it.
+- `read_text` gives the file's whole text, less one byte order mark at its start.
 - `field` blames a missing field on the record's own origins, if it has any.
 
 **Lists and records**

@@ -21,7 +21,7 @@ import ./core/json_spans
 import ./core/marked { Marked }
 import ./core/origin { Collector, Origin, Origins, has_distinct_digests, reports, sums_up }
 import ./core/path
-import ./core/source { Source }
+import ./core/source { Source, byte_order_mark }
 
 pub type Location = origin.Location
 pub type Range = origin.Range

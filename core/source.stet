@@ -33,10 +33,10 @@ pub fn Source.new(text: Str, take spans: List<Span>) -> Source {
   Source { text, spans, blocks }
 }
 
-// A source that is all one text, with nothing escaped.
-pub fn Source.of_text(text: Str) -> Source {
-  anchor = Anchor { in_text: 0, in_source: 0 }
-  Source.new(text, [Span { range: Range { start: 0, end: text.size }, anchors: [anchor] }])
+// A source that is all one text from `start` on, with nothing escaped.
+pub fn Source.of_text(text: Str, start: Size) -> Source {
+  anchor = Anchor { in_text: 0, in_source: start }
+  Source.new(text, [Span { range: Range { start, end: text.size }, anchors: [anchor] }])
 }
 
 pub fn Source.bytes(self) -> [u8] { @text.bytes }

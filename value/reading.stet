@@ -2,12 +2,14 @@
 
 part of traced
 
-// Starts tracing a whole file as one text, for you to split.
+// Starts tracing a whole file as one text, for you to split. A byte order mark at its very start
+// isn't part of that text, though a region's bytes still count it.
 pub fn read_text(name: Str, text: Str) -> Value {
   claim result.is_typed_at(name, [])
   claim result.text() == if text.starts_with("\u{feff}") { text[3..] } else { text }
 
-  trace_input(name, json.from_text(text), Source.of_text(text))
+  start = if text.starts_with(byte_order_mark) { byte_order_mark.size } else { 0 }
+  trace_input(name, json.from_text(text[start..]), Source.of_text(text, start))
 }
 
 // This is as deep as std's parser can go.
