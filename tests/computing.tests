@@ -40,12 +40,14 @@ test "an empty part at either edge of a text outlasts a trim, a replacement or a
   expect changed.locations().map(location => traced.format_path(location.path)) == ["a", "b"]
 }
 
-test "an empty part goes with the whitespace, the match or the separator that it's inside" {
-  expect blame(form(`["", "Lee"]`).join(" ").trim()) == "form: [1]"
+test "an empty part outlasts the whitespace or the match that it's inside, but is in no piece" {
+  expect blame(form(`["", "Lee"]`).join(" ").trim()) == "form: [0]; form: [1]"
 
   dashes = form(`["a-", "", "-b"]`).join("")
-  rest = "form: [0], bytes 0..1; form: [2], bytes 1..2"
-  expect blame(dashes.replace("--", "+")) == rest and item_blames(dashes.split("--")) == rest
+  expect blame(dashes.replace("--", "+"))
+    == "form: [0], bytes 0..1; form: [1]; form: [2], bytes 1..2"
+
+  expect item_blames(dashes.split("--")) == "form: [0], bytes 0..1; form: [2], bytes 1..2"
 }
 
 test "characters that change their size keep their origins" {
