@@ -280,6 +280,8 @@ pub fn Marked.trimmed(self) -> Marked {
     @has_piece(leading_space(@text), result)
   }
 
+  claim result.text.is_empty() or result.keeps_empty_parts_of(self)
+
   trimmed = unicode.trim(@text)
   if trimmed.is_empty() { return @emptied() }
   start = leading_space(@text)
@@ -301,6 +303,8 @@ pub fn Marked.replaced(self, part: Str, replacement: Str) -> Marked {
         == any range in @between(part) { @stretch_cites(range.start, range.end, origin) }
     }
   }
+
+  claim result.text.is_empty() or result.keeps_empty_parts_of(self)
 
   spec ranges = @between(part)
   claim result.text.size == @text.size + (ranges.size - 1) * (replacement.size - part.size)
@@ -543,6 +547,15 @@ pub spec fn Marked.has_empty_part(self, first: Int, last: Int, origin: Origin) -
   any mark in @marks {
     mark.start == mark.end and first <= mark.start <= last and mark.cites(origin)
   }
+}
+
+// Whether the text as a whole has an empty part with this origin.
+pub spec fn Marked.has_any_empty_part(self, origin: Origin) -> Bool {
+  @has_empty_part(0, @text.size, origin)
+}
+
+pub spec fn Marked.keeps_empty_parts_of(self, before: Marked) -> Bool {
+  every origin: Origin { not before.has_any_empty_part(origin) or @has_any_empty_part(origin) }
 }
 
 // Whether this is an origin of a stretch's bytes, or of an empty part in it or at either edge.

@@ -37,8 +37,14 @@ type Steps = List<Step> where it.size <= 12
 type Span = (Text, Int, Int)
 
 // One character, or an empty part if it has none. A stub is the edge of something that was cut
-// away, which only an empty text is blamed on.
-data Cell { char: Char?, typed_at: List<Span> = [], is_stub: Bool = false }
+// away, which only an empty text is blamed on. An empty part that's cut off belongs to the whole
+// line, wherever its cell is.
+data Cell {
+  char: Char?,
+  typed_at: List<Span> = [],
+  is_stub: Bool = false,
+  is_cut_off: Bool = false,
+}
 
 type Line = List<Cell>
 
@@ -77,6 +83,7 @@ fn typed_line(name: Str, letters: [Letter]) -> Line {
 fn stretch(line: [Cell], from: Int, to: Int) -> Line {
   var kept = Line(), at = 0
   for cell in line {
+    if cell.is_cut_off { continue }
     if from <= at < to or (at == to and cell.char is none) {
       kept.push(cell)
     } else if cell.char is not none and (at == from - 1 or at == to) {
@@ -102,7 +109,25 @@ fn stub_of(cell: Cell, is_before: Bool) -> Cell {
 // the empty parts between those.
 fn piece(line: [Cell], from: Int, to: Int) -> Line {
   cells = stretch(line, from, to)
-  if from < to { cells } else { empty_line(cells.flat_map(cell => cell.typed_at)) }
+  placed = if from < to { cells } else { empty_line(cells.flat_map(cell => cell.typed_at)) }
+  if to - from == chars_of(line).size { placed + cut_off_cells(line) } else { placed }
+}
+
+fn cut_off_cells(line: [Cell]) -> Line { line.filter(cell => cell.is_cut_off) }
+
+// The empty parts that none of the stretches has, which are cut off from now on.
+fn left_out(line: [Cell], stretches: [(Int, Int)]) -> Line {
+  var parts = Line(), at = 0
+  for cell in line {
+    if cell.char is not none {
+      at += 1
+    } else if cell.is_cut_off
+        or not (cell.is_stub or stretches.any(((from, to)) => from <= at <= to)) {
+      parts.push(Cell { ..cell, is_cut_off: true })
+    }
+  }
+
+  parts
 }
 
 // A slice isn't blamed on the empty parts that it only touches, unless it's empty or the whole
@@ -120,10 +145,13 @@ fn sliced(line: [Cell], from: Int, to: Int) -> Line {
 
 fn as_stubs(cells: [Cell]) -> Line { cells.map(cell => Cell { ..cell, is_stub: true }) }
 
-// What's left empty traces to all that was there, or if that's nothing, to the stubs.
+// What's left empty traces to all that was there, or if that's nothing, to the stubs. What was cut
+// off stays so.
 fn emptied(line: [Cell]) -> Line {
-  spans = spans_of(line)
-  empty_line(if spans.is_empty() { line.flat_map(cell => cell.typed_at) } else { spans })
+  placed = line.filter(cell => not cell.is_cut_off)
+  spans = spans_of(placed)
+  empty_line(if spans.is_empty() { placed.flat_map(cell => cell.typed_at) } else { spans })
+    + cut_off_cells(line)
 }
 
 // Where each stretch between the separators starts and ends.
@@ -146,12 +174,13 @@ fn between(line: [Cell], separator: [Letter]) -> List<(Int, Int)> {
 fn trimmed(line: [Cell]) -> Line {
   first = chars_of(line).find_where(char => char != ' ') else return emptied(line)
   last = chars_of(line).find_last_where(char => char != ' ') else first
-  stretch(line, first, last + 1)
+  stretch(line, first, last + 1) + left_out(line, [(first, last + 1)])
 }
 
 fn replaced(line: [Cell], part: [Letter], by: [Letter]) -> Line {
-  cells = between(line, part).map(((from, to)) => stretch(line, from, to)).join(constant_line(by))
-  if chars_of(cells).is_empty() { emptied(line) } else { cells }
+  kept = between(line, part)
+  cells = kept.map(((from, to)) => stretch(line, from, to)).join(constant_line(by))
+  if chars_of(cells).is_empty() { emptied(line) } else { cells + left_out(line, kept) }
 }
 
 fn in_upper_case(cell: Cell) -> Cell { Cell { ..cell, char: cell.char.map(unicode.upper_char) } }
@@ -230,6 +259,7 @@ fn spans_at(locations: [Location]) -> List<Span> {
 fn expect_same(item: Value, line: [Cell]) {
   expect item.text() == text_of(line)
   expect spans_at(item.locations()) == merged(spans_of(line))
+  expect item.locate_range("", 0, item.text().size) == item.locations()
 
   // Each place between characters, each character, and each pair, which may surround an empty part.
   offsets = unicode.char_indices(item.text()).map(((at, _)) => Int(at)) + [item.text().size]
@@ -268,6 +298,47 @@ test "an empty part keeps its place in a joined text, after any steps" (
 ) {
   parts: List<Word> = [[], first, [], second, []]
   expect_same_after_each(parts.map(word => Step.add_typed(word)) + [:join([])] + steps)
+}
+
+// These all start by cutting off the empty parts at the ends, or the one in the middle.
+test "an empty part that's cut off belongs to the whole text, after any steps" (
+  first: Word,
+  second: Word,
+  steps: Steps,
+) {
+  parts: List<Word> = [[], first, [], second, []]
+  cut = each(Step.trim, Step.replace([:space, :space], [:comma]))
+  expect_same_after_each(parts.map(word => Step.add_typed(word)) + [:join([:space]), cut] + steps)
+}
+
+type Tidying = trim | replace(Separator, Separator) | remove(Letter) | upper | surround(Word)
+type Tidyings = List<Tidying> where it.size <= 12
+
+// This doesn't use the model, which could lose a part in the same way as the package.
+test "a joined text points at each part that was left empty, however it's tidied" (
+  first: Word,
+  second: Word,
+  separator: Separator,
+  tidyings: Tidyings,
+) {
+  parts = ["", spelled(first), "", spelled(second), ""].map(part => json.from_text(part))
+  var text = traced.input("form", :list(parts)).join(spelled(separator))
+  for tidying in tidyings {
+    text = match tidying {
+      :trim => text.trim()
+      :replace(part, by) => text.replace(spelled(part), spelled(by))
+      :remove(letter) => text.replace(spelled([letter]), "")
+      :upper => text.map_chars(unicode.upper_char)
+      :surround(word) => {
+        edge = traced.constant_text(spelled(word))
+        traced.list([edge, text, edge]).join(" ")
+      }
+    }
+
+    for index in [0, 2, 4] {
+      expect text.locations().any(location => traced.format_path(location.path) == "[{index}]")
+    }
+  }
 }
 
 // This doesn't use the model, since the answer is known from how the row was put together.
