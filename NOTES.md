@@ -1,20 +1,20 @@
 # Notes
 
 ## Open questions
-- **What is an input location?** The spec doesn't say what the input looks like. Here it's the input's name, a path in it and a range of bytes if the value is a text. An input that's read from a file's text has lines and columns too.
-- **Is a value blamed on the input that chose it?** No. A default for a missing field is a constant, and traces to nothing. Nor does an item trace to the key that it was sorted or filtered by.
-- **Does an empty part outlast the text around it?** No. It stays if it's in what's kept or at an edge of it, and goes if what's removed cuts it off from that. So joining "" and "Lee" with a space points at both, but after `trim` only at "Lee". The same goes for one in the middle of a replaced match or a separator. Rule 3 could be read as asking for more. But if `trim` kept it, then joining "", "a" and "b" as lines, trimming and splitting would blame the empty item for "a", against rule 4.
+- **Does a part that was cut off get a position when its text is later left empty?** No. It stays with the whole, so if that empty text is joined and split again, its piece isn't blamed for the part, as rule 4 asks. "A text left empty traces to all that was there" could be read as blaming the piece. A computed value, or a field that `split_field` has no piece for, is a new value, and does keep all its origins wherever it's joined.
 
 ## Rules that must always hold
 1. An error points at what I typed for that value, whatever it's called now and wherever it has moved.
 2. Filtering or sorting a list never makes my item's error point at someone else's.
-3. A joined value points at all of its parts, even one that I left empty.
-4. A piece of a split text points at its own stretch, and at no other.
+3. A joined value points at all of its parts. It points at one that I left empty however it's trimmed or replaced afterwards.
+4. A piece of a split text points at its own stretch, and at no other. If there are several pieces, none is blamed for an empty part that was cut off from that text.
 5. I'm never blamed for a constant that the program supplied, even in the middle of my text.
 6. Reshaping never overwrites one of my fields unless the program says to.
 7. A location's bytes, line and column are right in my file, whether or not it begins with a byte order mark.
 
 ## Other rules
+- A location is the input's name, a path in it and a range of bytes if the value is a text. An input that's read from a file's text has lines and columns too.
+- A value isn't blamed on the input that only chose it. A default for a missing field traces to nothing, and an item doesn't trace to the key that it was sorted or filtered by.
 - Locations are sorted by the input's name, and then in the input's own order. Ranges that touch are merged, and a value is left out if a list or a record around it is listed.
 - Two inputs with the same name are the same input only if their contents are the same too.
 - A column counts characters from 1. Only a line feed ends a line, and a byte order mark takes no column.
@@ -22,7 +22,8 @@
 - `locate` fails on a path that leads nowhere, so that a wrong path isn't mistaken for a constant. A missing field is blamed on the record that lacks it.
 - `rename`, `record`, `split_field` and `join_fields` fail rather than overwrite a field. `put` and `update` replace a value. `remove` accepts a missing field, and `with_default` leaves a null as it is.
 - `split_field` and `join_fields` put their new fields last. If `split_field` finds too few pieces, the other fields are empty and trace to the whole text.
-- An empty part of a joined text is blamed for the whole text, for a range that surrounds it and for the piece of a split that it's in. It isn't blamed for a range that only touches it, unless that range is empty too.
+- Until it's cut off, an empty part of a joined text is blamed for the whole text, for a range that surrounds it and for the piece of a split that it's in. It isn't blamed for a range that only touches it, unless that range is empty too.
+- An empty part inside a separator of `split` is in none of the pieces, and one outside a `slice` isn't in the slice.
 - An empty piece points at the place where it is even if what was next to it has been replaced, trimmed or sliced away. So one at either end of a replacement points at that end of what was replaced. But a slice with nothing typed inside it is a constant, and so are its pieces.
 - An empty separator matches nowhere.
 - `join` spells out numbers and Bools, and refuses null, lists and records. A join of no items traces to the list.

@@ -63,12 +63,15 @@ A `Location` has the `input`'s name and a `path` in it. For a text it has an `ex
 | The value | Its locations |
 |-|-|
 | Renamed, moved, filtered or sorted | Those that it had before |
-| A joined text | All its parts, even empty ones. A range of it traces only to the parts in that range |
+| A joined text | All its parts, even empty ones. A shorter range of it traces only to the parts in that range |
 | A piece of a text | Its own stretch, or if it's empty, the place where it is |
+| From `trim` or `replace` | The stretches that are kept, and every empty part that the text had |
 | A constant, a default, a separator or a replacement | None |
 | A list or a record | The input that it was, if any, and whatever is in it from elsewhere |
 | Left empty by `filter`, `trim` or `replace` | Everything that was there. If a text had only constants left, the places where they meet what was typed |
 | From `computed` or `to_number` | Every part of it traces to all of its sources, so split first and compute last |
+
+An empty part keeps its position if it's in what `trim` or `replace` keeps, or at an edge of that. Otherwise it's *cut off*: it belongs to the whole text, and has no position in it. So joining "" and "Lee" with a space and trimming points at both, and so does a range, a slice or a piece that's all of "Lee", but no shorter one. It stays with the whole through any later `trim`, `replace`, `map_chars` or join. One limit follows: after a join it belongs to the whole joined text, and to no shorter range or piece of that, not even the "Lee" of "Dr Lee". So validate such a text before you join it to another.
 
 The parts of a computed value share one list of origins, but a value that adds another source gets a copy. So if each of n rows is computed from itself and a total of all the rows, time and memory grow with n squared, and 4,000 rows take a few seconds. `rename` and `remove` take time for each field of the record.
 
@@ -87,9 +90,9 @@ proved.stet states the rules of NOTES.md in terms of the locations that a caller
 - `rename`, `record`, `split_field` and `join_fields` never overwrite another field. If the names are free, they succeed whenever the fields that they need are there, and for the last two, are texts.
 
 **Texts**
-- A join points at every part, even an empty one, and at nothing else. Each byte keeps its origin.
-- `split` finds each separator, from the left. Each piece points at its own stretch and the empty parts in it or at its edges, or if it's empty, at the place where it is. In a text that's just as it was typed, that's the range between the separators.
-- `trim` and `replace` point at just the stretches that they keep and the empty parts in those or at their edges, or if nothing is left, at what the table above says. `map_chars` keeps every empty part.
+- A join points at every part, even an empty one, and at nothing else. Each byte keeps its origin, and what was cut off from a part is cut off from the whole.
+- `split` finds each separator, from the left. Each piece points at its own stretch and the empty parts in it or at its edges, or if it's empty, at the place where it is. Only a piece or a slice that's all of the text points at what was cut off. In a text that's just as it was typed, that's the range between the separators.
+- `trim` and `replace` point at every empty part that the text had, and cut off just those that aren't in what they keep or at its edges. Beyond that they point only at the stretches that they keep, or if nothing is left, at what the table above says. `map_chars` keeps every empty part too. What was cut off stays so through all three.
 - `slice`, `split`, `trim` and `replace` give each byte that they keep the origin that it had. Each place between or beside those bytes keeps its origins too, so an empty piece there is still found. That leaves out a slice with nothing typed inside it.
 - A stretch that's recorded as copied from an input has the very bytes that the input has there, after any operations.
 - A value from `computed` or `to_number`, taken as a whole, traces to all of its sources and to nothing else.
@@ -104,13 +107,14 @@ proved.stet states the rules of NOTES.md in terms of the locations that a caller
 - The proofs are about calls that return. They don't rule out a panic.
 
 ### What's only tested
-- How a path is read and written, and lines, columns and escapes.
+- How a path is read and written, and a region's bytes, lines, columns and escapes, with or without a byte order mark.
 - That locations are sorted, and are as few as they can be.
 - `update`, `locate_nearest`, `decode`, `tree`, and the locations of errors other than that of `field`.
 - What `map` makes of each item, the order that `sort_by` gives, which characters `trim` takes for whitespace, and the text that `replace` leaves between its replacements.
+- That an empty range in the result of a join or `replace` points at nothing more than its place.
 - Which texts `to_number` accepts, and the number that it gives.
 - The characters that `map_chars` gives, their origins and the places between them, the parts of a computed value, and the fields that `split_field` has no piece for.
 
-Generated series of text and list operations are compared with a model in which each character and each empty part carries its own origin, and have to give exactly its locations. test/large.stet reshapes and locates 100,000 records or pieces, which takes under a second each.
+Generated series of text and list operations are compared with a model in which each character and each empty part carries its own origin, and have to give exactly its locations. test/large.stet reshapes and locates 100,000 records, pieces or empty parts, which takes up to about a second each.
 
 It's checked at run time that `split_field` is given at least one name, and that indexes inside the package are in range. `read_json` reads up to 10,000 levels, as std's parser does.

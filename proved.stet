@@ -1,12 +1,12 @@
 // The rules of NOTES.md, proved of the locations that a caller gets. `locate` returns the
 // `locations` of the value at its path, so those that don't name a path hold at any. Rule 6 isn't
-// about locations, and is claimed by the functions that it names.
+// about locations, and is claimed by the functions that it names. Rule 7 is only tested.
 //
 // This has no "pub module" line, so the package's users can't import it.
 
 import ./core/input { Place }
 import ./core/marked { Marked, offset_of }
-import ./core/origin { Location, Origin, reports, reports_all }
+import ./core/origin { Location, Origin, reports, reports_all, reports_what_is_covered }
 import ./core/path
 import ./traced { PartCount, Step, Value }
 
@@ -108,9 +108,21 @@ proof fn reports_the_same(found: [Location], one: fn(Origin) -> Bool, other: fn(
   }
 }
 
-// It still holds of an empty part after the text around it is changed. Where that leaves nothing,
-// `is_remnant_of` says more.
-pub proof fn a_trim_keeps_the_empty_parts_at_its_edges(text: Value) {
+// It still holds of an empty part after the text around it is changed, even if that leaves nothing.
+pub proof fn a_trim_points_at_every_empty_part(text: Value) {
+  claim if text.trim() returns trimmed
+      and text.has_distinct_digests()
+      and trimmed.has_distinct_digests()
+      and trimmed.locations() returns found {
+    whole = text.marked()
+    reports_all(found, origin => whole.has_any_empty_part(origin))
+  } by {
+    if text.trim() returns trimmed { empty_parts_are_reported(text, trimmed) }
+  }
+}
+
+// Apart from those, it points at just the stretch that it keeps.
+pub proof fn a_trim_points_at_nothing_else(text: Value) {
   claim if text.trim() returns trimmed
       and not trimmed.text().is_empty()
       and trimmed.has_distinct_digests()
@@ -118,7 +130,10 @@ pub proof fn a_trim_keeps_the_empty_parts_at_its_edges(text: Value) {
     whole = text.marked()
     start = marked.leading_space(text.text())
     end = start + trimmed.text().size
-    reports(found, origin => whole.stretch_cites(start, end, origin))
+    reports(
+      found,
+      origin => whole.bytes_cite(start, end, origin) or whole.has_any_empty_part(origin),
+    )
   } by {
     if text.trim() returns trimmed
         and not trimmed.text().is_empty()
@@ -130,23 +145,44 @@ pub proof fn a_trim_keeps_the_empty_parts_at_its_edges(text: Value) {
       reports_the_same(
         found,
         origin => trimmed.cites(origin),
-        origin => whole.stretch_cites(from, to, origin),
+        origin => whole.bytes_cite(from, to, origin) or whole.has_any_empty_part(origin),
       )
     }
   }
 }
 
-pub proof fn a_replacement_keeps_the_empty_parts_at_the_ends(text: Value, part: Str, by: Str) {
+pub proof fn a_replacement_points_at_every_empty_part(text: Value, part: Str, by: Str) {
   claim if text.replace(part, by) returns changed
-      and not changed.text().is_empty()
+      and (not changed.text().is_empty() or text.has_distinct_digests())
       and changed.has_distinct_digests()
       and changed.locations() returns found {
     whole = text.marked()
-    end = whole.text.size
-    reports_all(
-      found,
-      origin => whole.has_empty_part(0, 0, origin) or whole.has_empty_part(end, end, origin),
-    )
+    reports_all(found, origin => whole.has_any_empty_part(origin))
+  } by {
+    if text.replace(part, by) returns changed { empty_parts_are_reported(text, changed) }
+  }
+}
+
+proof fn empty_parts_are_reported(text: Value, changed: Value) {
+  claim if text.marked() returns before
+      and changed.marked() returns after
+      and (after.keeps_empty_parts_of(before)
+        or (after.is_remnant_of(before) and text.has_distinct_digests()))
+      and changed.has_distinct_digests()
+      and changed.locations() returns found {
+    reports_all(found, origin => before.has_any_empty_part(origin))
+  } by {
+    if text.marked() returns before
+        and changed.marked() returns after
+        and changed.locations() returns found {
+      prove if text.has_distinct_digests() { before.has_distinct_digests() }
+      prove every origin: Origin { changed.cites(origin) == after.cites(origin) }
+      reports_what_is_covered(
+        found,
+        origin => changed.cites(origin),
+        origin => before.has_any_empty_part(origin),
+      )
+    }
   }
 }
 
@@ -157,7 +193,7 @@ pub proof fn a_change_of_characters_keeps_the_empty_parts(text: Value) {
       and changed.has_distinct_digests()
       and changed.locations() returns found {
     whole = text.marked()
-    reports_all(found, origin => whole.has_empty_part(0, whole.text.size, origin))
+    reports_all(found, origin => whole.has_any_empty_part(origin))
   }
 }
 
@@ -220,6 +256,27 @@ pub proof fn a_place_outlasts_a_replacement(text: Value, part: Str, by: Str, i: 
       and empty.has_distinct_digests()
       and empty.locations() returns found {
     reports_all(found, origin => text.marked().is_at(at, origin))
+  }
+}
+
+// If there are several pieces, each points only at what has a position there, and so not at an
+// empty part that was cut off.
+pub proof fn one_of_several_pieces_has_nothing_that_was_cut_off(
+  text: Value,
+  separator: Str,
+  most: PartCount,
+  i: Size,
+) {
+  claim if text.split(separator, most) returns pieces
+      and pieces.items().size > 1
+      and pieces.items().get(i) is some(piece)
+      and piece.has_distinct_digests()
+      and piece.locations() returns found {
+    whole = text.marked()
+    range = whole.between(separator, most)[i]
+    reports(found, origin => whole.position_cites(range.start, range.end, origin))
+  } by {
+    a_piece_points_at_its_own_stretch(text, separator, most, i)
   }
 }
 

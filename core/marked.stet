@@ -6,7 +6,10 @@ import ./input { Place }
 import ./origin { Collector, Origin, Origins, Range, has_distinct_digests, sums_up }
 
 // What no mark covers was supplied by the program.
-pub type Marked { pub readonly text: Text, marks: List<Mark> }
+//
+// `cut_off` has the origins of each empty part that was inside what a trim or a replacement took
+// away. Those belong to the whole text, and have no position in it.
+pub type Marked { pub readonly text: Text, marks: List<Mark>, cut_off: List<Origins> = [] }
   claim every mark in @marks { mark.end <= @text.size }
   claim every i in 0..@marks.size {
     every j in 0..i { @marks[j].end <= @marks[i].start }
@@ -58,6 +61,7 @@ pub fn Marked.of_input(place: Place) -> Marked {
 pub fn Marked.computed(text: Str, origins: Origins) -> Marked {
   claim result.text == text and result.is_constant() == origins.is_empty()
   claim every origin: Origin { result.cites(origin) == origins.cites(origin) }
+  claim every origin: Origin { result.marks_cite(origin) == origins.cites(origin) }
 
   if origins.is_empty() { return Marked.supplied(text) }
   Marked { text, marks: [Mark { start: 0, end: text.size, source: :computed(origins) }] }
@@ -70,6 +74,21 @@ pub fn Marked.collect(self, edit collector: Collector) {
 
   claim every list: Origins {
     collector.carries(list) == ((old collector).carries(list) or @carries(list))
+  }
+
+  claim if @is_constant() { collector.is_empty() == (old collector).is_empty() }
+
+  @collect_marks(edit collector)
+  for part in @cut_off { collector.add_all(part) }
+}
+
+fn Marked.collect_marks(self, edit collector: Collector) {
+  claim every origin: Origin {
+    collector.cites(origin) == ((old collector).cites(origin) or @marks_cite(origin))
+  }
+
+  claim every list: Origins {
+    collector.carries(list) == ((old collector).carries(list) or @marks_carry(list))
   }
 
   claim if @is_constant() { collector.is_empty() == (old collector).is_empty() }
@@ -112,6 +131,19 @@ pub fn Marked.append(edit self, other: Marked) {
     @cites(origin) == ((old self).cites(origin) or other.cites(origin))
   }
 
+  claim every origin: Origin {
+    @marks_cite(origin) == ((old self).marks_cite(origin) or other.marks_cite(origin))
+  }
+
+  claim every origin: Origin {
+    @has_cut_off(origin) == ((old self).has_cut_off(origin) or other.has_cut_off(origin))
+  }
+
+  claim every origin: Origin {
+    @has_placed_empty_part(origin)
+      == ((old self).has_placed_empty_part(origin) or other.has_placed_empty_part(origin))
+  }
+
   claim every start in 0..=old @text.size {
     every end in start..=old @text.size {
       not (old self).is_unmarked(start, end) or @is_unmarked(start, end)
@@ -129,6 +161,7 @@ pub fn Marked.append(edit self, other: Marked) {
   shift = @text.size
   @text.add(other.text)
   @marks.append(other.marks.map(mark => mark.shifted(shift)))
+  @cut_off.extend(other.cut_off)
 }
 
 // The separator is supplied by the program.
@@ -145,6 +178,19 @@ pub fn joined(parts: [Marked], separator: Str) -> Marked {
   // No part is forgotten, even if it's empty, and nothing else is blamed.
   claim every origin: Origin {
     result.cites(origin) == any part in parts { part.cites(origin) }
+  }
+
+  // What was cut off from a part belongs to the whole, and gets no position in it.
+  claim every origin: Origin {
+    result.has_cut_off(origin) == any part in parts { part.has_cut_off(origin) }
+  }
+
+  claim every origin: Origin {
+    result.marks_cite(origin) == any part in parts { part.marks_cite(origin) }
+  }
+
+  claim every origin: Origin {
+    result.has_placed_empty_part(origin) == any part in parts { part.has_placed_empty_part(origin) }
   }
 
   var whole = Marked.supplied("")
@@ -277,7 +323,7 @@ pub fn Marked.trimmed(self) -> Marked {
   claim if result.text.is_empty() {
     result.is_remnant_of(self)
   } else {
-    @has_piece(leading_space(@text), result)
+    @is_trimmed_to(leading_space(@text), result)
   }
 
   claim result.text.is_empty() or result.keeps_empty_parts_of(self)
@@ -285,7 +331,8 @@ pub fn Marked.trimmed(self) -> Marked {
   trimmed = unicode.trim(@text)
   if trimmed.is_empty() { return @emptied() }
   start = leading_space(@text)
-  @piece(start, start + trimmed.size)
+  end = start + trimmed.size
+  @cut(start, end, :parts).with_cut_off(@empty_parts_outside([Range { start, end }]))
 }
 
 // Returns how many bytes of whitespace a text starts with.
@@ -299,8 +346,14 @@ pub fn Marked.replaced(self, part: Str, replacement: Str) -> Marked {
     result.is_remnant_of(self)
   } else {
     every origin: Origin {
-      result.cites(origin)
+      result.marks_cite(origin)
         == any range in @between(part) { @stretch_cites(range.start, range.end, origin) }
+    }
+  }
+
+  claim if not result.text.is_empty() {
+    every origin: Origin {
+      result.has_cut_off(origin) == @has_empty_part_outside(@between(part), origin)
     }
   }
 
@@ -332,41 +385,134 @@ pub fn Marked.replaced(self, part: Str, replacement: Str) -> Marked {
     }
   }
 
-  kept = @between(part).map(range => @cut(range.start, range.end, :parts))
+  stretches = @between(part)
+  kept = stretches.map(range => @cut(range.start, range.end, :parts))
   prove every i in 0..kept.size {
     offset_of(kept, i, replacement) == ranges[i].start + i * (replacement.size - part.size)
   }
 
   changed = joined(kept, replacement)
-  if changed.text.is_empty() { @emptied() } else { changed }
+  prove every i in 0..ranges.size - 1 {
+    changed.supplies(ranges[i].end + i * (replacement.size - part.size), replacement)
+  }
+
+  // An empty part that isn't cut off is in one of the stretches, and so is in their join.
+  prove every range in ranges {
+    every origin: Origin {
+      not @has_empty_part(range.start, range.end, origin) or changed.has_placed_empty_part(origin)
+    }
+  }
+
+  prove every origin: Origin {
+    not @has_any_empty_part(origin)
+      or @has_empty_part_outside(ranges, origin)
+      or changed.has_placed_empty_part(origin)
+  } by {
+    empty_part_is_in_or_outside(self, ranges, origin)
+  }
+
+  prove every i, range in ranges {
+    every at in range.start..=range.end {
+      every origin: Origin {
+        not @is_at(at, origin) or changed.is_at(at + i * (replacement.size - part.size), origin)
+      }
+    }
+  }
+
+  if changed.text.is_empty() { return @emptied() }
+  changed.with_cut_off(@empty_parts_outside(stretches))
+}
+
+fn Marked.with_cut_off(take self, take parts: List<Origins>) -> Marked {
+  claim result.text == old @text and result.marks == old @marks and result.cut_off == old parts
+  claim every at: Int { result.blame(at) == (old self).blame(at) }
+  claim every origin: Origin { result.marks_cite(origin) == (old self).marks_cite(origin) }
+  claim every origin: Origin {
+    result.has_placed_empty_part(origin) == (old self).has_placed_empty_part(origin)
+  }
+
+  claim every at: Int {
+    every origin: Origin { result.is_at(at, origin) == (old self).is_at(at, origin) }
+  }
+
+  @cut_off = parts
+  self
+}
+
+// Returns the empty parts that aren't in any of these stretches or at an edge of one, along with
+// those that were cut off earlier.
+fn Marked.empty_parts_outside(self, kept: [Range]) -> List<Origins> {
+  proved require are_in_order(kept)
+
+  claim every origin: Origin {
+    (any part in result { part.cites(origin) }) == @has_empty_part_outside(kept, origin)
+  }
+
+  var parts = copy @cut_off
+  for done, mark in @marks {
+    invariant every origin: Origin {
+      (any part in parts { part.cites(origin) })
+        == (@has_cut_off(origin) or any i in 0..done { @marks[i].is_empty_outside(kept, origin) })
+    }
+
+    if mark.start < mark.end or mark.is_stub or is_within(kept, mark.start) { continue }
+    parts.push(mark.origins())
+  }
+
+  parts
+}
+
+// Whether a place is in one of the ranges, or at an edge of it.
+fn is_within(ranges: [Range], at: Size) -> Bool {
+  proved require are_in_order(ranges)
+
+  claim result == any range in ranges { range.start <= at <= range.end }
+
+  ranges.get(ranges.partition_point(range => range.end < at)) is some(next) and next.start <= at
+}
+
+fn Mark.origins(self) -> Origins {
+  claim every origin: Origin { result.cites(origin) == @cites_within(@start, @end, origin) }
+
+  match @source {
+    :copied(place, offset) =>
+      Origins.of([Origin { range: Range { start: offset, end: offset + (@end - @start) }, place }])
+    :changed(place, typed) => Origins.of([Origin { range: typed, place }])
+    :computed(origins) => origins
+  }
 }
 
 // A character that changes may change its size too, so it gets a mark of its own.
 pub fn Marked.map_chars(self, change: fn(Char) -> Char) -> Marked {
-  claim every origin: Origin {
-    not @has_empty_part(0, @text.size, origin) or result.cites(origin)
-  }
+  claim every origin: Origin { not @has_any_empty_part(origin) or result.cites(origin) }
 
+  claim result.has_same_cut_off(self)
   claim if @is_constant() { result.is_constant() }
 
   var changed = Marked.supplied(""), start = 0
   for (at, before) in unicode.char_indices(@text) {
     invariant every origin: Origin {
-      not @has_empty_part(0, start - 1, origin) or changed.cites(origin)
+      not @has_empty_part(0, start - 1, origin) or changed.marks_cite(origin)
     }
+
+    // No mark starts inside the character, since each starts at a boundary.
+    prove utf8_whole(@text.bytes, at) and before.utf8_size() == utf8_width(@text.bytes[at])
+    prove every inner in at + 1..at + before.utf8_size() { not @text.is_boundary(inner) }
+    prove every mark in @marks { mark.start <= at or at + before.utf8_size() <= mark.start }
 
     after = change(before)
     if after == before { continue }
     changed.append(@cut(start, at, :parts))
     start = at + before.utf8_size()
-    prove every mark in @marks { mark.start <= at or start <= mark.start }
-    prove every origin: Origin { not @has_empty_part(0, at, origin) or changed.cites(origin) }
+    prove every origin: Origin {
+      not @has_empty_part(0, at, origin) or changed.marks_cite(origin)
+    }
 
     changed.append(@cut(at, start, :stubs).changed_to(after))
   }
 
   changed.append(@cut(start, @text.size, :parts))
-  changed
+  changed.with_cut_off(@cut_off)
 }
 
 // Returns a character that stands in for this text, which is one character too.
@@ -387,14 +533,24 @@ fn Marked.changed_to(self, char: Char) -> Marked {
 fn Marked.emptied(self) -> Marked {
   claim result.text.is_empty() and result.is_remnant_of(self)
 
-  if @marks.all(mark => mark.is_stub) { @places() } else { Marked.computed("", @origins()) }
+  if @marks.all(mark => mark.is_stub) { return @places().with_cut_off(@cut_off) }
+
+  // What was cut off is kept out of the new mark, which has a position once this text is joined.
+  var collector = Collector.new()
+  @collect_marks(edit collector)
+  origins = collector.finish()
+  prove if @has_distinct_digests() {
+    sums_up(kept => origins.cites(kept), origin => @marks_cite(origin))
+  }
+
+  Marked.computed("", origins).with_cut_off(@cut_off)
 }
 
 // Returns an empty text that's blamed on each mark, even a stub.
 fn Marked.places(self) -> Marked {
   proved require every mark in @marks { mark.start == mark.end }
 
-  claim result.text.is_empty() and result.is_constant() == @is_constant()
+  claim result.text.is_empty() and result.is_constant() == @marks.is_empty()
   claim every origin: Origin {
     result.cites(origin) == @touches(0, @text.size, origin)
       and result.is_at(0, origin) == @touches(0, @text.size, origin)
@@ -408,9 +564,11 @@ fn Marked.piece(self, start: Size, end: Size) -> Marked {
   claim result.text.size == end - start and @has_piece(start, result)
 
   part = @cut(start, end, :parts)
-  if start == end { part.places() } else { part }
+  piece = if start == end { part.places() } else { part }
+  if end - start == @text.size { piece.with_cut_off(@cut_off) } else { piece }
 }
 
+// This leaves out what was cut off, even if the stretch is the whole text.
 fn Marked.cut(self, start: Size, end: Size, ends: Ends) -> Marked {
   require start <= end <= @text.size
 
@@ -421,6 +579,13 @@ fn Marked.cut(self, start: Size, end: Size, ends: Ends) -> Marked {
     result.cites(origin) == match ends {
       :parts => @stretch_cites(start, end, origin)
       :stubs => @bytes_cite(start, end, origin) or @has_empty_part(start + 1, end - 1, origin)
+    }
+  }
+
+  claim result.cut_off.is_empty()
+  claim if ends == :parts {
+    every origin: Origin {
+      result.has_placed_empty_part(origin) == @has_empty_part(start, end, origin)
     }
   }
 
@@ -478,7 +643,7 @@ pub spec fn Marked.has_stretch(self, start: Int, part: Marked) -> Bool {
   }
 }
 
-pub spec fn Marked.is_constant(self) -> Bool { @marks.size == 0 }
+pub spec fn Marked.is_constant(self) -> Bool { @marks.size == 0 and @cut_off.size == 0 }
 
 spec fn Mark.is_truthful(self, bytes: [u8]) -> Bool {
   :copied(place, offset) = @source else return true
@@ -510,8 +675,20 @@ pub spec fn offset_of(parts: [Marked], index: Int, separator: Str) -> Int {
 
 // Whether this is one of the origins of the whole text.
 pub spec fn Marked.cites(self, origin: Origin) -> Bool {
+  @marks_cite(origin) or @has_cut_off(origin)
+}
+
+// Whether this is an origin of something that has a position in the text.
+pub spec fn Marked.marks_cite(self, origin: Origin) -> Bool {
   any mark in @marks { mark.cites(origin) }
 }
+
+// Whether this is an origin of an empty part that was cut off.
+pub spec fn Marked.has_cut_off(self, origin: Origin) -> Bool {
+  any part in @cut_off { part.cites(origin) }
+}
+
+pub spec fn Marked.has_same_cut_off(self, other: Marked) -> Bool { @cut_off == other.cut_off }
 
 spec fn Mark.cites(self, origin: Origin) -> Bool {
   not @is_stub and @cites_within(@start, @end, origin)
@@ -549,13 +726,43 @@ pub spec fn Marked.has_empty_part(self, first: Int, last: Int, origin: Origin) -
   }
 }
 
-// Whether the text as a whole has an empty part with this origin.
-pub spec fn Marked.has_any_empty_part(self, origin: Origin) -> Bool {
+pub spec fn Marked.has_placed_empty_part(self, origin: Origin) -> Bool {
   @has_empty_part(0, @text.size, origin)
 }
 
+// Whether the text has an empty part with this origin, either at a position or cut off.
+pub spec fn Marked.has_any_empty_part(self, origin: Origin) -> Bool {
+  @has_placed_empty_part(origin) or @has_cut_off(origin)
+}
+
+// The same, leaving out those that are in one of the ranges or at an edge of it.
+pub spec fn Marked.has_empty_part_outside(self, ranges: [Range], origin: Origin) -> Bool {
+  @has_cut_off(origin) or any mark in @marks { mark.is_empty_outside(ranges, origin) }
+}
+
+spec fn Mark.is_empty_outside(self, ranges: [Range], origin: Origin) -> Bool {
+  @start == @end
+    and @cites(origin)
+    and not any range in ranges { range.start <= @start <= range.end }
+}
+
+proof fn empty_part_is_in_or_outside(text: Marked, ranges: [Range], origin: Origin) {
+  claim if text.has_any_empty_part(origin) {
+    text.has_empty_part_outside(ranges, origin)
+      or any range in ranges { text.has_empty_part(range.start, range.end, origin) }
+  }
+}
+
+spec fn are_in_order(ranges: [Range]) -> Bool {
+  every i in 0..ranges.size {
+    every j in 0..i { ranges[j].end <= ranges[i].start }
+  }
+}
+
 pub spec fn Marked.keeps_empty_parts_of(self, before: Marked) -> Bool {
-  every origin: Origin { not before.has_any_empty_part(origin) or @has_any_empty_part(origin) }
+  every origin: Origin {
+    not before.has_any_empty_part(origin) or @has_any_empty_part(origin)
+  }
 }
 
 // Whether this is an origin of a stretch's bytes, or of an empty part in it or at either edge.
@@ -589,8 +796,13 @@ pub spec fn Marked.has_places(self, start: Int, part: Marked) -> Bool {
 }
 
 // A piece traces to its stretch, or if it's empty, to the place where it is.
-pub spec fn Marked.piece_cites(self, start: Int, end: Int, origin: Origin) -> Bool {
+pub spec fn Marked.position_cites(self, start: Int, end: Int, origin: Origin) -> Bool {
   if start == end { @touches(start, end, origin) } else { @stretch_cites(start, end, origin) }
+}
+
+// If it's all of the text, it traces to what was cut off too.
+pub spec fn Marked.piece_cites(self, start: Int, end: Int, origin: Origin) -> Bool {
+  @position_cites(start, end, origin) or (end - start == @text.size and @has_cut_off(origin))
 }
 
 // Whether `piece` is at this offset, and traces to all of that and nothing else.
@@ -600,15 +812,29 @@ pub spec fn Marked.has_piece(self, start: Int, piece: Marked) -> Bool {
   }
 }
 
+// Whether `kept` is the stretch at this offset, with each empty part outside it cut off.
+pub spec fn Marked.is_trimmed_to(self, start: Int, kept: Marked) -> Bool {
+  end = start + kept.text.size
+  @has_stretch(start, kept) and kept.keeps_places(self, start) and every origin: Origin {
+    kept.marks_cite(origin) == @stretch_cites(start, end, origin)
+      and kept.has_cut_off(origin)
+        == (@has_cut_off(origin)
+          or @has_empty_part(0, start - 1, origin)
+          or @has_empty_part(end + 1, @text.size, origin))
+  }
+}
+
 // Whether an error about a range is blamed on this origin.
 pub spec fn Marked.range_cites(self, start: Int, end: Int, origin: Origin) -> Bool {
-  if start == end { return @touches(start, end, origin) }
+  if start == end { return @piece_cites(start, end, origin) }
   if end - start == @text.size { return @cites(origin) }
   @bytes_cite(start, end, origin) or @has_empty_part(start + 1, end - 1, origin)
 }
 
+pub spec fn Marked.carries(self, list: Origins) -> Bool { @marks_carry(list) or @cut_off.has(list) }
+
 // Whether some of the text was computed from this list.
-pub spec fn Marked.carries(self, list: Origins) -> Bool {
+spec fn Marked.marks_carry(self, list: Origins) -> Bool {
   any mark in @marks { not mark.is_stub and mark.source == :computed(list) }
 }
 
@@ -616,14 +842,17 @@ pub spec fn Marked.has_distinct_digests(self) -> Bool {
   has_distinct_digests(origin => @cites(origin), list => @carries(list))
 }
 
-// Whether this traces to all that `whole` does, and to nothing else. If that would be nothing, it
-// traces to the places where `whole` was cut from the input.
+// Whether this traces to all that `whole` does, and to nothing else. If `whole` has only stubs, it
+// traces to their places too. What was cut off stays so.
 pub spec fn Marked.is_remnant_of(self, whole: Marked) -> Bool {
   (not whole.is_constant() or @is_constant())
+    and @has_same_cut_off(whole)
     and if every mark in whole.marks { mark.is_stub } {
-      every origin: Origin { @cites(origin) == whole.touches(0, whole.text.size, origin) }
+      every origin: Origin {
+        @marks_cite(origin) == whole.touches(0, whole.text.size, origin)
+      }
     } else {
       not whole.has_distinct_digests()
-        or sums_up(kept => @cites(kept), origin => whole.cites(origin))
+        or sums_up(kept => @marks_cite(kept), origin => whole.marks_cite(origin))
     }
 }

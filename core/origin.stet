@@ -258,6 +258,19 @@ pub spec fn reports_only(locations: [Location], is_cited: fn(Origin) -> Bool) ->
   every location in locations { location.is_made_of(is_cited) }
 }
 
+// Locations that report an origin report whatever that covers too.
+pub proof fn reports_what_is_covered(
+  locations: [Location],
+  is_kept: fn(Origin) -> Bool,
+  is_cited: fn(Origin) -> Bool,
+) {
+  claim if reports_all(locations, is_kept) and every origin: Origin {
+    not is_cited(origin) or any kept: Origin { is_kept(kept) and kept.covers(origin) }
+  } {
+    reports_all(locations, is_cited)
+  }
+}
+
 // Whether the origin is in this range of a text, or if this has no range, at or below this path.
 spec fn Location.covers(self, origin: Origin) -> Bool {
   @input == origin.place.input.name and match @range {

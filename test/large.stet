@@ -37,7 +37,30 @@ fn pieces() -> Bool {
     if found.region?.column != 2 + 10 * index or found.excerpt != "Café" { return false }
   }
 
-  words.items().size == size and words.locations().size == size
+  // The list also points at the empty piece after the last semicolon, which the trim cut off.
+  all = words.locations()
+  words.items().size == size
+    and all.size == size + 1
+    and all[size].excerpt == ""
+    and all[size].region?.column == 2 + 10 * size
+}
+
+// Many empty parts, which are cut off and then carried through each kind of operation.
+fn blanks() -> Bool {
+  source = "\n".repeat(size) + "a\n\n".repeat(size)
+  lines = traced.read_text("list.txt", source).split("\n")
+  tidied = lines.join(" ").trim().replace("  ", " ").map_chars(unicode.upper_char)
+  words = tidied.split(" ")
+  for index, word in words.items() {
+    [found] = word.locations() else return false
+    if found.region?.line != size + 2 * index + 1 { return false }
+    if tidied.locate_range("", 2 * index, 2 * index + 1) != [found] { return false }
+  }
+
+  names =
+    List.filled_by(size, n => traced.list([lines.items()[n], words.items()[n]]).join(" ").trim())
+  tidied.locations().size == lines.items().size
+    and traced.list(names).join(",").locations().size == 2 * size
 }
 
 // Many inputs, and many values that are each computed from them all.
@@ -58,5 +81,6 @@ fn run<E>(workload: Str, is_right: fn() -> Bool fails E) {
 fn main() {
   run("records", records)
   run("pieces", pieces)
+  run("blanks", blanks)
   run("totals", totals)
 }

@@ -4,6 +4,7 @@ part of traced
 
 // Replaces each occurrence of `part` in a text, as Str.replace does. The replacement is a constant,
 // and the rest keeps its origins. If nothing is left, the empty text traces to all that was there.
+// An empty part inside an occurrence belongs to the whole result, and to no shorter range of it.
 pub fn Value.replace(self, part: Str, replacement: Str) -> Value fails Error {
   claim succeeds == (@kind() == :text)
   claim if succeeds { result.marked() == @marked().replaced(part, replacement) }
@@ -17,7 +18,7 @@ pub fn Value.map_chars(self, change: fn(Char) -> Char) -> Value fails Error {
   claim if succeeds and @is_constant() { result.is_constant() }
   claim if succeeds {
     every origin: Origin {
-      not @marked().has_empty_part(0, @text().size, origin) or result.cites(origin)
+      not @marked().has_any_empty_part(origin) or result.cites(origin)
     }
   }
 

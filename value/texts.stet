@@ -29,6 +29,7 @@ pub fn Value.slice(self, start: Int, end: Int) -> Value fails Error {
 }
 
 // Removes the whitespace around a text. If that's all there was, the result traces to all of it.
+// An empty part that this cuts off belongs to the whole result, and to no shorter range of it.
 pub fn Value.trim(self) -> Value fails Error {
   claim succeeds == (@kind() == :text)
   claim if succeeds { result.marked() == @marked().trimmed() }
