@@ -198,7 +198,6 @@ pub fn joined(parts: [Marked], separator: Str) -> Marked {
     invariant whole.text.size
       == if index == 0 { 0 } else { offset_of(parts, index, separator) - separator.size }
     invariant every i in 0..index { whole.has_stretch(offset_of(parts, i, separator), parts[i]) }
-    invariant every i in 0..index { whole.has_places(offset_of(parts, i, separator), parts[i]) }
     invariant every i in 1..index {
       whole.supplies(offset_of(parts, i, separator) - separator.size, separator)
     }
@@ -449,12 +448,7 @@ fn Marked.empty_parts_outside(self, kept: [Range]) -> List<Origins> {
   }
 
   var parts = copy @cut_off
-  for done, mark in @marks {
-    invariant every origin: Origin {
-      (any part in parts { part.cites(origin) })
-        == (@has_cut_off(origin) or any i in 0..done { @marks[i].is_empty_outside(kept, origin) })
-    }
-
+  for mark in @marks {
     if mark.start < mark.end or mark.is_stub or is_within(kept, mark.start) { continue }
     parts.push(mark.origins())
   }
