@@ -73,7 +73,7 @@ A `Location` has the `input`'s name and a `path` in it. For a text it has an `ex
 
 An empty part keeps its position if it's in what `trim` or `replace` keeps, or at an edge of that. Otherwise it's *cut off*: it belongs to the whole text, and has no position in it. So joining "" and "Lee" with a space and trimming points at both, and so does a range, a slice or a piece that's all of "Lee", but no shorter one. It stays with the whole through any later `trim`, `replace`, `map_chars` or join. One limit follows: after a join it belongs to the whole joined text, and to no shorter range or piece of that, not even the "Lee" of "Dr Lee". So validate such a text before you join it to another.
 
-The parts of a computed value share one list of origins, but a value that adds another source gets a copy. So if each of n rows is computed from itself and a total of all the rows, time and memory grow with n squared, and 4,000 rows take a few seconds. `rename` and `remove` take time for each field of the record.
+The parts of a computed value share one list of origins, but a value that adds another source gets a copy. So if each of n rows is computed from itself and a total of all the rows, time and memory grow with n squared, and 4,000 rows take a few seconds. `rename` and `remove` take time for each field of the record. A text carries the parts that were cut off from it, so joining or tidying all of it takes time for each of those, however short it is.
 
 ## What's proved
 proved.stet states the rules of NOTES.md in terms of the locations that a caller gets. They rest on the claims beside each function.

@@ -479,7 +479,6 @@ fn Mark.origins(self) -> Origins {
 // A character that changes may change its size too, so it gets a mark of its own.
 pub fn Marked.map_chars(self, change: fn(Char) -> Char) -> Marked {
   claim every origin: Origin { not @has_any_empty_part(origin) or result.cites(origin) }
-
   claim result.has_same_cut_off(self)
   claim if @is_constant() { result.is_constant() }
 

@@ -16,6 +16,7 @@ pub fn Value.replace(self, part: Str, replacement: Str) -> Value fails Error {
 pub fn Value.map_chars(self, change: fn(Char) -> Char) -> Value fails Error {
   claim succeeds == (@kind() == :text)
   claim if succeeds and @is_constant() { result.is_constant() }
+  claim if succeeds { result.marked().has_same_cut_off(@marked()) }
   claim if succeeds {
     every origin: Origin {
       not @marked().has_any_empty_part(origin) or result.cites(origin)
