@@ -1,7 +1,7 @@
 # Notes
 
 ## Open questions
-- **Does a part that was cut off get a position when its text is later left empty?** No. It stays with the whole, so if that empty text is joined and split again, its piece isn't blamed for the part, as rule 4 asks. "A text left empty traces to all that was there" could be read as blaming the piece. A computed value, or a field that `split_field` has no piece for, is a new value, and does keep all its origins wherever it's joined.
+- **Which refusal does the CSV `"x"y\rz` get?** The one for the `y` after the closing quote. A quoted cell ends at that quote, so the lone carriage return further on isn't in it. If the cell were taken to run to the next separator, the carriage return would be told first, as it is in `"x"\rz`.
 
 ## Rules that must always hold
 1. An error points at what I typed for that value, whatever it's called now and wherever it has moved.
@@ -11,6 +11,8 @@
 5. I'm never blamed for a constant that the program supplied, even in the middle of my text.
 6. Reshaping never overwrites one of my fields unless the program says to.
 7. A location's bytes, line and column are right in my file, whether or not it begins with a byte order mark.
+8. The bytes of my CSV file that a cell or a piece of one points at, with their quoting undone, are exactly that location's excerpt.
+9. Nothing that I typed in a cell is silently lost, or put in another row or column.
 
 ## Other rules
 - A location is the input's name, a path in it and a range of bytes if the value is a text. An input that's read from a file's text has lines and columns too.
@@ -19,10 +21,13 @@
 - Two inputs with the same name are the same input only if their contents are the same too.
 - A column counts characters from 1. Only a line feed ends a line, and a byte order mark takes no column.
 - `read_json` refuses a repeated name, and points at its second use.
+- `read_csv` compares a header's names exactly, once their quoting is undone, so `a`, `A` and ` a` are three names. A name or a cell of only spaces isn't empty.
+- A CSV line of only separators, spaces or `""` isn't an empty line. It's a row, or the header, even if all its cells are left out.
 - `locate` fails on a path that leads nowhere, so that a wrong path isn't mistaken for a constant. A missing field is blamed on the record that lacks it.
 - `rename`, `record`, `split_field` and `join_fields` fail rather than overwrite a field. `put` and `update` replace a value. `remove` accepts a missing field, and `with_default` leaves a null as it is.
 - `split_field` and `join_fields` put their new fields last. If `split_field` finds too few pieces, the other fields are empty and trace to the whole text.
 - Until it's cut off, an empty part of a joined text is blamed for the whole text, for a range that surrounds it and for the piece of a split that it's in. It isn't blamed for a range that only touches it, unless that range is empty too.
+- A part that was cut off gets no position when its text is later left empty. So if that text is joined and split again, its piece isn't blamed for the part. A computed value, or a field that `split_field` has no piece for, is a new value, and does keep all its origins wherever it's joined.
 - An empty part inside a separator of `split` is in none of the pieces, and one outside a `slice` isn't in the slice.
 - An empty piece points at the place where it is even if what was next to it has been replaced, trimmed or sliced away. So one at either end of a replacement points at that end of what was replaced. But a slice with nothing typed inside it is a constant, and so are its pieces.
 - An empty separator matches nowhere.
