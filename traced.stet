@@ -1,8 +1,8 @@
 // Records where each value came from as a document is reshaped, so that an error in the final form
 // can point at the original input.
 //
-// Start with `input`, `read_json` or `read_text`, reshape the Value that you get, and validate its
-// `tree`. Then give the path of each error to `locate`.
+// Start with `input`, `read_json`, `read_csv` or `read_text`, reshape the Value that you get, and
+// validate its `tree`. Then give the path of each error to `locate`.
 
 pub module
 
@@ -21,11 +21,14 @@ import ./core/json_spans
 import ./core/marked { Marked }
 import ./core/origin { Collector, Origin, Origins, has_distinct_digests, reports, sums_up }
 import ./core/path
-import ./core/source { Source, byte_order_mark }
+import ./core/sheet { Sheet }
+import ./core/source { Source, content_start }
 
+pub type CsvFault = sheet.Fault
 pub type Location = origin.Location
 pub type Range = origin.Range
 pub type Region = source.Region
+pub type Separator = sheet.Separator
 pub type Step = path.Step
 
 // A document, or any part of one, that knows where it came from.

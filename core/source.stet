@@ -22,6 +22,11 @@ const block_size = 256
 
 pub const byte_order_mark = "\u{feff}"
 
+// Returns the offset after a file's byte order mark, or 0 if it doesn't begin with one.
+pub fn content_start(text: Str) -> Size {
+  if text.starts_with(byte_order_mark) { byte_order_mark.size } else { 0 }
+}
+
 pub fn Source.new(text: Str, take spans: List<Span>) -> Source {
   var blocks = List<Position>(), position = Position { line: 1, column: 1 }
   for block in text.bytes.chunks(block_size) {

@@ -11,6 +11,7 @@ pub type Problem =
   | name_taken(Text)
   | not_a_number
   | not_json(Text)
+  | not_csv(CsvFault)
   | bad_path(Text)
   | bad_range(start: Int, end: Int)
   | invalid(Text)
@@ -22,6 +23,7 @@ Problem is Shown {
       :missing(step) => "{path.format([step])} is missing"
       :name_taken(name) => "there would be two fields named {json.quote(name)}"
       :not_a_number => "must be a number"
+      :not_csv(fault) => "{fault}"
       :bad_path(written) => "{json.quote(written)} isn't a path"
       :bad_range(start, end) => "bytes {start}..{end} aren't a stretch of the text"
       :not_json(message) | :invalid(message) => message

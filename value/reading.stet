@@ -8,7 +8,7 @@ pub fn read_text(name: Str, text: Str) -> Value {
   claim result.is_typed_at(name, [])
   claim result.text() == if text.starts_with("\u{feff}") { text[3..] } else { text }
 
-  start = if text.starts_with(byte_order_mark) { byte_order_mark.size } else { 0 }
+  start = content_start(text)
   trace_input(name, json.from_text(text[start..]), Source.of_text(text, start))
 }
 
@@ -31,6 +31,17 @@ pub fn read_json(name: Str, text: Str) -> Value fails Error {
   }
 
   trace_input(name, tree, Source.new(text, spans))
+}
+
+// Starts tracing a spreadsheet's CSV export, as a list of rows in which every cell is a text.
+pub fn read_csv(name: Str, text: Str, separator: Separator = :comma) -> Value fails Error {
+  claim if succeeds { result.is_typed_at(name, []) }
+
+  Sheet { rows, spans } = sheet.read(text, separator) catch e {
+    fail unreadable(name, text, e.range, :not_csv(e.fault))
+  }
+
+  trace_input(name, :list(rows), Source.new(text, spans))
 }
 
 fn unreadable(name: Str, text: Str, range: Range?, take problem: Problem) -> Error {

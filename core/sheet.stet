@@ -1,0 +1,129 @@
+// Reads a spreadsheet's CSV export, and finds where each row and cell is written, which Stet's csv
+// package doesn't say.
+
+import json
+
+import ./origin { Range }
+import ./source { Anchor, Span, content_start }
+
+pub table Separator | byte: u8 {
+  comma             | ','
+  semicolon         | ';'
+  tab               | '\t'
+}
+
+pub type Fault = unclosed_quote | lone_carriage_return | text_after_quote
+
+pub Fault is Shown {
+  fn text(self) -> Text {
+    match self {
+      :unclosed_quote => "this quote is never closed, so add one at the end of its cell"
+      :lone_carriage_return => "a carriage return must be followed by a line feed, or be in quotes"
+      :text_after_quote => "a cell must end at its closing quote, so double any quote inside it"
+    }
+  }
+}
+
+pub data Refusal { fault: Fault, range: Range }
+
+// There's a span for the list of rows, and then for each row followed by its cells, which is the
+// order of Input's numbers.
+pub data Sheet { rows: List<json.Tree>, spans: List<Span> }
+
+type Row { cells: List<Cell>, range: Range }
+type Cell { text: Text, span: Span }
+
+pub fn read(file: Str, separator: Separator) -> Sheet fails Refusal {
+  start = content_start(file)
+  var sheet = Sheet { rows: [], spans: [Span { range: Range { start, end: file.size } }] }
+  var at = skip_line_endings(file, start)
+  while at < file.size {
+    row = read_row(file, at, separator)
+    at = skip_line_endings(file, row.range.end)
+    sheet.add_list(row)
+  }
+
+  sheet
+}
+
+fn Sheet.add_list(edit self, take row: Row) {
+  @spans.push(Span { range: row.range })
+  var items = List<json.Tree>()
+  for cell in take row.cells {
+    items.push(:text(cell.text))
+    @spans.push(cell.span)
+  }
+
+  @rows.push(:list(items))
+}
+
+fn read_row(file: Str, start: Size, separator: Separator) -> Row fails Refusal {
+  var cells = List<Cell>(), at = start
+  loop {
+    cell = read_cell(file, at, separator)
+    end = cell.span.range.end
+    cells.push(cell)
+    if file.get(end) != separator.byte { return Row { cells, range: Range { start, end } } }
+    at = end + 1
+  }
+}
+
+// Fails unless a separator or the row's end comes after the cell.
+fn read_cell(file: Str, start: Size, separator: Separator) -> Cell fails Refusal {
+  cell = if file.get(start) == '"' {
+    quoted_cell(file, start)
+  } else {
+    plain_cell(file, start, separator)
+  }
+
+  end = cell.span.range.end
+  if end == file.size or file[end] == separator.byte or line_ending_size(file, end) is not none {
+    return cell
+  }
+
+  (next, size) = file.bytes.decode_char(end) else panic("a cell ends between two characters")
+  fault: Fault = if next == '\r' { :lone_carriage_return } else { :text_after_quote }
+  fail Refusal { fault, range: Range { start: end, end: end + size } }
+}
+
+fn plain_cell(file: Str, start: Size, separator: Separator) -> Cell {
+  rest = file.bytes[start..]
+  size = rest.find_where(byte => byte == separator.byte or byte is '\r' | '\n') else rest.size
+  range = Range { start, end: start + size }
+  anchor = Anchor { in_text: 0, in_source: start }
+  Cell { text: file[start..range.end], span: Span { range, anchors: [anchor] } }
+}
+
+// There's an anchor after the opening quote, and one after each doubled quote.
+fn quoted_cell(file: Str, start: Size) -> Cell fails Refusal {
+  var text = "", anchors = List<Anchor>(), at = start + 1
+  loop {
+    anchors.push(Anchor { in_text: text.size, in_source: at })
+    size = file.bytes[at..].find('"')
+      else fail Refusal { fault: :unclosed_quote, range: Range { start, end: start + 1 } }
+
+    text.add(file[at..at + size])
+    end = at + size + 1
+    if file.get(end) != '"' {
+      return Cell { text, span: Span { range: Range { start, end }, anchors } }
+    }
+
+    text.push('"')
+    at = end + 1
+  }
+}
+
+// Returns where the next row starts, or else the file's size.
+fn skip_line_endings(file: Str, start: Size) -> Size {
+  var at = start
+  while line_ending_size(file, at) is some(size) { at += size }
+  at
+}
+
+fn line_ending_size(file: Str, at: Size) -> Size? {
+  match file.bytes[at..] {
+    ['\n', ..] => 1
+    ['\r', '\n', ..] => 2
+    else => none
+  }
+}
