@@ -12,7 +12,12 @@ pub table Separator | byte: u8 {
   tab               | '\t'
 }
 
-pub type Fault = unclosed_quote | lone_carriage_return | text_after_quote
+pub type Fault =
+  | unclosed_quote
+  | lone_carriage_return
+  | text_after_quote
+  | repeated_name(Text)
+  | unnamed_cell
 
 pub Fault is Shown {
   fn text(self) -> Text {
@@ -20,6 +25,9 @@ pub Fault is Shown {
       :unclosed_quote => "this quote is never closed, so add one at the end of its cell"
       :lone_carriage_return => "a carriage return must be followed by a line feed, or be in quotes"
       :text_after_quote => "a cell must end at its closing quote, so double any quote inside it"
+      :repeated_name(name) => "another column is named {json.quote(name)}, so rename one of them"
+      :unnamed_cell =>
+        "this cell's column needs a name in the header, or a cell before it needs quotes"
     }
   }
 }
@@ -33,14 +41,26 @@ pub data Sheet { rows: List<json.Tree>, spans: List<Span> }
 type Row { cells: List<Cell>, range: Range }
 type Cell { text: Text, span: Span }
 
-pub fn read(file: Str, separator: Separator) -> Sheet fails Refusal {
+pub fn read(file: Str, separator: Separator, has_header: Bool) -> Sheet fails Refusal {
   start = content_start(file)
   var sheet = Sheet { rows: [], spans: [Span { range: Range { start, end: file.size } }] }
   var at = skip_line_endings(file, start)
-  while at < file.size {
-    row = read_row(file, at, separator)
+  var header: List<Text>? = none
+  if has_header and at < file.size {
+    row = read_header(file, at, separator)
     at = skip_line_endings(file, row.range.end)
-    sheet.add_list(row)
+    header = row.cells.map(cell => cell.text)
+  }
+
+  while at < file.size {
+    row = read_row(file, at, separator, (column, cell) => {
+      if header is some(names) and name_of(column, names) is none and not cell.text.is_empty() {
+        fail Refusal { fault: :unnamed_cell, range: cell.span.range }
+      }
+    })
+
+    at = skip_line_endings(file, row.range.end)
+    if header is some(names) { sheet.add_record(row, names) } else { sheet.add_list(row) }
   }
 
   sheet
@@ -57,10 +77,46 @@ fn Sheet.add_list(edit self, take row: Row) {
   @rows.push(:list(items))
 }
 
-fn read_row(file: Str, start: Size, separator: Separator) -> Row fails Refusal {
+// A cell with no name is left out, so it has to be empty.
+fn Sheet.add_record(edit self, take row: Row, names: [Text]) {
+  @spans.push(Span { range: row.range })
+  var members = List<(Str, json.Tree)>()
+  for column, cell in take row.cells {
+    name = name_of(column, names) else continue
+    members.push((name, :text(cell.text)))
+    @spans.push(cell.span)
+  }
+
+  @rows.push(json.from_members(members))
+}
+
+fn name_of(column: Size, names: [Text]) -> Str? {
+  name = try names.get(column)
+  if name.is_empty() { none } else { name }
+}
+
+fn read_header(file: Str, start: Size, separator: Separator) -> Row fails Refusal {
+  var names = Set<Text>()
+  read_row(file, start, separator, (_, cell) => {
+    if names.has(cell.text) {
+      fail Refusal { fault: :repeated_name(cell.text), range: cell.span.range }
+    }
+
+    if not cell.text.is_empty() { names.add(cell.text) }
+  })
+}
+
+// Each cell is checked, with its column, before the next is read, so the first bad one is told.
+fn read_row(
+  file: Str,
+  start: Size,
+  separator: Separator,
+  check_cell: fn(Size, Cell) fails Refusal,
+) -> Row fails Refusal {
   var cells = List<Cell>(), at = start
   loop {
     cell = read_cell(file, at, separator)
+    check_cell(cells.size, cell)
     end = cell.span.range.end
     cells.push(cell)
     if file.get(end) != separator.byte { return Row { cells, range: Range { start, end } } }

@@ -33,11 +33,18 @@ pub fn read_json(name: Str, text: Str) -> Value fails Error {
   trace_input(name, tree, Source.new(text, spans))
 }
 
-// Starts tracing a spreadsheet's CSV export, as a list of rows in which every cell is a text.
-pub fn read_csv(name: Str, text: Str, separator: Separator = :comma) -> Value fails Error {
+// Starts tracing a spreadsheet's CSV export, as a list of rows in which every cell is a text. Each
+// row after the header is a record with the header's names, or with no header, a list of its cells.
+// A repeated name is refused, as is a cell that has a text but no name, since a cell would be lost.
+pub fn read_csv(
+  name: Str,
+  text: Str,
+  separator: Separator = :comma,
+  has_header: Bool = true,
+) -> Value fails Error {
   claim if succeeds { result.is_typed_at(name, []) }
 
-  Sheet { rows, spans } = sheet.read(text, separator) catch e {
+  Sheet { rows, spans } = sheet.read(text, separator, has_header) catch e {
     fail unreadable(name, text, e.range, :not_csv(e.fault))
   }
 
