@@ -13,8 +13,17 @@ data WrongAnswer { workload: Text }
 fn records() -> Bool {
   rows = List.filled_by(size, n => `{"id": ` + "{n}" + `, "name": "Zoë L` + "{n}" + `"}`)
   source = "[{rows.join(",")}]"
-  guests = traced.read_json("guests.json", source)
-    .filter(guest => guest.field("id").number().source != "0")
+  are_guests_found(source, traced.read_json("guests.json", source))
+}
+
+fn csv_rows() -> Bool {
+  source = "id,name\r\n" + List.filled_by(size, n => "{n},\"Zoë L{n}\"\r\n").join("")
+  are_guests_found(source, traced.read_csv("guests.csv", source))
+}
+
+fn are_guests_found(source: Str, take typed: traced.Value) -> Bool {
+  guests = typed
+    .filter(guest => guest.field("id").to_number().number().source != "0")
     .map(guest => guest.rename("id", "n").split_field("name", " ", ["first", "last"]))
     .sort_by(guest => guest.field("last").text())
 
@@ -43,6 +52,36 @@ fn pieces() -> Bool {
     and all.size == size + 1
     and all[size].excerpt == ""
     and all[size].region?.column == 2 + 10 * size
+}
+
+// One cell, which has a doubled quote in each piece.
+fn csv_pieces() -> Bool {
+  source = "\"{`Café"";`.repeat(size)}\""
+  cell = traced.read_csv("menu.csv", source, has_header: false).at("[0][0]")
+  joined = cell.split(";").join("--")
+  words = joined.map_chars(unicode.upper_char).replace("--", " ").trim().split(" ")
+  for index, word in words.items() {
+    [found] = word.locations() else return false
+    if found.region?.column != 2 + 7 * index or found.excerpt != `Café"` { return false }
+  }
+
+  words.items().size == size and words.locations().size == size + 1
+}
+
+// A wide header, with one row that fills it and many that don't.
+fn csv_columns() -> Bool {
+  numbers = List.filled_by(size, n => "{n}").join(",")
+  source = "{numbers}\n{numbers}\n{"0\n".repeat(size)}"
+  rows = traced.read_csv("wide.csv", source)
+  for row in rows.items() {
+    for name, cell in row.fields() {
+      [found] = cell.locations() else return false
+      region = found.region else return false
+      if source[region.start..region.end] != name { return false }
+    }
+  }
+
+  rows.items().size == size + 1 and rows.at("[0]").fields().size == size
 }
 
 // Many empty parts, which are cut off and then carried through each kind of operation.
@@ -81,6 +120,9 @@ fn run<E>(workload: Str, is_right: fn() -> Bool fails E) {
 fn main() {
   run("records", records)
   run("pieces", pieces)
+  run("CSV rows", csv_rows)
+  run("CSV pieces", csv_pieces)
+  run("CSV columns", csv_columns)
   run("blanks", blanks)
   run("totals", totals)
 }
