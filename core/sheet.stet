@@ -34,65 +34,64 @@ pub Fault is Shown {
 
 pub data Refusal { fault: Fault, range: Range }
 
-// There's a span for the list of rows, and then for each row followed by its cells, which is the
-// order of Input's numbers.
-pub data Sheet { rows: List<json.Tree>, spans: List<Span> }
+pub type Sheet { header: Row?, rows: List<Row>, range: Range }
 
 type Row { cells: List<Cell>, range: Range }
 type Cell { text: Text, span: Span }
 
-pub fn read(file: Str, separator: Separator, has_header: Bool) -> Sheet fails Refusal {
-  start = content_start(file)
-  var sheet = Sheet { rows: [], spans: [Span { range: Range { start, end: file.size } }] }
-  var at = skip_line_endings(file, start)
-  var header: List<Text>? = none
+pub fn Sheet.read(file: Str, separator: Separator, has_header: Bool) -> Sheet fails Refusal {
+  range = Range { start: content_start(file), end: file.size }
+  var header: Row? = none, rows = List<Row>(), at = skip_line_endings(file, range.start)
   if has_header and at < file.size {
     row = read_header(file, at, separator)
     at = skip_line_endings(file, row.range.end)
-    header = row.cells.map(cell => cell.text)
+    header = row
   }
 
   while at < file.size {
     row = read_row(file, at, separator, (column, cell) => {
-      if header is some(names) and name_of(column, names) is none and not cell.text.is_empty() {
+      if not is_kept(column, header) and not cell.text.is_empty() {
         fail Refusal { fault: :unnamed_cell, range: cell.span.range }
       }
     })
 
     at = skip_line_endings(file, row.range.end)
-    if header is some(names) { sheet.add_record(row, names) } else { sheet.add_list(row) }
+    rows.push(row)
   }
 
-  sheet
+  Sheet { header, rows, range }
 }
 
-fn Sheet.add_list(edit self, take row: Row) {
-  @spans.push(Span { range: row.range })
-  var items = List<json.Tree>()
-  for cell in take row.cells {
-    items.push(:text(cell.text))
-    @spans.push(cell.span)
-  }
-
-  @rows.push(:list(items))
+// If there's a header, a column with no name in it is left out.
+fn is_kept(column: Size, header: Row?) -> Bool {
+  names = header else return true
+  names.cells.get(column) is some(name) and not name.text.is_empty()
 }
 
-// A cell with no name is left out, so it has to be empty.
-fn Sheet.add_record(edit self, take row: Row, names: [Text]) {
-  @spans.push(Span { range: row.range })
+// Returns the list of rows, each of which is a record if there's a header.
+pub fn Sheet.tree(self) -> json.Tree { :list(@rows.map(row => row.tree(@header))) }
+
+fn Row.tree(self, header: Row?) -> json.Tree {
+  names = header else return :list(@cells.map(cell => json.from_text(cell.text)))
   var members = List<(Str, json.Tree)>()
-  for column, cell in take row.cells {
-    name = name_of(column, names) else continue
-    members.push((name, :text(cell.text)))
-    @spans.push(cell.span)
+  for column, cell in @cells {
+    if is_kept(column, header) { members.push((names.cells[column].text, :text(cell.text))) }
   }
 
-  @rows.push(json.from_members(members))
+  json.from_members(members)
 }
 
-fn name_of(column: Size, names: [Text]) -> Str? {
-  name = try names.get(column)
-  if name.is_empty() { none } else { name }
+// Returns a span for each value of the tree, in the order that they start.
+pub fn Sheet.into_spans(take self) -> List<Span> {
+  var spans: List<Span> = [Span { range: @range }]
+  for row in take @rows {
+    spans.push(Span { range: row.range })
+    for column, cell in take row.cells {
+      if is_kept(column, @header) { spans.push(cell.span) }
+    }
+  }
+
+  spans
 }
 
 fn read_header(file: Str, start: Size, separator: Separator) -> Row fails Refusal {

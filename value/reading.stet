@@ -44,11 +44,12 @@ pub fn read_csv(
 ) -> Value fails Error {
   claim if succeeds { result.is_typed_at(name, []) }
 
-  Sheet { rows, spans } = sheet.read(text, separator, has_header) catch e {
+  cells = Sheet.read(text, separator, has_header) catch e {
     fail unreadable(name, text, e.range, :not_csv(e.fault))
   }
 
-  trace_input(name, :list(rows), Source.new(text, spans))
+  tree = cells.tree()
+  trace_input(name, tree, Source.new(text, cells.into_spans()))
 }
 
 fn unreadable(name: Str, text: Str, range: Range?, take problem: Problem) -> Error {
