@@ -1,6 +1,7 @@
 // The rules of NOTES.md, proved of the locations that a caller gets. `locate` returns the
 // `locations` of the value at its path, so those that don't name a path hold at any. Rule 6 isn't
-// about locations, and is claimed by the functions that it names. Rule 7 is only tested.
+// about locations, and is claimed by the functions that it names. Rule 7 is only tested. What's
+// proved of rules 8 and 9 is in core/sheet.stet.
 //
 // This has no "pub module" line, so the package's users can't import it.
 
@@ -10,8 +11,8 @@ import ./core/origin { Location, Origin, reports, reports_all, reports_what_is_c
 import ./core/path
 import ./traced { PartCount, Step, Value }
 
-// Rule 1. `input`, `read_json` and `read_text` claim that their results are typed at the empty
-// path.
+// Rule 1. `input`, `read_json`, `read_csv` and `read_text` claim that their results are typed at
+// the empty path.
 pub proof fn a_typed_value_points_at_its_own_path(document: Value, name: Str, written: Str) {
   claim if document.is_typed_at(name, [])
       and path.parse(written) is some(steps)

@@ -54,6 +54,8 @@ pub fn Source.region_of(self, node: Size, range: Range?) -> Region {
 }
 
 fn Span.offset_of(self, in_text: Size) -> Size {
+  claim every at: Int { not maps(@anchors, in_text, at) or result == at }
+
   anchor = @anchors[@anchors.partition_point(anchor => anchor.in_text <= in_text) - 1]
   anchor.in_source + (in_text - anchor.in_text)
 }
@@ -82,4 +84,17 @@ fn Position.after(self, bytes: [u8]) -> Position {
   }
 
   Position { line, column }
+}
+
+// These definitions are for claims, and are never compiled.
+
+pub spec fn Source.has_span(self, node: Size, span: Span) -> Bool { @spans.get(node) == span }
+
+// Whether the anchors put this offset in the text at that one in the source.
+pub spec fn maps(anchors: [Anchor], in_text: Int, in_source: Int) -> Bool {
+  every i, anchor in anchors {
+    if anchor.in_text <= in_text and (i + 1 == anchors.size or in_text < anchors[i + 1].in_text) {
+      in_source == anchor.in_source + (in_text - anchor.in_text)
+    }
+  }
 }
