@@ -74,9 +74,29 @@ fn is_kept(column: Size, header: Row?) -> Bool {
 pub fn Sheet.tree(self) -> json.Tree { :list(@rows.map(row => row.tree(@header))) }
 
 fn Row.tree(self, header: Row?) -> json.Tree {
+  // Whatever was typed in a cell is in that cell's own column.
+  claim if header is none {
+    result is :list(items)
+      and items.size == @cells.size
+      and every i, cell in @cells { items[i] == :text(cell.text) }
+  }
+
+  claim if header is some(names) and names.has_distinct_names() and @is_named_by(names) {
+    every i, cell in @cells {
+      cell.text.is_empty() or result.member_named(names.cells[i].text) == :text(cell.text)
+    }
+  }
+
   names = header else return :list(@cells.map(cell => json.from_text(cell.text)))
   var members = List<(Str, json.Tree)>()
   for column, cell in @cells {
+    invariant if names.has_distinct_names() {
+      every i in 0..column {
+        not is_kept(i, header)
+          or json.last_value_of(members, names.cells[i].text) == :text(@cells[i].text)
+      }
+    }
+
     if is_kept(column, header) { members.push((names.cells[column].text, :text(cell.text))) }
   }
 
