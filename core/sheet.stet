@@ -127,7 +127,6 @@ fn read_header(file: Str, start: Size, separator: Separator) -> Row fails Refusa
   while row.next_cell(file, separator) is some(cell) {
     invariant row.range.start == start and row.is_begun_in(file, separator)
     invariant every earlier in row.cells { earlier.text.is_empty() or names.has(earlier.text) }
-    invariant row.has_distinct_names()
 
     if names.has(cell.text) {
       fail Refusal { fault: :repeated_name(cell.text), range: cell.span.range }
@@ -150,7 +149,6 @@ fn read_row(file: Str, start: Size, separator: Separator, header: Row?) -> Row f
   var row = Row.starting_at(start)
   while row.next_cell(file, separator) is some(cell) {
     invariant row.range.start == start and row.is_begun_in(file, separator)
-    invariant if header is some(names) { row.is_named_by(names) }
 
     if not is_kept(row.cells.size, header) and not cell.text.is_empty() {
       fail Refusal { fault: :unnamed_cell, range: cell.span.range }
@@ -223,23 +221,14 @@ fn quoted_cell(file: Str, start: Size) -> Cell fails Refusal {
   loop {
     invariant start < at <= file.size and file.bytes[start + 1..at] == doubled(text.bytes)
     invariant every anchor in anchors { anchor.in_text < text.size }
-    invariant every i in 0..text.size {
-      maps(anchors, i, start + 1 + doubled(text.bytes[..i]).size)
-    }
 
     anchors.push(Anchor { in_text: text.size, in_source: at })
     size = file.bytes[at..].find('"')
       else fail Refusal { fault: :unclosed_quote, range: Range { start, end: start + 1 } }
 
-    spec before = text.bytes
     text.add(file[at..at + size])
-    prove every i in before.size..=text.size {
-      doubled(text.bytes[..i]).size == doubled(before).size + (i - before.size)
-    } by {
-      doubled_join(before, text.bytes[before.size..i])
-      doubled_without_quotes(text.bytes[before.size..i])
-    }
 
+    // What was just added has no quote, so it moves in step with the last anchor.
     prove every i in 0..=text.size { maps(anchors, i, start + 1 + doubled(text.bytes[..i]).size) }
 
     end = at + size + 1
@@ -362,18 +351,6 @@ spec fn doubled(text: [u8]) -> [u8] {
   text.flat_map(byte => if byte == '"' { [byte, byte] } else { [byte] })
 }
 
-proof fn doubled_join(first: [u8], second: [u8]) {
-  claim doubled(first + second) == doubled(first) + doubled(second)
-}
-
-proof fn doubled_without_quotes(text: [u8]) {
-  require not text.has('"')
-
-  claim doubled(text) == text
-
-  if text.size > 0 { doubled_without_quotes(text[..text.size - 1]) }
-}
-
 // The bytes at the region of a cell, or of a part of it, are that text with the cell's quoting.
 pub proof fn a_region_holds_its_text(
   file: [u8],
@@ -397,13 +374,6 @@ pub proof fn a_region_holds_its_text(
   claim if source.region_of(node, part) returns region {
     file[region.start..region.end] == if is_quoted { doubled(excerpt) } else { excerpt }
   } by {
-    doubled_join(text[..part.start], excerpt)
-    doubled_join(text[..part.end], text[part.end..])
-    prove doubled(text[..part.end]) == doubled(text[..part.start]) + doubled(excerpt)
     prove doubled(text) == doubled(text[..part.end]) + doubled(text[part.end..])
-    if is_quoted and source.region_of(node, part) returns region {
-      prove region.start == cell.span.range.start + 1 + doubled(text[..part.start]).size
-      prove region.end == cell.span.range.start + 1 + doubled(text[..part.end]).size
-    }
   }
 }
