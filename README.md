@@ -42,7 +42,7 @@ Each operation returns a new `Value`, or fails with a `traced.Error` that has a 
 
 | To | Call |
 |-|-|
-| Start from an input | `read_json(name, text)`, `read_text(name, text)`, or `input(name, tree)` for a `json.Tree` that you made from a form or another format |
+| Start from an input | `read_json(name, text)`, `read_csv(name, text)`, `read_text(name, text)`, or `input(name, tree)` for a `json.Tree` that you made from a form or another format |
 | Supply a constant | `constant(tree)`, `constant_text(text)` |
 | Build from other values | `list(items)`, `record(members)`, `computed(tree, sources)` |
 | Reshape a record | `rename`, `put`, `with_default`, `remove`, `split_field`, `join_fields` |
@@ -55,9 +55,47 @@ Each operation returns a new `Value`, or fails with a `traced.Error` that has a 
 
 A path is written `guests[2].name`, or `prices["1.5 kg"]` for a name with a dot, a bracket or a quote in it. The empty path is the whole value, and `format_path` writes one from its steps. Offsets count bytes of UTF-8.
 
-A `Location` has the `input`'s name and a `path` in it. For a text it has an `excerpt`, and a `range` if only part of the text is meant. After `read_json` or `read_text` it has a `region` too: a line, a column and the bytes in the file, with escapes allowed for.
+A `Location` has the `input`'s name and a `path` in it. For a text it has an `excerpt`, and a `range` if only part of the text is meant. After `read_json`, `read_csv` or `read_text` it has a `region` too: a line, a column and the bytes in the file, with escapes and quoting allowed for.
 
-`read_text` and `read_json` leave one byte order mark at the very start of a file out of the value. A `range` and an `excerpt` don't count it, but a `region`'s bytes do, so the text begins at byte 3, line 1, column 1. Any other U+FEFF is an ordinary character.
+`read_text`, `read_json` and `read_csv` leave one byte order mark at the very start of a file out of the value. A `range` and an `excerpt` don't count it, but a `region`'s bytes do, so the text begins at byte 3, line 1, column 1. Any other U+FEFF is an ordinary character.
+
+## Reading CSV
+```stet
+import local/traced
+
+fn main() {
+  typed = "name,qty\r\n\"Lee, Bob\",x\r\nAnn,3\r\n"
+  rows = traced.read_csv("orders.csv", typed).sort_by(row => row.field("name").text())
+  orders = rows.map(row => row.update("qty", qty => qty.to_number())) catch e {
+    Console.print("{e}")
+    return
+  }
+
+  Console.print(orders.tree().json())
+}
+```
+```
+orders.csv:2:12: [0].qty: must be a number
+```
+`read_csv(name, text, separator: :comma, has_header: true)` gives a list of rows. The separator may also be `:semicolon` or `:tab`.
+
+- Each row after the header is a record with the header's names, in order. With `has_header: false`, each row is a list of all its cells. No rows, or only a header, is an empty list.
+- Every cell is a text, neither trimmed nor converted. One that begins with a quote runs to its closing quote. Inside it, two quotes stand for one, and all else is kept. In other cells a quote is ordinary.
+- A row ends at a line feed, with or without a carriage return before it, or at the file's end.
+- Outside quotes, an empty line is skipped, even before the header. One limit follows: **in a one-column file, an empty cell must be written `""`**, or its row is skipped.
+- A row that's shorter than the header lacks the remaining fields. A cell has no name if it's beyond the header's end or under an empty name, and is then left out if it's empty.
+
+A path counts rows from 0, without the header or skipped lines: `[2].qty`, or `[2][1]` with no header. A `range` and an `excerpt` are in the cell's text, and a `region` is in the file. A whole cell's region has any quotes around it, and a part's is just what was typed for it, with both of a doubled quote. A row's region leaves out its line ending, and the list's is the whole file, less a byte order mark.
+
+A file is refused at its first bad cell, for the first of these that applies to that cell. The error's problem is `:not_csv(fault)`, and it has one location, with an empty path.
+
+| The `CsvFault` | Its region |
+|-|-|
+| `:unclosed_quote` | The opening quote |
+| `:lone_carriage_return` | A carriage return outside quotes, with no line feed next |
+| `:text_after_quote` | The character after a closing quote, if it isn't a separator or the row's end |
+| `:repeated_name(name)` | The header's second cell with that name, unless the name is empty |
+| `:unnamed_cell` | A cell that has no name and isn't empty |
 
 ## What traces where
 | The value | Its locations |
@@ -73,16 +111,21 @@ A `Location` has the `input`'s name and a `path` in it. For a text it has an `ex
 
 An empty part keeps its position if it's in what `trim` or `replace` keeps, or at an edge of that. Otherwise it's *cut off*: it belongs to the whole text, and has no position in it. So joining "" and "Lee" with a space and trimming points at both, and so does a range, a slice or a piece that's all of "Lee", but no shorter one. It stays with the whole through any later `trim`, `replace`, `map_chars` or join. One limit follows: after a join it belongs to the whole joined text, and to no shorter range or piece of that, not even the "Lee" of "Dr Lee". So validate such a text before you join it to another.
 
-The parts of a computed value share one list of origins, but a value that adds another source gets a copy. So if each of n rows is computed from itself and a total of all the rows, time and memory grow with n squared, and 4,000 rows take a few seconds. `rename` and `remove` take time for each field of the record. A text carries the parts that were cut off from it, so joining or tidying all of it takes time for each of those, however short it is.
+The parts of a computed value share one list of origins, but a value that adds another source gets a copy. So if each of n rows is computed from itself and a total of all the rows, time and memory grow with n squared, and 4,000 rows take a few seconds. `rename` and `remove` take time for each field of the record. Each CSV record has its own copy of its names, so a file costs about what the same records would in JSON, even if long names make that far larger. A text carries the parts that were cut off from it, so joining or tidying all of it takes time for each of those, however short it is.
 
 ## What's proved
 proved.stet states the rules of NOTES.md in terms of the locations that a caller gets. They rest on the claims beside each function.
 
 **Locating**
 - `locate` succeeds just when its path leads to a value. It then reports every origin of that value and of all that's in it, and no other: each location is one of those values, or a stretch in which each byte is from one. Each has the right input, path, range and excerpt. `locations` reports the same of a whole value, and `locate_range` of a range of a text.
-- Each value from `input`, `read_json` or `read_text` points at its own path, and at nothing outside it.
+- Each value from `input`, `read_json`, `read_csv` or `read_text` points at its own path, and at nothing outside it.
 - `read_text` gives the file's whole text, less one byte order mark at its start.
 - `field` blames a missing field on the record's own origins, if it has any.
+
+**CSV,** in core/sheet.stet
+- The rows and cells that are found in a file account for all of it, in order, with just a separator between two cells and just line endings around a row. Each cell's text is what's written there, with its quoting undone. Leaving out a byte order mark is only tested.
+- A cell that isn't empty is in its row's value, under its own column's name or number.
+- The region that's worked out for a cell, or for any range of it, holds exactly that text with the cell's quoting. That each value in the result is paired with its own cell's region is only tested.
 
 **Lists and records**
 - `rename`, `reverse`, `filter`, `sort_by` and `flatten` move values whole, with their origins. `rename`, `put`, `with_default`, `remove`, `split_field` and `join_fields` leave the fields that they don't name as they were.
@@ -107,7 +150,8 @@ proved.stet states the rules of NOTES.md in terms of the locations that a caller
 - The proofs are about calls that return. They don't rule out a panic.
 
 ### What's only tested
-- How a path is read and written, and a region's bytes, lines, columns and escapes, with or without a byte order mark.
+- How a path is read and written, and a region's bytes, lines, columns and escapes, with or without a byte order mark, beyond what's said of CSV above.
+- Which files `read_csv` accepts, which fault it tells, which empty cells a record has, and the order of the result's rows and fields.
 - That locations are sorted, and are as few as they can be.
 - `update`, `locate_nearest`, `decode`, `tree`, and the locations of errors other than that of `field`.
 - What `map` makes of each item, the order that `sort_by` gives, which characters `trim` takes for whitespace, and the text that `replace` leaves between its replacements.
@@ -115,6 +159,6 @@ proved.stet states the rules of NOTES.md in terms of the locations that a caller
 - Which texts `to_number` accepts, and the number that it gives.
 - The characters that `map_chars` gives, their origins and the places between them, the parts of a computed value, and the fields that `split_field` has no piece for.
 
-Generated series of text and list operations are compared with a model in which each character and each empty part carries its own origin, and have to give exactly its locations. test/large.stet reshapes and locates 100,000 records, pieces or empty parts, which takes up to about a second each.
+Generated series of text and list operations are compared with a model in which each character and each empty part carries its own origin, and have to give exactly its locations. `read_csv` is compared with a slow reader, on generated exports and on every file of up to six characters from é, a comma, a quote, a carriage return and a line feed. test/large.stet reshapes and locates 100,000 records, CSV rows or columns, pieces or empty parts, which takes up to about a second each.
 
 It's checked at run time that `split_field` is given at least one name, and that indexes inside the package are in range. `read_json` reads up to 10,000 levels, as std's parser does.
