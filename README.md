@@ -63,10 +63,15 @@ A `Location` has the `input`'s name and a `path` in it. For a text it has an `ex
 ```stet
 import local/traced
 
+fn read_orders(typed: Str) -> traced.Value {
+  traced
+    .read_csv("orders.csv", typed)
+    .sort_by(row => row.field("name").text())
+    .map(row => row.update("qty", qty => qty.to_number()))
+}
+
 fn main() {
-  typed = "name,qty\r\n\"Lee, Bob\",x\r\nAnn,3\r\n"
-  rows = traced.read_csv("orders.csv", typed).sort_by(row => row.field("name").text())
-  orders = rows.map(row => row.update("qty", qty => qty.to_number())) catch e {
+  orders = read_orders("name,qty\r\n\"Lee, Bob\",x\r\nAnn,3\r\n") catch e {
     Console.print("{e}")
     return
   }
@@ -123,8 +128,8 @@ proved.stet states the rules of NOTES.md in terms of the locations that a caller
 - `field` blames a missing field on the record's own origins, if it has any.
 
 **CSV,** in core/sheet.stet
-- The rows and cells that are found in a file account for all of it, in order, with just a separator between two cells and just line endings around a row. Each cell's text is what's written there, with its quoting undone. Leaving out a byte order mark is only tested.
-- A cell that isn't empty is in its row's value, under its own column's name or number.
+- The rows and cells that are found in a file account for all of it, in order, with just a separator between two cells and just line endings around a row. Each cell's text is what's written there, with its quoting undone. Leaving out a byte order mark and empty lines is only tested.
+- When a row is made a plain record or list, each cell that isn't empty is in it, under its own column's name or number. That the traced value has those same rows and texts is only tested.
 - The region that's worked out for a cell, or for any range of it, holds exactly that text with the cell's quoting. That each value in the result is paired with its own cell's region is only tested.
 
 **Lists and records**
