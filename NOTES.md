@@ -1,7 +1,7 @@
 # Notes
 
 ## Open questions
-- **Which refusal does the CSV `"x"y\rz` get?** The one for the `y` after the closing quote. A quoted cell ends at that quote, so the lone carriage return further on isn't in it. If the cell were taken to run to the next separator, the carriage return would be told first, as it is in `"x"\rz`.
+- **What if two fields would get the same plain name,** as `Unit Price` and `unit-price` would? The ticket refuses only what isn't a record, but keeping one of them would break rule 6. So `with_plain_names` refuses that record, even if the two values are equal, and points at the earlier field, as `record` does. The program can `rename` or `remove` one of them first.
 
 ## Rules that must always hold
 1. An error points at what I typed for that value, whatever it's called now and wherever it has moved.
@@ -13,6 +13,8 @@
 7. A location's bytes, line and column are right in my file, whether or not it begins with a byte order mark.
 8. The bytes of my CSV file that a cell or a piece of one points at, with their quoting undone, are exactly that location's excerpt.
 9. Nothing that I typed in a cell is silently lost, or put in another row or column.
+10. An error in a field with a plain name points at what I typed, under the name that I typed.
+11. Making the names plain a second time changes nothing.
 
 ## Other rules
 - A location is the input's name, a path in it and a range of bytes if the value is a text. An input that's read from a file's text has lines and columns too.
@@ -23,8 +25,10 @@
 - `read_json` refuses a repeated name, and points at its second use.
 - `read_csv` compares a header's names exactly, once their quoting is undone, so `a`, `A` and ` a` are three names. A name or a cell of only spaces isn't empty.
 - A CSV line of only separators, spaces or `""` isn't an empty line. It's a row, or the header, even if all its cells are left out.
+- A quoted CSV cell ends at its closing quote, so `"x"y\rz` is refused for the `y`, and `"x"\rz` for the carriage return.
 - `locate` fails on a path that leads nowhere, so that a wrong path isn't mistaken for a constant. A missing field is blamed on the record that lacks it.
 - `rename`, `record`, `split_field` and `join_fields` fail rather than overwrite a field. `put` and `update` replace a value. `remove` accepts a missing field, and `with_default` leaves a null as it is.
+- A plain name has one lower-case character for each character that's kept, whatever is around it. So `Σ` is `σ` even at the end of a word, and `İ` is `i`.
 - `split_field` and `join_fields` put their new fields last. If `split_field` finds too few pieces, the other fields are empty and trace to the whole text.
 - Until it's cut off, an empty part of a joined text is blamed for the whole text, for a range that surrounds it and for the piece of a split that it's in. It isn't blamed for a range that only touches it, unless that range is empty too.
 - A part that was cut off gets no position when its text is later left empty. So if that text is joined and split again, its piece isn't blamed for the part. A computed value, or a field that `split_field` has no piece for, is a new value, and does keep all its origins wherever it's joined.
