@@ -1,18 +1,6 @@
 import traced { CsvFault, Location, Range, Value }
 
-import ./helpers { refusal, tree }
-
-// Shows each region as its bytes, line and column.
-fn regions(locations: [Location]) -> Text {
-  locations
-    .map(location => {
-      region = location.region else panic("an input that was read has regions")
-      "{region.start}..{region.end} at {region.line}:{region.column}"
-    })
-    .join("; ")
-}
-
-fn region_at(value: Value, path: Str) -> Text { regions(value.locate(path)) }
+import ./helpers { refusal, region_at, regions, tree }
 
 const orders = "name,qty\r\n\"Lee, Bob\",x\r\n\r\nAnn,3\r\n"
 

@@ -14,6 +14,18 @@ pub fn blame(value: Value, path: Str = "") -> Text { shown(value.locate(path)) }
 
 pub fn item_blames(list: Value) -> Text { list.items().map(item => blame(item)).join("; ") }
 
+// Shows each region as its bytes, line and column.
+pub fn regions(locations: [Location]) -> Text {
+  locations
+    .map(location => {
+      region = location.region else panic("an input that was read has regions")
+      "{region.start}..{region.end} at {region.line}:{region.column}"
+    })
+    .join("; ")
+}
+
+pub fn region_at(value: Value, path: Str) -> Text { regions(value.locate(path)) }
+
 // Returns the message of the error that `attempt` fails with.
 pub fn refusal(attempt: fn() -> Value fails traced.Error) -> Text {
   _ = attempt() catch e { return "{e}" }

@@ -77,11 +77,20 @@ test "update reshapes the value at a path, and nothing else" {
   expect document.tree() == tree(`{"rows": [{"a": 1}, {"a": 2}]}`)
 }
 
-type Reshaping = rename | put | with_default | remove | split_field | join_fields | update
+type Reshaping =
+  | rename
+  | with_plain_names
+  | put
+  | with_default
+  | remove
+  | split_field
+  | join_fields
+  | update
 
 fn after(take record: Value, how: Reshaping) -> Value {
   match how {
     :rename => record.rename("name", "title")
+    :with_plain_names => record.with_plain_names()
     :put => record.put("name", traced.constant_text("Bo"))
     :with_default => record.with_default("country", traced.constant_text("NZ"))
     :remove => record.remove("name")

@@ -112,6 +112,19 @@ fn with_key_changed(take fields: Fields, name: Str, new_name: Str) -> Fields {
   changed
 }
 
+// Gives each of a record's own fields a plain name, such as unit_price for "Unit Price", and leaves
+// it in its position. Each run of whitespace, hyphens and underscores becomes one underscore, or is
+// dropped at either end, and the rest is put in lower case. A name that would be left empty stays
+// as it is. Fails if two fields would have the same name.
+pub fn Value.with_plain_names(take self) -> Value fails Error {
+  var renamed = Fields()
+  for (name, value) in take @take_fields().into_list() {
+    add_field(edit renamed, plain_name(name), value)
+  }
+
+  Value { content: :record(renamed), origins: @origins }
+}
+
 // Adds a field at the end, or replaces the value of one that's there.
 pub fn Value.put(take self, name: Str, take value: Value) -> Value fails Error {
   claim succeeds == ((old self).kind() == :record)
