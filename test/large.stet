@@ -84,6 +84,20 @@ fn csv_columns() -> Bool {
   rows.items().size == size + 1 and rows.at("[0]").fields().size == size
 }
 
+// One wide record, in which every name changes.
+fn plain_names() -> Bool {
+  header = List.filled_by(size, n => " Prix - ÉTÉ {n}").join(",")
+  source = "{header}\n{List.filled_by(size, n => "{n}").join(",")}\n"
+  row = traced.read_csv("wide.csv", source).at("[0]").with_plain_names()
+  for n, name in row.fields().keys() {
+    [found] = row.locate(name) else return false
+    if name != "prix_été_{n}" or found.excerpt != "{n}" { return false }
+    if found.path != [:item(0), :field(" Prix - ÉTÉ {n}")] { return false }
+  }
+
+  row.fields().size == size
+}
+
 // Many empty parts, which are cut off and then carried through each kind of operation.
 fn blanks() -> Bool {
   source = "\n".repeat(size) + "a\n\n".repeat(size)
@@ -123,6 +137,7 @@ fn main() {
   run("CSV rows", csv_rows)
   run("CSV pieces", csv_pieces)
   run("CSV columns", csv_columns)
+  run("plain names", plain_names)
   run("blanks", blanks)
   run("totals", totals)
 }
