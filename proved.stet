@@ -9,6 +9,7 @@ import ./core/input { Place }
 import ./core/marked { Marked, offset_of }
 import ./core/origin { Location, Origin, reports, reports_all, reports_what_is_covered }
 import ./core/path
+import ./core/plain_name { plain_name }
 import ./traced { PartCount, Step, Value }
 
 // Rule 1. `input`, `read_json`, `read_csv` and `read_text` claim that their results are typed at
@@ -40,6 +41,15 @@ proof fn typed_below(value: Value, name: Str, above: [Step], steps: [Step]) {
 pub proof fn a_renamed_field_points_where_it_did(record: Value, name: Str, new_name: Str) {
   claim if record.rename(name, new_name) returns renamed
       and renamed.field(new_name).locations() returns found {
+    record.field(name).traces_to(found)
+  }
+}
+
+// Rule 10.
+pub proof fn a_plain_name_points_where_the_typed_one_did(record: Value, name: Str) {
+  claim if record.has(name)
+      and record.with_plain_names() returns renamed
+      and renamed.field(plain_name(name)).locations() returns found {
     record.field(name).traces_to(found)
   }
 }

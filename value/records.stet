@@ -117,8 +117,33 @@ fn with_key_changed(take fields: Fields, name: Str, new_name: Str) -> Fields {
 // dropped at either end, and the rest is put in lower case. A name that would be left empty stays
 // as it is. Fails if two fields would have the same name.
 pub fn Value.with_plain_names(take self) -> Value fails Error {
+  claim succeeds
+    == ((old self).content is :record(fields) and every i, name in fields.keys() {
+      every j in 0..i { plain_name(fields.keys()[j]) != plain_name(name) }
+    })
+
+  claim if succeeds {
+    result.origins == old @origins and result.fields().size == (old self).fields().size
+  }
+
+  claim if succeeds {
+    every i, name in (old self).fields().keys() { result.fields().keys()[i] == plain_name(name) }
+  }
+
+  // No field is lost or overwritten, and each has its own value and origins.
+  claim if succeeds {
+    every name, field in (old self).fields() { identical(result.field(plain_name(name)), field) }
+  }
+
+  members = @take_fields().into_list()
+  spec typed = members
   var renamed = Fields()
-  for (name, value) in take @take_fields().into_list() {
+  for at, (name, value) in take members {
+    invariant renamed.size == at
+    invariant every i in 0..at {
+      renamed.keys()[i] == plain_name(typed[i].0) and identical(renamed.values()[i], typed[i].1)
+    }
+
     add_field(edit renamed, plain_name(name), value)
   }
 
