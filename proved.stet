@@ -9,7 +9,7 @@ import ./core/input { Place }
 import ./core/marked { Marked, offset_of }
 import ./core/origin { Location, Origin, reports, reports_all, reports_what_is_covered }
 import ./core/path
-import ./core/plain_name { plain_name }
+import ./core/plain_name { lower_case_is_stable, plain_name }
 import ./traced { PartCount, Step, Value }
 
 // Rule 1. `input`, `read_json`, `read_csv` and `read_text` claim that their results are typed at
@@ -51,6 +51,13 @@ pub proof fn a_plain_name_points_where_the_typed_one_did(record: Value, name: St
       and record.with_plain_names() returns renamed
       and renamed.field(plain_name(name)).locations() returns found {
     record.field(name).traces_to(found)
+  }
+}
+
+// Rule 11. `with_plain_names` claims that it never refuses a record that `has_plain_names`.
+pub proof fn plain_names_stay_as_they_are(record: Value) {
+  claim if lower_case_is_stable() and record.with_plain_names() returns once {
+    once.has_plain_names() and if once.with_plain_names() returns twice { identical(twice, once) }
   }
 }
 

@@ -21,7 +21,7 @@ import ./core/json_spans
 import ./core/marked { Marked }
 import ./core/origin { Collector, Origin, Origins, has_distinct_digests, reports, sums_up }
 import ./core/path
-import ./core/plain_name { plain_name }
+import ./core/plain_name { is_settled, lower_case_is_stable, plain_name }
 import ./core/sheet { Sheet }
 import ./core/source { Source, content_start }
 

@@ -46,3 +46,12 @@ test "so is a name with any character in it" {
     if Char.of(u32(code)) is some(char) { check("A{char}b") }
   }
 }
+
+// The proof that a second step changes nothing assumes this.
+test "every character's lower case is stable" {
+  for code in 0..0x11_0000 {
+    if Char.of(u32(code)) is some(char) {
+      expect is_gap(char) or is_stable(unicode.lower_char(char))
+    }
+  }
+}

@@ -135,6 +135,10 @@ pub fn Value.with_plain_names(take self) -> Value fails Error {
     every name, field in (old self).fields() { identical(result.field(plain_name(name)), field) }
   }
 
+  claim if succeeds and lower_case_is_stable() { result.has_plain_names() }
+  claim if (old self).has_plain_names() { succeeds and identical(result, old self) }
+
+  proof maps_go_by_entries()
   members = @take_fields().into_list()
   spec typed = members
   var renamed = Fields()
@@ -144,6 +148,16 @@ pub fn Value.with_plain_names(take self) -> Value fails Error {
       renamed.keys()[i] == plain_name(typed[i].0) and identical(renamed.values()[i], typed[i].1)
     }
 
+    invariant if lower_case_is_stable() {
+      every key in renamed.keys() { is_settled(key) }
+    }
+
+    invariant if (old self).has_plain_names() {
+      identical(renamed.entry_list(), (old self).fields().entry_list()[..at])
+    }
+
+    prove every i in 0..at { typed[i].0 != name }
+    prove if (old self).has_plain_names() { is_settled(name) and not renamed.has(name) }
     add_field(edit renamed, plain_name(name), value)
   }
 
@@ -226,6 +240,11 @@ pub spec fn Value.keeps_fields_of(self, before: Value, given_up: [Str]) -> Bool 
     and every name, field in old_fields {
       given_up.has(name) or (fields.get(name) is some(kept) and identical(kept, field))
     }
+}
+
+// Whether this is a record in which each name is its own plain name. It's only for claims.
+pub spec fn Value.has_plain_names(self) -> Bool {
+  @content is :record(fields) and every name in fields.keys() { is_settled(name) }
 }
 
 // Whether this is an origin of a field, or of anything in it.
