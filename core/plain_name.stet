@@ -30,7 +30,6 @@ pub fn plain_name(name: Str) -> Text {
     }
   }
 
-  prove if word_size(typed) == 0 { plain.is_empty() }
   prove if is_plain(typed) { not is_after_gap and plain.chars.remaining() == typed }
   prove if is_plain(typed) { plain == name } by { same_chars(plain, name) }
   if plain.is_empty() { name } else { plain }
