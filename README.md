@@ -45,7 +45,7 @@ Each operation returns a new `Value`, or fails with a `traced.Error` that has a 
 | Start from an input | `read_json(name, text)`, `read_csv(name, text)`, `read_text(name, text)`, or `input(name, tree)` for a `json.Tree` that you made from a form or another format |
 | Supply a constant | `constant(tree)`, `constant_text(text)` |
 | Build from other values | `list(items)`, `record(members)`, `computed(tree, sources)` |
-| Reshape a record | `rename`, `put`, `with_default`, `remove`, `split_field`, `join_fields` |
+| Reshape a record | `rename`, `with_plain_names`, `put`, `with_default`, `remove`, `split_field`, `join_fields` |
 | Reshape a list | `map`, `filter`, `sort_by`, `reverse`, `flatten`, `join` |
 | Reshape a text | `split`, `slice`, `trim`, `replace`, `map_chars`, `to_number` |
 | Reshape something nested | `update(path, reshape)` |
@@ -102,6 +102,17 @@ A file is refused at its first bad cell, for the first of these that applies to 
 | `:repeated_name(name)` | The header's second cell with that name, unless the name is empty |
 | `:unnamed_cell` | A cell that has no name and isn't empty |
 
+## Plain names
+Reading CSV or JSON gives the names as they were typed. `with_plain_names()` gives all of a record's fields plain names, so that `Unit Price`, `unit-price` and ` unit_price` are each `unit_price`. For a list of rows, write `rows.map(row => row.with_plain_names())`.
+
+- Each run of whitespace, hyphens (`-`) and underscores becomes one underscore, or is dropped if it's at either end. Whitespace is what `trim` takes for it, which includes a no-break space.
+- Every other character is kept, each in its lower case if it has one. So `No. (€)` becomes `no._(€)`, and `firstName` becomes `firstname`.
+- A name that would be left empty, such as ` - `, stays as it was.
+
+The fields keep their order, and their values don't change, nor do the names of records inside them. An error still has the name that was typed, as in `o.csv:2:9: [0].Unit Price: must be a number`. A second step changes nothing.
+
+Anything but a record is refused. So is a record in which two fields would get the same name, since one would be lost. That problem is `:name_taken(name)`, and it points at the earlier field. Run the step before `with_default("qty", …)`, which would otherwise add a second field beside `Qty`.
+
 ## What traces where
 | The value | Its locations |
 |-|-|
@@ -116,7 +127,7 @@ A file is refused at its first bad cell, for the first of these that applies to 
 
 An empty part keeps its position if it's in what `trim` or `replace` keeps, or at an edge of that. Otherwise it's *cut off*: it belongs to the whole text, and has no position in it. So joining "" and "Lee" with a space and trimming points at both, and so does a range, a slice or a piece that's all of "Lee", but no shorter one. It stays with the whole through any later `trim`, `replace`, `map_chars` or join. One limit follows: after a join it belongs to the whole joined text, and to no shorter range or piece of that, not even the "Lee" of "Dr Lee". So validate such a text before you join it to another.
 
-The parts of a computed value share one list of origins, but a value that adds another source gets a copy. So if each of n rows is computed from itself and a total of all the rows, time and memory grow with n squared, and 4,000 rows take a few seconds. `rename` and `remove` take time for each field of the record. Each CSV record has its own copy of its names, so a file costs about what the same records would in JSON, even if long names make that far larger. A text carries the parts that were cut off from it, so joining or tidying all of it takes time for each of those, however short it is.
+The parts of a computed value share one list of origins, but a value that adds another source gets a copy. So if each of n rows is computed from itself and a total of all the rows, time and memory grow with n squared, and 4,000 rows take a few seconds. `rename`, `with_plain_names` and `remove` take time for each field of the record. Each CSV record has its own copy of its names, so a file costs about what the same records would in JSON, even if long names make that far larger. A text carries the parts that were cut off from it, so joining or tidying all of it takes time for each of those, however short it is.
 
 ## What's proved
 proved.stet states the rules of NOTES.md in terms of the locations that a caller gets. They rest on the claims beside each function.
@@ -136,6 +147,8 @@ proved.stet states the rules of NOTES.md in terms of the locations that a caller
 - `rename`, `reverse`, `filter`, `sort_by` and `flatten` move values whole, with their origins. `rename`, `put`, `with_default`, `remove`, `split_field` and `join_fields` leave the fields that they don't name as they were.
 - All of those, and `map`, keep the list's or the record's own origins. `flatten` adds those of the inner lists, and a list that `filter` empties traces to all that was there.
 - `rename`, `record`, `split_field` and `join_fields` never overwrite another field. If the names are free, they succeed whenever the fields that they need are there, and for the last two, are texts.
+- `with_plain_names` succeeds just for a record in which no two fields have the same plain name. It keeps the record's own origins, and each field in its position, with its value and origins. Which plain name a name gets is only tested.
+- Running it a second time succeeds and changes nothing. That assumes a fact that a test tries on every character: if it isn't whitespace, a hyphen or an underscore, then nor is its lower case, which is its own lower case too.
 
 **Texts**
 - A join points at every part, even an empty one, and at nothing else. Each byte keeps its origin, and what was cut off from a part is cut off from the whole.
@@ -157,6 +170,7 @@ proved.stet states the rules of NOTES.md in terms of the locations that a caller
 ### What's only tested
 - How a path is read and written, and a region's bytes, lines, columns and escapes, with or without a byte order mark, beyond what's said of CSV above.
 - Which files `read_csv` accepts, which fault it tells, which empty cells a record has, and the order of the result's rows and fields.
+- The spelling of a plain name. It's compared with a slow version of the rule, on generated names, on every name of up to five characters from a six-character alphabet, and with each Unicode character.
 - That locations are sorted, and are as few as they can be.
 - `update`, `locate_nearest`, `decode`, `tree`, and the locations of errors other than that of `field`.
 - What `map` makes of each item, the order that `sort_by` gives, which characters `trim` takes for whitespace, and the text that `replace` leaves between its replacements.
@@ -164,6 +178,6 @@ proved.stet states the rules of NOTES.md in terms of the locations that a caller
 - Which texts `to_number` accepts, and the number that it gives.
 - The characters that `map_chars` gives, their origins and the places between them, the parts of a computed value, and the fields that `split_field` has no piece for.
 
-Generated series of text and list operations are compared with a model in which each character and each empty part carries its own origin, and have to give exactly its locations. `read_csv` is compared with a slow reader, on generated exports and on every file of up to six characters from é, a comma, a quote, a carriage return and a line feed. test/large.stet reshapes and locates 100,000 records, CSV rows or columns, pieces or empty parts, which takes up to about a second each.
+Generated series of text and list operations are compared with a model in which each character and each empty part carries its own origin, and have to give exactly its locations. `read_csv` is compared with a slow reader, on generated exports and on every file of up to six characters from é, a comma, a quote, a carriage return and a line feed. test/large.stet reshapes and locates 100,000 records, CSV rows or columns, plain names, pieces or empty parts, which takes up to about a second each.
 
 It's checked at run time that `split_field` is given at least one name, and that indexes inside the package are in range. `read_json` reads up to 10,000 levels, as std's parser does.
