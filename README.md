@@ -130,46 +130,49 @@ An empty part keeps its position if it's in what `trim` or `replace` keeps, or a
 The parts of a computed value share one list of origins, but a value that adds another source gets a copy. So if each of n rows is computed from itself and a total of all the rows, time and memory grow with n squared, and 4,000 rows take a few seconds. `rename`, `with_plain_names` and `remove` take time for each field of the record. Each CSV record has its own copy of its names, so a file costs about what the same records would in JSON, even if long names make that far larger. A text carries the parts that were cut off from it, so joining or tidying all of it takes time for each of those, however short it is.
 
 ## What's proved
-proved.stet states the rules of NOTES.md in terms of the locations that a caller gets. They rest on the claims beside each function.
+The proofs cover which input, path and stretch of text a value points at. Those are its *origins*. Lines and columns are only tested, and so are `update` and `decode`. The claims are in proved.stet and beside each function.
 
 **Locating**
-- `locate` succeeds just when its path leads to a value. It then reports every origin of that value and of all that's in it, and no other: each location is one of those values, or a stretch in which each byte is from one. Each has the right input, path, range and excerpt. `locations` reports the same of a whole value, and `locate_range` of a range of a text.
-- Each value from `input`, `read_json`, `read_csv` or `read_text` points at its own path, and at nothing outside it.
+- `locate` succeeds just when its path leads to a value. It then reports every origin of that value and of all that's in it, and no other. Each location has the right input, path, range and excerpt. `locations` reports the same of a whole value, and `locate_range` of a range of a text.
+- Each value from `input`, `read_json`, `read_csv` or `read_text` points at its own path, and at nothing outside it. That the values are the ones in the input is only tested, apart from what's said of `read_text` and CSV below.
 - `read_text` gives the file's whole text, less one byte order mark at its start.
 - `field` blames a missing field on the record's own origins, if it has any.
 
 **CSV,** in core/sheet.stet
-- The rows and cells that are found in a file account for all of it, in order, with just a separator between two cells and just line endings around a row. Each cell's text is what's written there, with its quoting undone. Leaving out a byte order mark and empty lines is only tested.
-- When a row is made a plain record or list, each cell that isn't empty is in it, under its own column's name or number. That the traced value has those same rows and texts is only tested.
-- The region that's worked out for a cell, or for any range of it, holds exactly that text with the cell's quoting. That each value in the result is paired with its own cell's region is only tested.
+- From where it starts reading, the reader passes over nothing but separators and line endings, and finds the cells in order. Each cell's text is what's written there, with its quoting undone. It's only tested that it starts at the top, after any byte order mark, takes the first row for the header and skips empty lines.
+- The reader puts each cell that isn't empty in its own row, under its own column's name or number.
+- The bytes that it gives for a cell, or for any range of one, hold exactly that text with the cell's quoting.
+
+Those are about the reader. That `read_csv` then gives you the same rows and texts, each with its own cell's region, is only tested.
 
 **Lists and records**
-- `rename`, `reverse`, `filter`, `sort_by` and `flatten` move values whole, with their origins. `rename`, `put`, `with_default`, `remove`, `split_field` and `join_fields` leave the fields that they don't name as they were.
-- All of those, and `map`, keep the list's or the record's own origins. `flatten` adds those of the inner lists, and a list that `filter` empties traces to all that was there.
-- `rename`, `record`, `split_field` and `join_fields` never overwrite another field. If the names are free, they succeed whenever the fields that they need are there, and for the last two, are texts.
+- `rename`, `reverse`, `filter`, `sort_by` and `flatten` move values whole, with their origins. That `filter` keeps the right items is proved for a closure that can't fail, and only tested for one that can, such as one that calls `field` or `text`.
+- `rename`, `put`, `with_default`, `remove`, `split_field` and `join_fields` leave the fields that they don't name as they were.
+- The calls in those two lines, and `map`, keep the list's or the record's own origins. `flatten` adds those of the inner lists, and a list that `filter` empties traces to all that was there.
+- `rename`, `record`, `split_field` and `join_fields` never overwrite another field. They succeed if the new names are free and the fields that they need are there. For `split_field` and `join_fields`, that's proved when those fields are texts.
 - `with_plain_names` succeeds just for a record in which no two fields have the same plain name. It keeps the record's own origins, and each field in its position, with its value and origins. Which plain name a name gets is only tested.
-- Running it a second time succeeds and changes nothing. That assumes a fact that a test tries on every character: if it isn't whitespace, a hyphen or an underscore, then nor is its lower case, which is its own lower case too.
+- Running it a second time succeeds and changes nothing. That assumes two facts, which a test tries on every character that's kept: its lower case is kept too, and lowering it again changes nothing.
 
 **Texts**
 - A join points at every part, even an empty one, and at nothing else. Each byte keeps its origin, and what was cut off from a part is cut off from the whole.
-- `split` finds each separator, from the left. Each piece points at its own stretch and the empty parts in it or at its edges, or if it's empty, at the place where it is. Only a piece or a slice that's all of the text points at what was cut off. In a text that's just as it was typed, that's the range between the separators.
+- `split` finds each separator, from the left. Each piece points at its own stretch and the empty parts in it or at its edges, or if it's empty, at the place where it is. In a text that's just as it was typed, that's the range between the separators. Only a piece or a slice that's all of the text points at what was cut off.
 - `trim` and `replace` point at every empty part that the text had, and cut off just those that aren't in what they keep or at its edges. Beyond that they point only at the stretches that they keep, or if nothing is left, at what the table above says. `map_chars` keeps every empty part too. What was cut off stays so through all three.
-- `slice`, `split`, `trim` and `replace` give each byte that they keep the origin that it had. Each place between or beside those bytes keeps its origins too, so an empty piece there is still found. That leaves out a slice with nothing typed inside it.
+- `slice`, `split`, `trim` and `replace` give each byte that they keep the origin that it had. An empty piece that's later split off between or beside those bytes is still found, except in a slice with nothing typed inside it.
 - A stretch that's recorded as copied from an input has the very bytes that the input has there, after any operations.
 - A value from `computed` or `to_number`, taken as a whole, traces to all of its sources and to nothing else.
 
 **Constants**
 - `locate` finds nothing at or inside a value from `constant` or `constant_text`, even if it's a default in a record that was typed.
-- In the result of `join` or `replace`, `locate_range` finds nothing within a separator or a replacement. That leaves out an empty range and the whole text, which are also blamed on what they touch.
+- In the result of `join` or `replace`, `locate_range` finds nothing within a separator or a replacement. The exceptions are an empty range and the whole text, which are also blamed on what they touch.
 
 ### Where the proofs stop
-- Inputs, and long lists of origins, are told apart by SHA-256 digests. What's said above of merged origins, and so of locations, assumes that no two different ones in a value have the same digest. What goes into a digest is only tested. The proofs about constants don't need this.
-- `map`, `filter`, `sort_by` and `map_chars` are proved for the closures that proved.stet, the demo and test/large.stet give them.
-- The proofs are about calls that return. They don't rule out a panic.
+- Inputs, and long lists of origins, are told apart by SHA-256 digests. What's said above of locations assumes that no two different ones in a value have the same digest. What goes into a digest is only tested. The proofs about constants don't need this.
+- `map`, `filter`, `sort_by` and `map_chars` are proved only for the closures that proved.stet, the demo and test/large.stet give them, and not for yours.
+- The proofs are about calls that return. They don't rule out a panic. Unless a line above says when a call succeeds, it's only tested that it does.
 
 ### What's only tested
 - How a path is read and written, and a region's bytes, lines, columns and escapes, with or without a byte order mark, beyond what's said of CSV above.
-- Which files `read_csv` accepts, which fault it tells, which empty cells a record has, and the order of the result's rows and fields.
+- Which files `read_json` and `read_csv` accept, and which fault they tell. For CSV, also which empty cells a record has, and the order of the result's rows and fields.
 - The spelling of a plain name. It's compared with a slow version of the rule, on generated names, on every name of up to five characters from a six-character alphabet, and with each Unicode character.
 - That locations are sorted, and are as few as they can be.
 - `update`, `locate_nearest`, `decode`, `tree`, and the locations of errors other than that of `field`.
