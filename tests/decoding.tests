@@ -1,16 +1,11 @@
 import json { Json }
 import traced { Value }
 
-import ./helpers { form, tree }
+import ./helpers { form, tree, verdict }
 
 type Years = Int where 0 <= it <= 150
 data Guest is Json { name: Text, age: Years }
 data Stay is Json { from: Int, to: Int } where from < to, "must end after it starts"
-
-fn verdict<T: Json + Owned>(value: Value) -> Text {
-  _ = value.decode<T>() catch e { return "{e}" }
-  "valid"
-}
 
 fn guest_of(line: Value) -> Value {
   traced.record([("line", line)])

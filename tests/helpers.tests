@@ -1,4 +1,4 @@
-import json
+import json { Json }
 import traced { Location, Value }
 
 pub fn tree(text: Str) -> json.Tree {
@@ -30,4 +30,10 @@ pub fn region_at(value: Value, path: Str) -> Text { regions(value.locate(path)) 
 pub fn refusal(attempt: fn() -> Value fails traced.Error) -> Text {
   _ = attempt() catch e { return "{e}" }
   "it wasn't refused"
+}
+
+// Returns the message of the error that `decode` fails with.
+pub fn verdict<T: Json + Owned>(value: Value) -> Text {
+  _ = value.decode<T>() catch e { return "{e}" }
+  "valid"
 }
