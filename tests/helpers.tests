@@ -37,3 +37,9 @@ pub fn verdict<T: Json + Owned>(value: Value) -> Text {
   _ = value.decode<T>() catch e { return "{e}" }
   "valid"
 }
+
+// Returns the locations of that error.
+pub fn blamed<T: Json + Owned>(value: Value) -> List<Location> {
+  _ = value.decode<T>() catch e { return e.locations }
+  panic("the value is refused")
+}

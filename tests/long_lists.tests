@@ -3,7 +3,7 @@
 import json { Json }
 import traced { Value }
 
-import ./helpers { verdict }
+import ./helpers { blamed, form, tree, verdict }
 
 type Tags = List<Text> where it.size <= 2
 type TagSet = Set<Text> where it.size <= 2
@@ -49,4 +49,115 @@ test "nobody's row is blamed for a record's limit on its rows" {
     .sort_by(row => row.field("name").text())
 
   expect verdict<Party>(traced.record([("guests", guests)])) == "g.csv:1:1: at most two guests"
+}
+
+// A list of texts, in which each is typed or is a constant.
+type Items { are_typed: List<Bool>, is_reversed: Bool } where 3 <= are_typed.size <= 7
+
+fn Items.value(self) -> Value {
+  typed = form(json.encode(List.filled_by(@are_typed.size, n => "tag {n}")))
+  mixed = typed.map(item => {
+    position =
+      typed.items().find_where(other => other.text() == item.text()) else panic("it's there")
+    if @are_typed[position] { item } else { traced.constant(item.tree()) }
+  })
+
+  if @is_reversed { mixed.reverse() } else { mixed }
+}
+
+type Few = List<Text> where 1 <= it.size <= 2, "must be one or two"
+type NoTags = List<Text> where it.size <= 0
+type SortedTags = List<Text> where it.size <= 2 and it.is_sorted()
+
+// std writes these names into its paths, where they look like steps.
+data Odd<T> { inner: T }
+Odd<T: Json> is Json { inner as "*a.\"b\"[3]" }
+
+data Wordy<T> { inner: T }
+
+Wordy<T: Json> is Json {
+  inner as "Which of these would you like to be served at the dinner, in order of preference? Give no more than two."
+}
+
+// Puts a value at each kind of place in a document, and expects the same locations from them all.
+fn expect_blamed<T: Json + Owned>(value: Value, name: Str, culprit: Value) {
+  expected = culprit.locations()
+  expect blamed<T>(value) == expected
+  expect blamed<Map<Text, T>>(under(name, value)) == expected
+  expect blamed<Map<Text, List<T>>>(under(name, traced.list([value]))) == expected
+  expect blamed<List<T?>>(fourth(value)) == expected
+  expect blamed<Odd<List<T?>>>(under(`*a."b"[3]`, fourth(value))) == expected
+  expect blamed<Odd<T>>(under(`*a."b"[3]`, value)) == expected
+  expect blamed<Wordy<T>>(under(wordy_name, value)) == expected
+}
+
+const wordy_name = "Which of these would you like to be served at the dinner, in order of preference? Give no more than two."
+
+fn under(name: Str, take value: Value) -> Value { traced.record([(name, value)]) }
+
+// This is the position at which std gives up on a list of at most two.
+fn fourth(take value: Value) -> Value {
+  null = traced.input("neighbour", :null)
+  traced.list([null, null, null, value, null])
+}
+
+test "any limit on a list's size is blamed on all of it, wherever it is" (
+  items: Items,
+  typed: Text,
+) {
+  name = each(typed, "", "*", "{typed}[3]")
+  list = items.value()
+  expect_blamed<Tags>(list, name, list)
+  expect_blamed<TagSet>(list, name, list)
+  expect_blamed<Few>(list, name, list)
+  expect_blamed<NoTags>(list, name, list)
+  expect_blamed<SortedTags>(list, name, list)
+  expect_blamed<[Text; 2]>(list, name, list)
+  expect_blamed<(Text, Text)>(list, name, list)
+}
+
+// No JSON that's tried in an item's place is one of these.
+type Keyed = json.Tree where it.get("key") is not none
+
+type Position = Int where 0 <= it <= 1
+
+test "any item's own error is blamed on just that item, wherever it is" (
+  items: Items,
+  position: Position,
+  typed: Text,
+) {
+  name = each(typed, "", "*", "{typed}[{position}]")
+  bad = traced.input("bad", tree(each("7", "null", "[]", `["a", "b", "c", "d"]`)))
+  list = items.value().update("[{position}]", _ => bad)
+  expect_blamed<Tags>(list, name, bad)
+  expect_blamed<TagSet>(list, name, bad)
+  expect_blamed<[Text; 2]>(list, name, bad)
+  expect_blamed<List<Keyed>>(traced.list([bad, list]), name, bad)
+  expect_blamed<List<(Text, Text)>>(traced.list([form(`["a", "b"]`), bad]), name, bad)
+}
+
+type Counts = Map<Text, Int> where it.size <= 2
+type Order = count(Int) | size(Int, Int)
+Order is Json
+
+test "too many entries in a map or a case are blamed on all of it too" (typed: Text) {
+  counts = form(each(`{"a": 1, "b": 2, "c": 3}`, `{"a": 1, "b": 2, "c": 3, "d": 4, "e": 5}`))
+  expect_blamed<Counts>(counts, typed, counts)
+
+  size = form(`{"size": [1, 2, 3, 4]}`)
+  expect_blamed<Order>(size, typed, size.field("size"))
+
+  both = form(`{"count": 1, "size": [1, 2]}`)
+  expect_blamed<Order>(both, typed, both)
+}
+
+type Lower = Text where it == it.lower_ascii()
+data Named { name: Lower, age: Int }
+type Member = person(Named) | nobody
+Member is Json { tag = :member("kind") }
+
+test "a record isn't blamed for its first field's own error" (typed: Text) {
+  record = form(`{"name": "Ann", "age": 3, "kind": "person"}`)
+  expect_blamed<Member>(record, typed, record.field("name"))
+  expect_blamed<Map<Text, Lower>>(record, typed, record.field("name"))
 }
