@@ -15,6 +15,7 @@
 9. Nothing that I typed in a cell is silently lost, or put in another row or column.
 10. An error in a field with a plain name points at what I typed, under the name that I typed.
 11. Making the names plain a second time changes nothing.
+12. A broken rule points at all that I typed for the thing that broke it, and never at a neighbour.
 
 ## Other rules
 - A location is the input's name, a path in it and a range of bytes if the value is a text. An input that's read from a file's text has lines and columns too.
@@ -38,3 +39,4 @@
 - `join` spells out numbers and Bools, and refuses null, lists and records. A join of no items traces to the list.
 - `to_number` accepts a JSON number, or a whole one with a plus sign or leading zeros, and no whitespace.
 - `decode` reports only the first error. If that's in a constant, it gives the path in the result and no location. It gives a missing field's name as std's json does, so one of over 32 bytes is cut short and ends in "...".
+- `decode` blames too many items on the whole list, set, map or tuple, and a variant with two cases on its whole record. If the limit is a record's rule, it blames either the record or that list, as std's json does: the list if it's two or more items over.

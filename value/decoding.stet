@@ -10,13 +10,8 @@ pub fn Value.decode<T: Json + Owned>(self) -> T fails Error {
 }
 
 fn Value.rejection<T: Json + Owned>(self, written: Str, cause: json.Error) -> Error {
-  // std's path is ambiguous if a name has a dot in it, and shortens a long name. Its offset is
-  // exact.
-  offset = cause.offset else 0
-  spans = json_spans.find(written) catch _ { panic("a record has each name once") }
-  node = spans.find_last_where(span => span.range.start <= offset < span.range.end) else 0
-  steps = Place { node, input: Frozen.of(Input.of_tree("", @tree())) }.path()
-
+  refusal = Refusal.new(@tree(), written, cause)
+  steps = refusal.culprit<T>()
   rejected = @at(path.format(steps)) catch _ { panic("the path was found in this value") }
   is_missing = cause.cause == :missing
   locations = if is_missing { rejected.gap_locations() } else { rejected.locations() }
@@ -27,16 +22,6 @@ fn Value.rejection<T: Json + Owned>(self, written: Str, cause: json.Error) -> Er
     return Error { problem: :invalid("{cause.reason}"), locations }
   }
 
-  name = missing_name<T>(written, spans[node].range, cause)
-    else return Error { problem: :invalid("{cause}"), locations }
-
+  name = refusal.missing_name<T>() else return Error { problem: :invalid("{cause}"), locations }
   Error { problem: :missing(:field(name)), locations }
-}
-
-// std gives the missing name only at the end of a path. To see where it begins, this has std refuse
-// a Bool in the record's place, which gives the path of the record. Returns none if T takes a Bool.
-fn missing_name<T: Json + Owned>(written: Str, record: Range, cause: json.Error) -> Text? {
-  refusal = try json.find_read_error<T>("{written[..record.start]}true{written[record.end..]}")
-  if refusal.offset != record.start { return none }
-  if refusal.path.is_empty() { cause.path } else { cause.path.strip_prefix("{refusal.path}.") }
 }
