@@ -159,3 +159,30 @@ test message_for {
   "a,a"    => `f:1:3: another column is named "a", so rename one of them`
   "a\n1,2" => "f:2:3: this cell's column needs a name in the header, or a cell before it needs quotes"
 }
+
+const space_before_quote = "a quoted cell must begin at its quote, so remove the space before it"
+
+test "a quoted cell after a space is refused, and isn't split across two columns" {
+  file = "Name, City, Zip\nAnn, \"Paris, TX\"{each("", ", 75460")}\n"
+  expect message_for(file) == "f:2:6: {space_before_quote}"
+  expect fault_of(file)?.1 == "21..22 at 2:6"
+}
+
+test "so is one in the header, or after a tab" {
+  expect message_for("\"Name\", \"Qty\"\n") == "f:1:9: {space_before_quote}"
+  expect fault_of("\"Name\", \"Qty\"\n")?.1 == "8..9 at 1:9"
+  expect traced.read_csv("f", "a; \t\"b\"", :semicolon, has_header: false) fails traced.Error {
+    problem,
+    locations,
+  }
+    and "{problem}" == space_before_quote
+    and regions(locations) == "4..5 at 1:5"
+}
+
+test "any other quote is read as it was typed" {
+  expect traced.read_csv("f", "a\t\"b\"", :tab, has_header: false).tree() == tree(`[["a","b"]]`)
+  expect traced.read_csv("f", " \t\"b\"", :tab, has_header: false).tree() == tree(`[[" ","b"]]`)
+  expect traced.read_csv("f", "Name, Size\nAnn, 5\" disk\n").at("[0]. Size").text() == ` 5" disk`
+  expect traced.read_csv("f", "a\n\" \"\"x\"\"\"\n").at("[0].a").text() == ` "x"`
+  expect without_header("\u{a0}\"a\"").at("[0][0]").text() == "\u{a0}\"a\""
+}
