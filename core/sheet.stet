@@ -334,7 +334,13 @@ spec fn Cell.is_plain_in(self, file: [u8], separator: Separator) -> Bool {
   end <= file.size
     and file[start..end] == @text.bytes
     and (every byte in @text.bytes { byte != separator.byte and byte != '\r' and byte != '\n' })
+    and not looks_quoted(@text.bytes)
     and every at in 0..=@text.size { maps(@span.anchors, at, start + at) }
+}
+
+// Whether the first thing that a person sees in a cell is a quote.
+spec fn looks_quoted(text: [u8]) -> Bool {
+  any at, byte in text { byte == '"' and every i in 0..at { text[i] is ' ' | '\t' } }
 }
 
 spec fn Cell.is_quoted_in(self, file: [u8]) -> Bool {

@@ -216,3 +216,24 @@ test "an export is read as the model says, even with the wrong separator" (
     has_header: each(true, false),
   )
 }
+
+// Some programs, and most people, put a space after each separator.
+test "a padded export is refused, or has each cell whole and in its own column" (rows: DrawnRows) {
+  (separator, padding) =
+    each((Separator.comma, " "), (Separator.semicolon, " \t "), (Separator.tab, "  "))
+
+  var file = "\u{feff}"
+  for row in rows {
+    cells = row.cells.map(cell => cell.exported(spelling(separator), row.cells.size == 1))
+    file.add(cells.join("{spelling(separator)}{padding}") + row.ending.text)
+  }
+
+  sheet = traced.read_csv("f", file, separator, has_header: false) catch e {
+    expect e.locations is [Location { region: some(region), .. }]
+      and file[region.start..region.end] == `"`
+    return
+  }
+
+  expect sheet.decode<List<List<Text>>>().map(row => row.map(cell => copy cell.trim()))
+    == rows.map(row => row.cells.map(cell => copy cell.text().trim()))
+}
