@@ -85,7 +85,7 @@ orders.csv:2:12: [0].qty: must be a number
 `read_csv(name, text, separator: :comma, has_header: true)` gives a list of rows. The separator may also be `:semicolon` or `:tab`.
 
 - Each row after the header is a record with the header's names, in order. With `has_header: false`, each row is a list of all its cells. No rows, or only a header, is an empty list.
-- Every cell is a text, neither trimmed nor converted. One that begins with a quote runs to its closing quote. Inside it, two quotes stand for one, and all else is kept. In other cells a quote is ordinary.
+- Every cell is a text, neither trimmed nor converted. One that begins with a quote runs to its closing quote. Inside it, two quotes stand for one, and all else is kept. A cell that has only spaces or tabs before a quote is refused, since the file can't settle what was meant. Any other quote is ordinary.
 - A row ends at a line feed, with or without a carriage return before it, or at the file's end.
 - Outside quotes, an empty line is skipped, even before the header. One limit follows: **in a one-column file, an empty cell must be written `""`**, or its row is skipped.
 - A row that's shorter than the header lacks the remaining fields. A cell has no name if it's beyond the header's end or under an empty name, and is then left out if it's empty.
@@ -96,6 +96,7 @@ A file is refused at its first bad cell, for the first of these that applies to 
 
 | The `CsvFault` | Its region |
 |-|-|
+| `:space_before_quote` | A quote that has only spaces or tabs before it in its cell |
 | `:unclosed_quote` | The opening quote |
 | `:lone_carriage_return` | A carriage return outside quotes, with no line feed next |
 | `:text_after_quote` | The character after a closing quote, if it isn't a separator or the row's end |
@@ -140,6 +141,7 @@ The proofs cover which input, path and stretch of text a value points at. Those 
 
 **CSV,** in core/sheet.stet
 - From where it starts reading, the reader passes over nothing but separators and line endings, and finds the cells in order. Each cell's text is what's written there, with its quoting undone. It's only tested that it starts at the top, after any byte order mark, takes the first row for the header and skips empty lines.
+- It never accepts a cell that has only spaces or tabs before a quote.
 - The reader puts each cell that isn't empty in its own row, under its own column's name or number.
 - The bytes that it gives for a cell, or for any range of one, hold exactly that text with the cell's quoting.
 
@@ -181,6 +183,6 @@ Those are about the reader. That `read_csv` then gives you the same rows and tex
 - Which texts `to_number` accepts, and the number that it gives.
 - The characters that `map_chars` gives, their origins and the places between them, the parts of a computed value, and the fields that `split_field` has no piece for.
 
-Generated series of text and list operations are compared with a model in which each character and each empty part carries its own origin, and have to give exactly its locations. `read_csv` is compared with a slow reader, on generated exports and on every file of up to six characters from é, a comma, a quote, a carriage return and a line feed. test/large.stet reshapes and locates 100,000 records, CSV rows or columns, plain names, pieces or empty parts, which takes up to about a second each.
+Generated series of text and list operations are compared with a model in which each character and each empty part carries its own origin, and have to give exactly its locations. `read_csv` is compared with a slow reader, on generated exports and on every file of up to six characters from é, a comma, a quote, a carriage return and a line feed, or of up to five with a space and a tab in place of the line feed. test/large.stet reshapes and locates 100,000 records, CSV rows or columns, plain names, pieces or empty parts, which takes up to about a second each.
 
 It's checked at run time that `split_field` is given at least one name, and that indexes inside the package are in range. `read_json` reads up to 10,000 levels, as std's parser does.

@@ -13,6 +13,7 @@ pub table Separator | byte: u8 {
 }
 
 pub type Fault =
+  | space_before_quote
   | unclosed_quote
   | lone_carriage_return
   | text_after_quote
@@ -22,6 +23,7 @@ pub type Fault =
 pub Fault is Shown {
   fn text(self) -> Text {
     match self {
+      :space_before_quote => "a quoted cell must begin at its quote, so remove the space before it"
       :unclosed_quote => "this quote is never closed, so add one at the end of its cell"
       :lone_carriage_return => "a carriage return must be followed by a line feed, or be in quotes"
       :text_after_quote => "a cell must end at its closing quote, so double any quote inside it"
@@ -201,9 +203,18 @@ fn read_cell(file: Str, start: Size, separator: Separator) -> Cell fails Refusal
   fail Refusal { fault, range: Range { start: end, end: end + size } }
 }
 
-fn plain_cell(file: Str, start: Size, separator: Separator) -> Cell {
+// A quote after only spaces or tabs may or may not be meant to open the cell. Either guess could
+// put a part of it in another column.
+fn plain_cell(file: Str, start: Size, separator: Separator) -> Cell fails Refusal {
   rest = file.bytes[start..]
   size = rest.find_where(byte => byte == separator.byte or byte is '\r' | '\n') else rest.size
+  if rest[..size].find_where(byte => byte is not ' ' | '\t') is some(at) and rest[at] == '"' {
+    fail Refusal {
+      fault: :space_before_quote,
+      range: Range { start: start + at, end: start + at + 1 },
+    }
+  }
+
   range = Range { start, end: start + size }
   anchor = Anchor { in_text: 0, in_source: start }
   Cell { text: file[start..range.end], span: Span { range, anchors: [anchor] } }
@@ -340,7 +351,9 @@ spec fn Cell.is_plain_in(self, file: [u8], separator: Separator) -> Bool {
 
 // Whether the first thing that a person sees in a cell is a quote.
 spec fn looks_quoted(text: [u8]) -> Bool {
-  any at, byte in text { byte == '"' and every i in 0..at { text[i] is ' ' | '\t' } }
+  any at, byte in text {
+    byte == '"' and every i in 0..at { text[i] is ' ' | '\t' }
+  }
 }
 
 spec fn Cell.is_quoted_in(self, file: [u8]) -> Bool {

@@ -122,6 +122,8 @@ fn fault_of(file: Str) -> (CsvFault, Text)? {
 }
 
 test fault_of {
+  "a\n \t\"x\""        => (:space_before_quote, "4..5 at 2:3")
+  "\u{feff} \""        => (:space_before_quote, "4..5 at 1:2")
   "a\n\"x\ny"          => (:unclosed_quote, "2..3 at 2:1")
   "\"x\r\"\""          => (:unclosed_quote, "0..1 at 1:1")
   "\u{feff}\""         => (:unclosed_quote, "3..4 at 1:1")
@@ -142,6 +144,13 @@ test "the first bad cell is told, and how it's written comes before its name" {
   expect fault_of("a\n1,x,\"") == (:unnamed_cell, "4..5 at 2:3")
   expect fault_of("a,a\r") == (:lone_carriage_return, "3..4 at 1:4")
   expect fault_of("a\n1,x\r") == (:lone_carriage_return, "5..6 at 2:4")
+}
+
+test "a space before a quote comes before that cell's other faults" {
+  expect fault_of(" \"a\rb") == (:space_before_quote, "1..2 at 1:2")
+  expect fault_of("a\n1, \"x\"") == (:space_before_quote, "5..6 at 2:4")
+  expect fault_of("\" \"\"a\", \"a") == (:space_before_quote, "8..9 at 1:9")
+  expect fault_of("a,a, \"") == (:repeated_name("a"), "2..3 at 1:3")
 }
 
 test "with no header, no cell is refused for its name" {

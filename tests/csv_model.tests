@@ -22,6 +22,9 @@ fn model_cell(file: Str, start: Size, separator: Str) -> Cell fails Refused {
     rest = file[at..]
     if not is_quoted {
       if ends_row(rest) or rest.starts_with(separator) or rest.starts_with("\r") { break }
+      if rest.starts_with(`"`) and text.replace(" ", "").replace("\t", "") == "" {
+        fail Refused { fault: :space_before_quote, start: at, end: at + 1 }
+      }
     } else if rest == "" {
       fail Refused { fault: :unclosed_quote, start, end: start + 1 }
     } else if rest.starts_with(`"`) {
@@ -154,6 +157,16 @@ test "every short file is read or refused as the model says" {
   }
 }
 
+test "so is every short file that has spaces or tabs" {
+  var files: List<Text> = [""]
+  for _ in 0..5 {
+    files = files.flat_map(file => [" ", "\t", "é", ",", "\"", "\r"].map(next => "{file}{next}"))
+    for file in files {
+      for separator in [Separator.comma, :tab] { check_file(file, separator, has_header: true) }
+    }
+  }
+}
+
 table Typed       | text: Str {
   letter          | "a"
   accent          | "é"
@@ -182,7 +195,7 @@ fn DrawnCell.text(self) -> Text { @contents.map(typed => typed.text).join("") }
 
 fn DrawnCell.exported(self, separator: Str, is_alone: Bool) -> Text {
   text = @text()
-  needs_quotes = text.starts_with(`"`)
+  needs_quotes = text.replace(" ", "").replace("\t", "").starts_with(`"`)
     or [separator, "\r", "\n"].any(special => text.contains(special))
     or (is_alone and text == "")
 
