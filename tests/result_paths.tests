@@ -1,7 +1,7 @@
 // When an error from `decode` gives the path in the result, and when it doesn't.
 
 import json { Json }
-import traced { Value }
+import traced { Step, Value }
 
 import ./helpers { tree, verdict }
 
@@ -42,4 +42,52 @@ test "that path is written like any other" {
     == `"lines["1.5 kg"].qty": must be at least 0`
 
   expect verdict<Qty>(constant("-1")) == "must be at least 0"
+}
+
+// Lists and maps to any depth, with a record at the bottom.
+type Nest<T> = inner(Map<Text, List<Nest<T>>>) | bottom(List<T>)
+Nest<T: Json> is Json { tag = :untagged }
+
+type Level { name: Text, is_odd: Bool, position: Position }
+type Position = Int where 0 <= it <= 2
+type Levels = List<Level> where it.size <= 4
+
+// Returns a document that the program built around a value, and the value's path in it.
+fn nested(levels: Levels, take value: Value) -> (Value, List<Step>) {
+  var document = traced.list([value]), steps: List<Step> = [:item(0)]
+  for level in levels {
+    name = if level.is_odd { "*.{level.name}[0]\"\n".repeat(30) } else { level.name }
+    earlier = List.filled(level.position, constant("[]"))
+    document = traced.record([(name, traced.list(earlier + [document]))])
+    steps = [:field(name), :item(level.position)] + steps
+  }
+
+  (document, steps)
+}
+
+data Login { user: Qty }
+Login is Json { user as "user.id" }
+
+type Tags = List<Text> where it.size <= 2
+
+// `below` is the path of what's wrong, from the value that's nested.
+fn expect_told<T: Json + Owned>(levels: Levels, text: Str, below: [Step], reason: Str) {
+  (document, steps) = nested(levels, constant(text))
+  expect document.decode<Nest<T>>() fails traced.Error { problem, locations: [] }
+    and problem == :invalid("\"{traced.format_path(steps + below)}\": {reason}")
+}
+
+test "any error with no location has the whole path in the result" (levels: Levels) {
+  expect_told<Qty>(levels, "-1", [], "must be at least 0")
+  expect_told<Line>(levels, `{"qty": "a"}`, [:field("qty")], "must be a whole number")
+  expect_told<Line>(levels, `{}`, [:field("qty")], "is needed")
+  expect_told<Login>(levels, `{"user.id": -1}`, [:field("user.id")], "must be at least 0")
+  expect_told<Login>(levels, `{}`, [:field("user.id")], "is needed")
+  expect_told<Tags>(levels, `["a", "b", "c", "d"]`, [], "must have at most 2 items")
+  expect_told<Map<Sku, Qty>>(
+    levels,
+    `{"a.": 1}`,
+    [:field("a.")],
+    "its name must have exactly 3 bytes",
+  )
 }
