@@ -38,5 +38,5 @@
 - An empty separator matches nowhere.
 - `join` spells out numbers and Bools, and refuses null, lists and records. A join of no items traces to the list.
 - `to_number` accepts a JSON number, or a whole one with a plus sign or leading zeros, and no whitespace.
-- `decode` reports only the first error. If that's in a constant, it gives the path in the result and no location. It gives a missing field's name as std's json does, so one of over 32 bytes is cut short and ends in "...".
+- `decode` reports only the first error. If that's in a constant, it gives no location, and the whole path in the result, written like any path and put between quotes. It gives a missing field's name as std's json does, so one of over 32 bytes is cut short and ends in "...".
 - `decode` blames too many items on the whole list, set, map or tuple, and a variant with two cases on its whole record. If the limit is a record's rule, it blames either the record or that list, as std's json does: the list if it's two or more items over.

@@ -13,15 +13,23 @@ fn Value.rejection<T: Json + Owned>(self, written: Str, cause: json.Error) -> Er
   refusal = Refusal.new(@tree(), written, cause)
   steps = refusal.culprit<T>()
   rejected = @at(path.format(steps)) catch _ { panic("the path was found in this value") }
-  is_missing = cause.cause == :missing
-  locations = if is_missing { rejected.gap_locations() } else { rejected.locations() }
-
-  // If the program is at fault, its author needs the path in the result.
-  if locations.is_empty() { return Error { problem: :invalid("{cause}"), locations } }
-  if not is_missing {
-    return Error { problem: :invalid("{cause.reason}"), locations }
+  if cause.cause != :missing {
+    return told(:invalid("{cause.reason}"), rejected.locations(), steps, cause)
   }
 
+  locations = rejected.gap_locations()
   name = refusal.missing_name<T>() else return Error { problem: :invalid("{cause}"), locations }
-  Error { problem: :missing(:field(name)), locations }
+  told(:missing(:field(name)), locations, steps + [:field(name)], cause)
+}
+
+// Whoever typed the input needs places in that. If there are none, the program is at fault, and its
+// author needs the path in the result.
+fn told(
+  take problem: Problem,
+  take locations: List<Location>,
+  steps: [Step],
+  cause: json.Error,
+) -> Error {
+  if not locations.is_empty() or steps.is_empty() { return Error { problem, locations } }
+  Error { problem: :invalid("\"{path.format(steps)}\": {cause.reason}"), locations }
 }
