@@ -1,9 +1,11 @@
 // What `decode` blames when a map's key breaks a rule.
 
+import format
 import json { Json }
-import traced { Value }
+import time
+import traced { Location, Value }
 
-import ./helpers { tree, verdict }
+import ./helpers { blamed, form, tree, verdict }
 
 type Sku = Text where it.size == 3
 type Qty = Int where it >= 0
@@ -53,4 +55,148 @@ test "a header's name points at the row's cell, and a name from a cell's text ha
 
   stock = traced.record([(rows.at("[0].sku").text(), rows.at("[0].quantity"))])
   expect verdict<Map<Sku, Text>>(stock) == "\"toolong\": {not_a_sku}"
+}
+
+// There are few names, so that steps often meet. The plain name of "A" is "a".
+table Name | text: Str {
+  upper_a  | "A"
+  a        | "a"
+  b        | "b"
+  c        | "c"
+}
+
+type Reshaping =
+  | rename(Name, Name)
+  | make_plain
+  | put_constant(Name)
+  | put_copy(Name, Name)
+  | default_copy(Name, Name)
+  | update(Name)
+  | remove(Name)
+  | split(Name, Name, Name)
+  | join(Name, Name, Name)
+  | rebuild
+  | compute
+
+fn reshaped(take record: Value, how: Reshaping) -> Value {
+  match how {
+    :rename(name, new_name) => record.rename(name.text, new_name.text)
+    :make_plain => record.with_plain_names()
+    :put_constant(name) => record.put(name.text, traced.constant_text("x"))
+    :put_copy(name, from) => record.put(name.text, record.field(from.text))
+    :default_copy(name, from) => record.with_default(name.text, record.field(from.text))
+    :update(name) => record.update(name.text, _ => traced.input("other", json.from_text("x")))
+    :remove(name) => record.remove(name.text)
+    :split(name, one, other) => record.split_field(name.text, " ", [one.text, other.text])
+    :join(one, other, into) => record.join_fields([one.text, other.text], " ", into.text)
+    :rebuild => traced.record(record.fields().map((name, field) => (copy name, copy field)))
+    :compute => traced.computed(record.tree(), [record])
+  }
+}
+
+// From each name that's still the person's own, to how they spelled it.
+type Spellings = Map<Text, Text>
+
+fn after(spellings: Spellings, how: Reshaping) -> Spellings {
+  match how {
+    :put_constant(_) | :put_copy(_, _) | :default_copy(_, _) | :update(_) => spellings
+    :make_plain => Map.of_pairs(spellings.map((name, typed) => (name.lower_ascii(), copy typed)))
+    :rename(name, new_name) if name == new_name => spellings
+    :rename(gone, _) | :remove(gone) | :split(gone, _, _) =>
+      spellings.filter((name, _) => name != gone.text)
+    :join(one, other, _) => spellings.filter((name, _) => name != one.text and name != other.text)
+    :rebuild | :compute => Spellings()
+  }
+}
+
+// Each of these refuses one name. std says that it's the name's fault only if there's a message.
+type NotUpperA = Text where it != "A"
+type NotA = Text where it != "a", "can't be a"
+type NotB = Text where it != "b"
+data NotC { name: Text }
+
+NotC is Shown, FromText {
+  fn text(self) -> Text { copy @name }
+  fn read(text: Str) -> NotC? {
+    if text == "c" { none } else { NotC { name: text } }
+  }
+}
+
+fn blamed_for(record: Value, name: Name) -> List<Location> {
+  match name {
+    :upper_a => blamed<Map<NotUpperA, Text>>(record)
+    :a => blamed<Map<NotA, Text>>(record)
+    :b => blamed<Map<NotB, json.Tree>>(record)
+    :c => blamed<Map<NotC, Text>>(record)
+  }
+}
+
+test "after any reshaping, a bad name points at the field that was typed, or nowhere" (
+  names: Set<Name>,
+  series: List<Reshaping>,
+) {
+  members =
+    names.keys().map(name => (name.text, json.from_text(if name == :b { "" } else { "p q" })))
+  typed = traced.read_json("f", `[{"z": [1]}, ` + json.from_members(members).json() + "]").at("[1]")
+  var record = copy typed
+  var spellings = Spellings.of(names.keys(), name => (copy name.text, copy name.text))
+  for how in series {
+    record = reshaped(record, how) catch _ { continue }
+    spellings = after(spellings, how)
+    for name in Name.all {
+      if not record.has(name.text) { continue }
+      expect blamed_for(record, name)
+        == if spellings.get(name.text) is some(spelled) { typed.locate(spelled) } else { [] }
+    }
+  }
+}
+
+// Expects a typed name to be blamed, and neither a name from the program nor the value.
+fn expect_name_blamed<T: Json + Owned>(text: Str, name: Str) {
+  typed = form(text)
+  moved = typed.put(name, traced.input("other", typed.field(name).tree()))
+  expect blamed<T>(moved) == typed.field(name).locations()
+  expect blamed<T>(moved.rename(name, "other").rename("other", name)).is_empty()
+}
+
+data Stocked is Json { id: Int, rest: format.Flat<Map<NotB, Qty>> }
+type Cup = small(Int) | large(Int)
+Cup is Json
+
+test "so does any other kind of bad name, whatever was typed for its value" (sample: json.Sample) {
+  value = sample.tree().json()
+  expect_name_blamed<Map<Sku, Qty>>(`{"a.*": ` + value + "}", "a.*")
+  expect_name_blamed<Map<NotB, Qty>>(`{"a": 1, "b": ` + value + "}", "b")
+  expect_name_blamed<Map<time.Date, Qty>>(`{"soon": ` + value + "}", "soon")
+  expect_name_blamed<Stocked>(`{"id": 1, "b": ` + value + "}", "b")
+  expect_name_blamed<Cup>(`{"medium": 1}`, "medium")
+  expect_name_blamed<Map<time.Timestamp, Qty>>(
+    `{"2027-01-01T00:00:00Z": 1, "2027-01-01T00:00:00.0Z": 2}`,
+    "2027-01-01T00:00:00.0Z",
+  )
+}
+
+// The value is from another input than its name.
+fn expect_value_blamed<T: Json + Owned>(text: Str, value: Str) {
+  bad = traced.input("other", tree(value))
+  expect blamed<T>(form(text).put("a", bad)) == bad.locations()
+}
+
+type Pet = Text where it != "b", "its name can't be b"
+type Few = Map<Text, Int> where it.size <= 1
+type Object = json.Tree where it is :object(_)
+type Keyed = json.Tree where it.get("key") is not none
+data Holder is Json { a: Keyed }
+
+test "a bad value isn't taken for a bad name, even if std says the same of both" {
+  expect_value_blamed<Map<NotB, NotB>>(`{"a": 0}`, `"b"`)
+  expect_value_blamed<Map<NotB, NotB?>>(`{"a": 0}`, `"b"`)
+  expect_value_blamed<Map<NotC, NotC>>(`{"a": 0}`, `"c"`)
+  expect_value_blamed<Map<NotB, Pet>>(`{"a": 0}`, `"b"`)
+  expect_value_blamed<Map<NotB, Few>>(`{"a": 0}`, `{"x": 1, "y": 2, "z": 3}`)
+  expect_value_blamed<Map<NotB, json.Number>>(`{"a": 0}`, "null")
+  expect_value_blamed<Map<NotB, Object>>(`{"a": 0}`, "null")
+  expect_value_blamed<Map<NotB, Keyed>>(`{"c": {"key": 1}, "a": 0}`, "null")
+  expect_value_blamed<Map<NotB, Keyed>>(`{"a": 0, "c": {"key": 1}}`, "null")
+  expect_value_blamed<Holder>(`{"a": 0}`, "null")
 }
