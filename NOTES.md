@@ -16,6 +16,7 @@
 10. An error in a field with a plain name points at what I typed, under the name that I typed.
 11. Making the names plain a second time changes nothing.
 12. A broken rule points at all that I typed for the thing that broke it, and never at a neighbour.
+13. I'm never blamed for a name that the program supplied.
 
 ## Other rules
 - A location is the input's name, a path in it and a range of bytes if the value is a text. An input that's read from a file's text has lines and columns too.
@@ -40,3 +41,5 @@
 - `to_number` accepts a JSON number, or a whole one with a plus sign or leading zeros, and no whitespace.
 - `decode` reports only the first error. If that's in a constant, it gives no location, and the whole path in the result, written like any path and put between quotes. It gives a missing field's name as std's json does, so one of over 32 bytes is cut short and ends in "...".
 - `decode` blames too many items on the whole list, set, map or tuple, and a variant with two cases on its whole record. If the limit is a record's rule, it blames either the record or that list, as std's json does: the list if it's two or more items over.
+- The names in a `computed` value, and those that `split_field` and `join_fields` add, are the program's, even if they're spelled as I typed them. So is a name that's removed and added again, or renamed and renamed back. Renaming a field to the name that it has changes nothing.
+- A variant's unknown case, and a key that's read as the same as an earlier one, are blamed as any bad name is.

@@ -125,6 +125,10 @@ Anything but a record is refused. So is a record in which two fields would get t
 | A list or a record | The input that it was, if any, and whatever is in it from elsewhere |
 | Left empty by `filter`, `trim` or `replace` | Everything that was there. If a text had only constants left, the places where they meet what was typed |
 | From `computed` or `to_number` | Every part of it traces to all of its sources, so split first and compute last |
+| A name that was typed, if `decode` refuses it as a map's key | The field that was typed, whatever its value now is, and also once the name is made plain. For a name in a CSV header, that's the row's cell |
+| A name that the program gave, by renaming, adding a field or building a record | None |
+
+A name is given as a plain text, so one limit follows: **a name that the program took from a cell's text is a constant too**, and a bad one has no location. Check such a text before you make it a name, and report it with `error`.
 
 An empty part keeps its position if it's in what `trim` or `replace` keeps, or at an edge of that. Otherwise it's *cut off*: it belongs to the whole text, and has no position in it. So joining "" and "Lee" with a space and trimming points at both, and so does a range, a slice or a piece that's all of "Lee", but no shorter one. It stays with the whole through any later `trim`, `replace`, `map_chars` or join. One limit follows: after a join it belongs to the whole joined text, and to no shorter range or piece of that, not even the "Lee" of "Dr Lee". So validate such a text before you join it to another.
 

@@ -25,6 +25,7 @@ import ./core/path
 import ./core/plain_name { is_settled, lower_case_is_stable, plain_name }
 import ./core/sheet { Sheet }
 import ./core/source { Source, content_start }
+import ./core/typed_names { TypedNames }
 
 pub type CsvFault = sheet.Fault
 pub type Location = origin.Location
@@ -46,7 +47,7 @@ type Content =
   | number(json.Number)
   | text(Marked)
   | list(List<Value>)
-  | record(Map<Text, Value>)
+  | record(Map<Text, Value>, TypedNames)
 
 pub table Kind | label: Str {
   null         | "null"
@@ -103,7 +104,7 @@ fn trace_nodes(input: Frozen<Input>, tree: json.Tree, edit next_node: Size) -> V
       :list(traced)
     }
     :object(fields) => {
-      var traced = List<Value>()
+      var traced = List<Value>(), names = TypedNames()
       for index, field in fields.values {
         invariant traced.size == index and next_node == child_at(place.node, fields.values, index)
         invariant every i, done in traced {
@@ -112,10 +113,11 @@ fn trace_nodes(input: Frozen<Input>, tree: json.Tree, edit next_node: Size) -> V
 
         // The next node is this child's, so its path is this one's and a step more.
         proof steps_of_child(place, tree, Place { node: next_node, input }, index)
+        names.push(Place { node: next_node, input })
         traced.push(trace_nodes(input, field, edit next_node))
       }
 
-      record_of(fields, traced)
+      record_of(fields, traced, names)
     }
   }
 
@@ -135,7 +137,7 @@ pub fn constant_text(text: Str) -> Value {
   Value.of_text(Marked.supplied(text))
 }
 
-// Returns a value in which every part traces to all of the origins.
+// Returns a value in which every part traces to all of the origins. Its names are the program's.
 fn due_to(tree: json.Tree, origins: Origins) -> Value {
   claim if origins.is_empty() { result.is_constant() }
   claim every origin: Origin { result.cites(origin) == origins.cites(origin) }
@@ -146,14 +148,15 @@ fn due_to(tree: json.Tree, origins: Origins) -> Value {
     :number(number) => :number(number)
     :text(text) => return Value.of_text(Marked.computed(text, origins))
     :list(items) => :list(items.map(item => due_to(item, origins)))
-    :object(fields) => record_of(fields, fields.values.map(field => due_to(field, origins)))
+    :object(fields) =>
+      record_of(fields, fields.values.map(field => due_to(field, origins)), TypedNames())
   }
 
   Value { content, origins }
 }
 
-fn record_of(fields: json.Fields, take values: List<Value>) -> Content {
-  claim result is :record(named) and every name, field in named {
+fn record_of(fields: json.Fields, take values: List<Value>, take names: TypedNames) -> Content {
+  claim result is :record(named, _) and every name, field in named {
     any i, value in old values {
       identical(field, value) and i < fields.names.size and fields.names[i] == name
     }
@@ -161,7 +164,7 @@ fn record_of(fields: json.Fields, take values: List<Value>) -> Content {
 
   var named = Map<Text, Value>()
   for index, value in take values { named[fields.names[index]] = value }
-  :record(named)
+  :record(named, names)
 }
 
 fn Value.of_text(take text: Marked) -> Value {
@@ -178,7 +181,7 @@ pub fn Value.tree(self) -> json.Tree {
     :number(number) => :number(number)
     :text(marked) => :text(marked.text)
     :list(items) => :list(items.map(item => item.tree()))
-    :record(fields) => json.from_members(fields.map((name, field) => (name[..], field.tree())))
+    :record(fields, _) => json.from_members(fields.map((name, field) => (name[..], field.tree())))
   }
 }
 
@@ -189,7 +192,7 @@ pub fn Value.kind(self) -> Kind {
     :number(_) => :number
     :text(_) => :text
     :list(_) => :list
-    :record(_) => :record
+    :record(_, _) => :record
   }
 }
 
@@ -216,7 +219,7 @@ pub spec fn Value.is_constant(self) -> Bool {
     :null | :bool(_) | :number(_) => true
     :text(marked) => marked.is_constant()
     :list(items) => every item in items { item.is_constant() }
-    :record(fields) => every _, field in fields { field.is_constant() }
+    :record(fields, _) => every _, field in fields { field.is_constant() }
   }
 }
 
@@ -226,7 +229,7 @@ internal spec fn Value.cites(self, origin: Origin) -> Bool {
     :null | :bool(_) | :number(_) => false
     :text(marked) => marked.cites(origin)
     :list(items) => any item in items { item.cites(origin) }
-    :record(fields) => any _, field in fields { field.cites(origin) }
+    :record(fields, _) => any _, field in fields { field.cites(origin) }
   }
 }
 
@@ -236,7 +239,7 @@ spec fn Value.carries(self, list: Origins) -> Bool {
     :null | :bool(_) | :number(_) => false
     :text(marked) => marked.carries(list)
     :list(items) => any item in items { item.carries(list) }
-    :record(fields) => any _, field in fields { field.carries(list) }
+    :record(fields, _) => any _, field in fields { field.carries(list) }
   }
 }
 
@@ -261,7 +264,7 @@ pub spec fn Value.is_typed_at(self, name: Str, steps: [Step]) -> Bool {
     and match @content {
       :null | :bool(_) | :number(_) | :text(_) => true
       :list(items) => every i, item in items { item.is_typed_at(name, steps + [:item(i)]) }
-      :record(fields) => every key, field in fields {
+      :record(fields, _) => every key, field in fields {
         field.is_typed_at(name, steps + [:field(key)])
       }
     }

@@ -31,7 +31,7 @@ pub fn Refusal.new(tree: json.Tree, written: Str, cause: json.Error) -> Refusal 
   Refusal { written, cause, spans, node, steps }
 }
 
-// Returns the path of the value that broke the rule.
+// Returns the path of the value that broke the rule, or whose name did.
 pub fn Refusal.culprit<T: Json + Owned>(self) -> List<Step> {
   // Past a Map's limit, std stops at a key, and the Map is already the value that's around that.
   if @cause.offset != @range().start { return @steps }
@@ -48,18 +48,57 @@ pub fn Refusal.culprit<T: Json + Owned>(self) -> List<Step> {
 // Past a list's limit, std's path ends at the list. Past the end of a tuple or an array it goes on
 // to the item, just as it does if that item is a tuple that's too short.
 fn Refusal.is_extra_item<T: Json + Owned>(self) -> Bool {
-  @path_after(@steps[..@steps.size - 1]) == ""
-    or (@cause.has_wrong_form() and @is_same_with<T>("null"))
+  if @path_after(@steps[..@steps.size - 1]) == "" { return true }
+  @cause.has_wrong_form()
+    and @read_with<T>(@range(), "null") is some(again)
+    and again.offset == @cause.offset
+    and "{again}" == "{@cause}"
 }
 
 // A variant is a record with one field. If there's another, std stops at the first one's value.
 fn Refusal.has_second_case<T: Json + Owned>(self) -> Bool {
   record = @spans[@node - 1].range
   end = @range().end
-  if not @is_unexplained() or record.end <= end + 1 { return false }
+  if not is_unexplained(@cause) or record.end <= end + 1 { return false }
   again = @read_with<T>(Range { start: end, end: record.end }, "}") else return true
   not record.start <= (again.offset else 0) <= end
 }
+
+// Whether the rule is about a name that T doesn't declare, such as a Map's key, and not its value.
+pub fn Refusal.is_of_name<T: Json + Owned>(self) -> Bool {
+  is_undeclared = @steps.last() is some(:field(_)) and @cause.logged_path().ends_with("*")
+  if not is_undeclared { return false }
+
+  // Two keys that are spelled differently may be read as one, such as two spellings of a time.
+  if mentions_name(@cause) or @cause.cause == :duplicate_name { return true }
+
+  // std reads a key before its value, so a bad key is refused whatever follows it.
+  is_unexplained(@cause) and @other_values().all(value => {
+    @read_with<T>(@range(), value) is some(again)
+      and again.offset == @cause.offset
+      and (is_unexplained(again) or mentions_name(again))
+  })
+}
+
+// Returns a value of each kind, to try in a field's place. A type that takes any JSON may refuse
+// all of those, so this adds the value of another field, which it's likely to accept.
+fn Refusal.other_values(self) -> List<Str> {
+  var values: List<Str> = ["true", "0", `""`, "[]", `{}`, "null"]
+  Range { start, end } = @range()
+  record = @spans[..@node].find_last_where(span => span.range.end > end)
+    else panic("a field is in a record")
+
+  other = @spans[record + 1..].first_where(span => not start <= span.range.start < end)
+  if other is some(span) { values.push(@written[span.range.start..span.range.end]) }
+  values
+}
+
+fn mentions_name(cause: json.Error) -> Bool {
+  not cause.has_own_message() and "{cause.reason}".starts_with("its name ")
+}
+
+// This is all that std says where it has no message for a rule.
+fn is_unexplained(cause: json.Error) -> Bool { "{cause.reason}" is "isn't valid" | "is null" }
 
 // std gives the missing name only at the end of a path. To see where it begins, this has std refuse
 // a Bool in the record's place, which gives the path of the record. Returns none if T takes a Bool.
@@ -70,16 +109,6 @@ pub fn Refusal.missing_name<T: Json + Owned>(self) -> Text? {
 }
 
 fn Refusal.range(self) -> Range { @spans[@node].range }
-
-// This is all that std says where it has no message for a rule.
-fn Refusal.is_unexplained(self) -> Bool { "{@cause.reason}" == "isn't valid" }
-
-// Whether std says just the same with another value in this one's place.
-fn Refusal.is_same_with<T: Json + Owned>(self, other: Str) -> Bool {
-  @read_with<T>(@range(), other) is some(again)
-    and again.offset == @cause.offset
-    and "{again}" == "{@cause}"
-}
 
 fn Refusal.read_with<T: Json + Owned>(self, range: Range, replacement: Str) -> json.Error? {
   json.find_read_error<T>("{@written[..range.start]}{replacement}{@written[range.end..]}")

@@ -165,11 +165,12 @@ Cup is Json
 
 test "so does any other kind of bad name, whatever was typed for its value" (sample: json.Sample) {
   value = sample.tree().json()
-  expect_name_blamed<Map<Sku, Qty>>(`{"a.*": ` + value + "}", "a.*")
+  expect_name_blamed<Map<Sku, Qty>>(`{"a.b.*": ` + value + "}", "a.b.*")
   expect_name_blamed<Map<NotB, Qty>>(`{"a": 1, "b": ` + value + "}", "b")
   expect_name_blamed<Map<time.Date, Qty>>(`{"soon": ` + value + "}", "soon")
   expect_name_blamed<Stocked>(`{"id": 1, "b": ` + value + "}", "b")
-  expect_name_blamed<Cup>(`{"medium": 1}`, "medium")
+  expect_name_blamed<Map<NotC, Qty>>(`{"c": ` + value + "}", "c")
+  expect_name_blamed<Cup>(`{"medium": ` + value + "}", "medium")
   expect_name_blamed<Map<time.Timestamp, Qty>>(
     `{"2027-01-01T00:00:00Z": 1, "2027-01-01T00:00:00.0Z": 2}`,
     "2027-01-01T00:00:00.0Z",
@@ -190,6 +191,7 @@ data Holder is Json { a: Keyed }
 
 test "a bad value isn't taken for a bad name, even if std says the same of both" {
   expect_value_blamed<Map<NotB, NotB>>(`{"a": 0}`, `"b"`)
+  expect_value_blamed<Map<NotC, Text>>(`{"a": 0}`, "null")
   expect_value_blamed<Map<NotB, NotB?>>(`{"a": 0}`, `"b"`)
   expect_value_blamed<Map<NotC, NotC>>(`{"a": 0}`, `"c"`)
   expect_value_blamed<Map<NotB, Pet>>(`{"a": 0}`, `"b"`)

@@ -12,14 +12,34 @@ pub fn Value.decode<T: Json + Owned>(self) -> T fails Error {
 fn Value.rejection<T: Json + Owned>(self, written: Str, cause: json.Error) -> Error {
   refusal = Refusal.new(@tree(), written, cause)
   steps = refusal.culprit<T>()
-  rejected = @at(path.format(steps)) catch _ { panic("the path was found in this value") }
   if cause.cause != :missing {
-    return told(:invalid("{cause.reason}"), rejected.locations(), steps, cause)
+    locations = if refusal.is_of_name<T>() {
+      @name_locations(steps)
+    } else {
+      @found_at(steps).locations()
+    }
+
+    return told(:invalid("{cause.reason}"), locations, steps, cause)
   }
 
-  locations = rejected.gap_locations()
+  locations = @found_at(steps).gap_locations()
   name = refusal.missing_name<T>() else return Error { problem: :invalid("{cause}"), locations }
   told(:missing(:field(name)), locations, steps + [:field(name)], cause)
+}
+
+fn Value.found_at(self, steps: [Step]) -> read Value {
+  from self
+
+  @at(path.format(steps)) catch _ { panic("the path was found in this value") }
+}
+
+// Returns where the last name of a path was typed, if it was.
+fn Value.name_locations(self, steps: [Step]) -> List<Location> {
+  [.., :field(name)] = steps else panic("the path ends in a name")
+  :record(fields, names) =
+    @found_at(steps[..steps.size - 1]).content else panic("a name is in a record")
+
+  names.locations(fields.position(name) else panic("the name was found in this record"))
 }
 
 // Whoever typed the input needs places in that. If there are none, the program is at fault, and its

@@ -32,7 +32,7 @@ fn Value.child(self, step: Step) -> read Value? {
   from self
 
   match step {
-    :field(name) => if @content is :record(fields) { fields.get(name) } else { none }
+    :field(name) => if @content is :record(fields, _) { fields.get(name) } else { none }
     :item(index) => if @content is :list(items) { items.get(index) } else { none }
   }
 }
@@ -103,7 +103,7 @@ fn Value.collect(self, edit collector: Collector) {
     :null | :bool(_) | :number(_) => {}
     :text(marked) => marked.collect(edit collector)
     :list(items) => for item in items { item.collect(edit collector) }
-    :record(fields) => for _, field in fields {
+    :record(fields, _) => for _, field in fields {
       invariant every origin: Origin {
         collector.cites(origin)
           == (before.cites(origin)
@@ -137,7 +137,7 @@ pub spec fn Value.below(self, steps: [Step]) -> Value? {
 
   step = steps.first() else return self
   inner = match step {
-    :field(name) => if @content is :record(fields) { fields.get(name) } else { none }
+    :field(name) => if @content is :record(fields, _) { fields.get(name) } else { none }
     :item(index) => if @content is :list(items) { items.get(index) } else { none }
   }
 

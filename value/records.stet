@@ -37,7 +37,7 @@ pub fn record(take members: List<(Text, Value)>) -> Value fails Error {
     add_field(edit fields, name, value)
   }
 
-  Value { content: :record(fields), origins: no_origins() }
+  Value { content: :record(fields, TypedNames()), origins: no_origins() }
 }
 
 // An earlier field isn't overwritten, or what someone typed could vanish with no error.
@@ -47,18 +47,18 @@ fn add_field(edit fields: Fields, name: Str, take value: Value) fails Error {
 }
 
 pub fn Value.fields(self) -> read Map<Text, Value> fails Error {
-  :record(fields) = @content else fail @wrong_kind(:record)
+  :record(fields, _) = @content else fail @wrong_kind(:record)
   fields
 }
 
-// Moves the fields out, for the caller to put back.
-fn Value.take_fields(edit self) -> Fields fails Error {
-  :record(fields) = edit @content else fail @wrong_kind(:record)
-  replace(edit fields, Fields())
+// Moves the fields and their typed names out, for the caller to put back.
+fn Value.take_fields(edit self) -> (Fields, TypedNames) fails Error {
+  :record(fields, names) = edit @content else fail @wrong_kind(:record)
+  (replace(edit fields, Fields()), replace(edit names, TypedNames()))
 }
 
 // Whether this is a record that has the field.
-pub fn Value.has(self, name: Str) -> Bool { @content is :record(fields) and fields.has(name) }
+pub fn Value.has(self, name: Str) -> Bool { @content is :record(fields, _) and fields.has(name) }
 
 pub fn Value.field(self, name: Str) -> read Value fails Error {
   from self
@@ -74,7 +74,7 @@ pub fn Value.field(self, name: Str) -> read Value fails Error {
 }
 
 // Gives a field another name, and leaves it in its position. Fails if it's missing, or if another
-// field has that name.
+// field has that name. The new name is a constant.
 pub fn Value.rename(take self, name: Str, new_name: Str) -> Value fails Error {
   claim succeeds == ((old self).has(name) and (new_name == name or not (old self).has(new_name)))
   claim if succeeds { identical(result.field(new_name), (old self).field(name)) }
@@ -91,7 +91,9 @@ pub fn Value.rename(take self, name: Str, new_name: Str) -> Value fails Error {
   if not @has(name) { fail @lacks(:field(name)) }
   if new_name != name and @has(new_name) { fail @field(new_name).name_taken(new_name) }
 
-  Value { content: :record(with_key_changed(@take_fields(), name, new_name)), origins: @origins }
+  var (fields, names) = @take_fields()
+  if new_name != name and fields.position(name) is some(position) { names.forget(position) }
+  Value { content: :record(with_key_changed(fields, name, new_name), names), origins: @origins }
 }
 
 // A Map can't change a key in place, so this builds another in the same order.
@@ -118,7 +120,7 @@ fn with_key_changed(take fields: Fields, name: Str, new_name: Str) -> Fields {
 // as it is. Fails if two fields would have the same name.
 pub fn Value.with_plain_names(take self) -> Value fails Error {
   claim succeeds
-    == ((old self).content is :record(fields) and every i, name in fields.keys() {
+    == ((old self).content is :record(fields, _) and every i, name in fields.keys() {
       every j in 0..i { plain_name(fields.keys()[j]) != plain_name(name) }
     })
 
@@ -139,7 +141,8 @@ pub fn Value.with_plain_names(take self) -> Value fails Error {
   claim if (old self).has_plain_names() { succeeds and identical(result, old self) }
 
   proof maps_go_by_entries()
-  members = @take_fields().into_list()
+  (given, names) = @take_fields()
+  members = given.into_list()
   spec typed = members
   var renamed = Fields()
   for at, (name, value) in take members {
@@ -161,7 +164,7 @@ pub fn Value.with_plain_names(take self) -> Value fails Error {
     add_field(edit renamed, plain_name(name), value)
   }
 
-  Value { content: :record(renamed), origins: @origins }
+  Value { content: :record(renamed, names), origins: @origins }
 }
 
 // Adds a field at the end, or replaces the value of one that's there.
@@ -170,9 +173,9 @@ pub fn Value.put(take self, name: Str, take value: Value) -> Value fails Error {
   claim if succeeds { identical(result.field(name), old value) }
   claim if succeeds { result.is_same_except(old self, [name]) }
 
-  var fields = @take_fields()
+  var (fields, names) = @take_fields()
   fields[name] = value
-  Value { content: :record(fields), origins: @origins }
+  Value { content: :record(fields, names), origins: @origins }
 }
 
 // Adds a field unless it's already there. One that's null is there.
@@ -192,9 +195,10 @@ pub fn Value.remove(take self, name: Str) -> Value fails Error {
     not result.has(name) and result.is_same_except(old self, [name])
   }
 
-  var fields = @take_fields()
+  var (fields, names) = @take_fields()
+  names.retain(position => fields.key_at(position) != name)
   fields.retain((other, _) => other != name)
-  Value { content: :record(fields), origins: @origins }
+  Value { content: :record(fields, names), origins: @origins }
 }
 
 // Replaces the value at a path with what `reshape` makes of it.
@@ -210,7 +214,8 @@ pub fn Value.update<E>(take self, path: Str, reshape: fn(take Value) -> Value fa
 fn Value.swap_at(edit self, steps: [Step], take value: Value) -> Value fails Error {
   [step, ..] = steps else return replace(edit self, value)
   match step {
-    :field(name) => if edit @content is :record(fields) and edit fields.get(name) is some(field) {
+    :field(name) => if edit @content is :record(fields, _)
+        and edit fields.get(name) is some(field) {
       return field.swap_at(steps[1..], value)
     }
     :item(index) => if edit @content is :list(items) and edit items.get(index) is some(item) {
@@ -225,8 +230,8 @@ fn Value.swap_at(edit self, steps: [Step], take value: Value) -> Value fails Err
 // both, with its origins, or is in neither. It's only for claims.
 pub spec fn Value.is_same_except(self, before: Value, names: [Str]) -> Bool {
   @origins == before.origins
-    and @content is :record(fields)
-    and before.content is :record(old_fields)
+    and @content is :record(fields, _)
+    and before.content is :record(old_fields, _)
     and every name: Text {
       names.has(name) or identical(fields.get(name), old_fields.get(name))
     }
@@ -235,8 +240,8 @@ pub spec fn Value.is_same_except(self, before: Value, names: [Str]) -> Bool {
 // Whether this record has each field that `before` had, with the same value and origins, apart from
 // those that the program gave up. It's only for claims.
 pub spec fn Value.keeps_fields_of(self, before: Value, given_up: [Str]) -> Bool {
-  @content is :record(fields)
-    and before.content is :record(old_fields)
+  @content is :record(fields, _)
+    and before.content is :record(old_fields, _)
     and every name, field in old_fields {
       given_up.has(name) or (fields.get(name) is some(kept) and identical(kept, field))
     }
@@ -244,10 +249,10 @@ pub spec fn Value.keeps_fields_of(self, before: Value, given_up: [Str]) -> Bool 
 
 // Whether this is a record in which each name is its own plain name. It's only for claims.
 pub spec fn Value.has_plain_names(self) -> Bool {
-  @content is :record(fields) and every name in fields.keys() { is_settled(name) }
+  @content is :record(fields, _) and every name in fields.keys() { is_settled(name) }
 }
 
 // Whether this is an origin of a field, or of anything in it.
 internal spec fn Value.field_cites(self, name: Str, origin: Origin) -> Bool {
-  @content is :record(fields) and fields.get(name) is some(field) and field.cites(origin)
+  @content is :record(fields, _) and fields.get(name) is some(field) and field.cites(origin)
 }

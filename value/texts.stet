@@ -106,7 +106,7 @@ fn Value.spelled(self) -> Marked fails Error {
     :text(marked) => marked
     :number(number) => Marked.computed(number.source, @origins)
     :bool(flag) => Marked.computed("{flag}", @origins)
-    :null | :list(_) | :record(_) => fail @wrong_kind(:text)
+    :null | :list(_) | :record(_, _) => fail @wrong_kind(:text)
   }
 }
 
@@ -147,7 +147,7 @@ pub fn Value.split_field(take self, name: Str, separator: Str, into: [Str]) -> V
     }
 
     invariant every i in 0..index {
-      rest.content is :record(fields)
+      rest.content is :record(fields, _)
         and fields.get(into[i]) is some(field)
         and field.content is :text(piece)
         and (i >= pieces.size or piece == pieces[i])
@@ -189,13 +189,14 @@ pub fn Value.join_fields(take self, names: [Str], separator: Str, into: Str) -> 
 
   joined = list(names.map(name => @field(name))).join(separator)
   given_up = Set.of(names.map(name => copy name))
-  :record(fields) = edit @content else fail @wrong_kind(:record)
+  :record(fields, typed_names) = edit @content else fail @wrong_kind(:record)
+  typed_names.retain(position => not given_up.has(fields.key_at(position)))
   fields.retain((name, _) => not given_up.has(name))
   @add(into, joined)
   self
 }
 
 fn Value.add(edit self, name: Str, take value: Value) fails Error {
-  :record(fields) = edit @content else fail @wrong_kind(:record)
+  :record(fields, _) = edit @content else fail @wrong_kind(:record)
   add_field(edit fields, name, value)
 }
