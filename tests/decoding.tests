@@ -75,9 +75,9 @@ test "a missing field has its own name, whatever the names around it" (outer: Te
 type Invitation = open(Bool) | personal(Login)
 Invitation is Json { tag = :untagged }
 
-test "if the record could have been a Bool, a missing field is given by its path in the result" {
+test "a missing field is named even if the record could have been a Bool" {
   expect verdict<List<Invitation>>(form(each(`[{}]`, `[{}, 3]`)))
-    == `form: [0]: "[0].user.name": is needed`
+    == `form: [0]: ["user.name"] is missing`
 }
 
 test "a bad constant is reported by its path in the result, and not blamed on the input" {

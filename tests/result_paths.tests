@@ -44,6 +44,16 @@ test "that path is written like any other" {
   expect verdict<Qty>(constant("-1")) == "must be at least 0"
 }
 
+data Guest { name: Text, age: Int }
+type Seat = open(Bool) | taken(Guest)
+Seat is Json { tag = :untagged }
+
+test "an error that has a location has no position in the reshaped list" {
+  seats = traced.read_json("f.json", `[true,{"name":"a"}]`).reverse()
+  expect verdict<List<Seat>>(seats) == "f.json:1:7: [1]: age is missing"
+  expect seats.decode<List<Seat>>() fails traced.Error { problem: :missing(:field("age")), .. }
+}
+
 // Lists and maps to any depth, with a record at the bottom.
 type Nest<T> = inner(Map<Text, List<Nest<T>>>) | bottom(List<T>)
 Nest<T: Json> is Json { tag = :untagged }
