@@ -101,3 +101,37 @@ test "any error with no location has the whole path in the result" (levels: Leve
     "its name must have exactly 3 bytes",
   )
 }
+
+// Nothing that could be put in the record's place would be refused.
+type Anything<T> = flag(Bool) | number(json.Number) | text(Text) | list(List<json.Tree>) | record(T)
+
+Anything<T: Json> is Json { tag = :untagged }
+
+type Pet = dog(Guest) | none_yet
+Pet is Json { tag = :member("pet.kind") }
+
+data Starred { contact: Line }
+Starred is Json { contact as "*Contact.\"a\"" }
+
+// The record is refused for the same problem wherever it's moved, and by its path if it's a
+// constant.
+fn expect_missing<T: Json + Owned>(levels: Levels, text: Str, record: [Step], name: Str) {
+  typed = traced.read_json("f.json", text)
+  expect nested(levels, typed).0.decode<Nest<T>>() fails traced.Error { problem, locations }
+    and problem == :missing(:field(name))
+    and locations == typed.locate(traced.format_path(record))
+
+  expect_told<T>(levels, text, record + [:field(name)], "is needed")
+}
+
+test "any missing field has places in the input or a path in the result, and never both" (
+  levels: Levels,
+) {
+  expect_missing<Login>(levels, `{}`, [], "user.id")
+  expect_missing<Seat>(levels, `{"name": "a"}`, [], "age")
+  expect_missing<Anything<Login>?>(levels, `{}`, [], "user.id")
+  expect_missing<Anything<Pet>?>(levels, `{}`, [], "pet.kind")
+  expect_missing<Anything<Pet>?>(levels, `{"pet.kind": "dog"}`, [], "name")
+  expect_missing<Anything<Starred>?>(levels, `{}`, [], `*Contact."a"`)
+  expect_missing<Starred>(levels, `{"*Contact.\"a\"": {}}`, [:field(`*Contact."a"`)], "qty")
+}
