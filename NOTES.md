@@ -17,6 +17,7 @@
 11. Making the names plain a second time changes nothing.
 12. A broken rule points at all that I typed for the thing that broke it, and never at a neighbour.
 13. I'm never blamed for a name that the program supplied.
+14. An error from validating gives either places in my input or the path in the result, and never both.
 
 ## Other rules
 - A location is the input's name, a path in it and a range of bytes if the value is a text. An input that's read from a file's text has lines and columns too.

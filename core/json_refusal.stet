@@ -100,12 +100,10 @@ fn mentions_name(cause: json.Error) -> Bool {
 // This is all that std says where it has no message for a rule.
 fn is_unexplained(cause: json.Error) -> Bool { "{cause.reason}" is "isn't valid" | "is null" }
 
-// std gives the missing name only at the end of a path. To see where it begins, this has std refuse
-// a Bool in the record's place, which gives the path of the record. Returns none if T takes a Bool.
-pub fn Refusal.missing_name<T: Json + Owned>(self) -> Text? {
-  again = try @read_with<T>(@range(), "true")
-  if again.offset != @range().start { return none }
-  if again.path.is_empty() { @cause.path } else { @cause.path.strip_prefix("{again.path}.") }
+// std gives the missing name only at the end of its path, after that of the record. If it spells
+// that in some way that isn't known here, the name is taken to have no dot.
+pub fn Refusal.missing_name(self) -> Text {
+  @path_after(@steps) else @cause.path.split('.').last() else ""
 }
 
 fn Refusal.range(self) -> Range { @spans[@node].range }

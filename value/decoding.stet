@@ -22,9 +22,8 @@ fn Value.rejection<T: Json + Owned>(self, written: Str, cause: json.Error) -> Er
     return told(:invalid("{cause.reason}"), locations, steps, cause)
   }
 
-  locations = @found_at(steps).gap_locations()
-  name = refusal.missing_name<T>() else return Error { problem: :invalid("{cause}"), locations }
-  told(:missing(:field(name)), locations, steps + [:field(name)], cause)
+  missing = Step.field(refusal.missing_name())
+  told(:missing(missing), @found_at(steps).gap_locations(), steps + [missing], cause)
 }
 
 fn Value.found_at(self, steps: [Step]) -> read Value {
