@@ -17,7 +17,7 @@ part value/texts
 import json { Json }
 
 import ./core/input { Input, Place, child_at, count, steps_of_child }
-import ./core/json_refusal { Refusal }
+import ./core/json_refusal { find_culprit }
 import ./core/json_spans
 import ./core/marked { Marked }
 import ./core/origin { Collector, Origin, Origins, has_distinct_digests, reports, sums_up }

@@ -136,6 +136,17 @@ test "any item's own error is blamed on just that item, wherever it is" (
   expect_blamed<List<(Text, Text)>>(traced.list([form(`["a", "b"]`), bad]), name, bad)
 }
 
+type Blob = List<u8> where it.size <= 2
+type Initials = List<Ascii> where it.size <= 2
+type Short = Text where it.size <= 2
+
+test "so is an item that's too long itself, even if it's written as a text" (typed: Text) {
+  long = traced.input("long", json.from_text(each("AAAA", "AAAAAAAA", "AAAA".repeat(100))))
+  expect_blamed<Blob>(long, typed, long)
+  expect_blamed<Initials>(long, typed, long)
+  expect_blamed<Short>(long, typed, long)
+}
+
 type Counts = Map<Text, Int> where it.size <= 2
 type Order = count(Int) | size(Int, Int)
 Order is Json

@@ -10,20 +10,18 @@ pub fn Value.decode<T: Json + Owned>(self) -> T fails Error {
 }
 
 fn Value.rejection<T: Json + Owned>(self, written: Str, cause: json.Error) -> Error {
-  refusal = Refusal.new(@tree(), written, cause)
-  steps = refusal.culprit<T>()
-  if cause.cause != :missing {
-    locations = if refusal.is_of_name<T>() {
-      @name_locations(steps)
-    } else {
-      @found_at(steps).locations()
-    }
-
-    return told(:invalid("{cause.reason}"), locations, steps, cause)
+  invalid = Problem.invalid("{cause.reason}")
+  (problem, locations, steps) = match find_culprit<T>(@tree(), written, cause) {
+    :value(at) => (invalid, @found_at(at).locations(), at)
+    :name(at, name) => (invalid, @found_at(at).name_locations(name), at + [:field(name)])
+    :missing(at, name) =>
+      (Problem.missing(:field(name)), @found_at(at).gap_locations(), at + [:field(name)])
   }
 
-  missing = Step.field(refusal.missing_name())
-  told(:missing(missing), @found_at(steps).gap_locations(), steps + [missing], cause)
+  if not locations.is_empty() or steps.is_empty() { return Error { problem, locations } }
+
+  // If the program is at fault, its author needs the path in the result.
+  Error { problem: :invalid("\"{path.format(steps)}\": {cause.reason}"), locations }
 }
 
 fn Value.found_at(self, steps: [Step]) -> read Value {
@@ -32,23 +30,8 @@ fn Value.found_at(self, steps: [Step]) -> read Value {
   @at(path.format(steps)) catch _ { panic("the path was found in this value") }
 }
 
-// Returns where the last name of a path was typed, if it was.
-fn Value.name_locations(self, steps: [Step]) -> List<Location> {
-  [.., :field(name)] = steps else panic("the path ends in a name")
-  :record(fields, names) =
-    @found_at(steps[..steps.size - 1]).content else panic("a name is in a record")
-
+// Returns the field that one of this record's names was typed for, unless the program gave it.
+fn Value.name_locations(self, name: Str) -> List<Location> {
+  :record(fields, names) = @content else panic("a name is in a record")
   names.locations(fields.position(name) else panic("the name was found in this record"))
-}
-
-// Whoever typed the input needs places in that. If there are none, the program is at fault, and its
-// author needs the path in the result.
-fn told(
-  take problem: Problem,
-  take locations: List<Location>,
-  steps: [Step],
-  cause: json.Error,
-) -> Error {
-  if not locations.is_empty() or steps.is_empty() { return Error { problem, locations } }
-  Error { problem: :invalid("\"{path.format(steps)}\": {cause.reason}"), locations }
 }
