@@ -1,7 +1,7 @@
 // Runs large inputs through each kind of operation, and locates every value in the result. Anything
 // that took quadratic time here would run for many minutes.
 
-import json
+import json { Json }
 import traced
 import unicode
 
@@ -125,6 +125,33 @@ fn totals() -> Bool {
   [summary, report, numbers].all(value => value.locations().size == size)
 }
 
+type Sku = Text where it == it.lower_ascii()
+type Few = List<Text> where it.size <= size - 2
+data Guest is Json { name: Text, age: Int }
+
+fn refusal<T: Json + Owned>(value: traced.Value) -> Text {
+  _ = value.decode<T>() catch e { return "{e}" }
+  "valid"
+}
+
+// Each of these is refused at its very end.
+fn refusals() -> Bool {
+  numbers = List.filled_by(size, n => "{n}")
+  tags = traced.read_text("tags.txt", numbers.join(",")).split(",")
+  source = "{numbers.join(",")},Last\n{"x,".repeat(size)}x\n"
+  stock = traced.read_csv("stock.csv", source)
+    .at("[0]")
+    .remove("0")
+    .put("Last", traced.constant_text("y"))
+
+  guests =
+    traced.read_json("g.json", `[{"name": "Ann"}` + `,{"name": "Bo", "age": 3}`.repeat(size) + "]")
+  refusal<Few>(tags) == "tags.txt:1:1: must have at most {size - 2} items"
+    and refusal<Map<Sku, Text>>(stock) == "stock.csv:2:{2 * size + 1}: [0].Last: isn't valid"
+    and refusal<Map<Sku, Text>>(stock.rename("Last", "End")) == `"End": isn't valid`
+    and refusal<List<Guest>>(guests.reverse()) == "g.json:1:2: [0]: age is missing"
+}
+
 fn run<E>(workload: Str, is_right: fn() -> Bool fails E) {
   started = Clock.monotonic()
   if not is_right() { fail WrongAnswer { workload } }
@@ -140,4 +167,5 @@ fn main() {
   run("plain names", plain_names)
   run("blanks", blanks)
   run("totals", totals)
+  run("refusals", refusals)
 }
