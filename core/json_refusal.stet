@@ -6,6 +6,7 @@
 // compares its path with std's. Where that doesn't settle it, it has std read the text again with
 // that value changed.
 
+import format { Shape }
 import json { Json }
 
 import ./input { Input, Place }
@@ -62,16 +63,45 @@ fn Stop.is_at_bad_name<T: Json + Owned>(self) -> Bool {
   // Two keys that are spelled differently may be read as one, such as two spellings of a time.
   if mentions_name(@cause) or @cause.cause == :duplicate_name { return true }
 
+  if not is_unexplained(@cause) { return false }
+
+  // An unknown case is only told as one if its value isn't null.
+  if @refusal_of<T>("true") is some(again) and mentions_name(again) { return true }
+
   // std reads a key before its value, so a bad key is refused whatever follows it.
-  is_unexplained(@cause) and @other_values().all(value => {
-    @refusal_of<T>(value) is some(again) and (is_unexplained(again) or mentions_name(again))
-  })
+  has_silent_key(format.layout<T, json.Format>.shape(:rules))
+    and @other_values().all(value => @refusal_of<T>(value) is some(again) and is_unexplained(again))
 }
 
-// Returns a value of each kind, to try in a field's place. A type that takes any JSON may refuse
-// all of those, so this adds the value of another field, which it's likely to accept.
+// Whether a type has a Map anywhere in it whose keys std may refuse without saying that it's a
+// name.
+fn has_silent_key(shape: Shape) -> Bool {
+  match shape {
+    :map(key, value, _) => is_refused_silently(key) or has_silent_key(value)
+    :list(inner) | :set(inner) | :array(inner, _) | :optional(inner) | :checked(inner, _) =>
+      has_silent_key(inner)
+    :tuple(parts) => parts.any(has_silent_key)
+    :record(fields) => fields.any(field => has_silent_key(field.shape))
+    :open_record(fields, others) =>
+      has_silent_key(others) or fields.any(field => has_silent_key(field.shape))
+    :cases(choices, _) | :untagged(choices) =>
+      choices.any(choice => choice.values.any(has_silent_key))
+    else => false
+  }
+}
+
+fn is_refused_silently(key: Shape) -> Bool {
+  match key {
+    :text => false
+    :checked(inner, rule) => rule is none or is_refused_silently(inner)
+    else => true
+  }
+}
+
+// Returns values of each kind, to try in a field's place. A rule with no message may refuse all of
+// those in the same words, so this adds the value of another field, which it's likely to accept.
 fn Stop.other_values(self) -> List<Str> {
-  var values: List<Str> = ["true", "0", `""`, "[]", `{}`, "null"]
+  var values: List<Str> = ["true", "0", `""`, `"a"`, "[]", `{}`, "null"]
   Range { start, end } = @range()
   other = @spans[@parent() + 1..].first_where(span => not start <= span.range.start < end)
   if other is some(span) { values.push(@written[span.range.start..span.range.end]) }

@@ -187,6 +187,8 @@ type Pet = Text where it != "b", "its name can't be b"
 type Few = Map<Text, Int> where it.size <= 1
 type Object = json.Tree where it is :object(_)
 type Keyed = json.Tree where it.get("key") is not none
+type Initial = Text where it.size == 1
+type Digit = Char where it.is_digit()
 data Holder is Json { a: Keyed }
 
 test "a bad value isn't taken for a bad name, even if std says the same of both" {
@@ -201,4 +203,48 @@ test "a bad value isn't taken for a bad name, even if std says the same of both"
   expect_value_blamed<Map<NotB, Keyed>>(`{"c": {"key": 1}, "a": 0}`, "null")
   expect_value_blamed<Map<NotB, Keyed>>(`{"a": 0, "c": {"key": 1}}`, "null")
   expect_value_blamed<Holder>(`{"a": 0}`, "null")
+  expect_value_blamed<Map<NotB, Char>>(`{"a": 0}`, each("null", `"xy"`))
+}
+
+// std has the same words for whatever is tried as one of these.
+test "nor is one in a map's only entry, if any rule on names has a message" {
+  expect_value_blamed<Map<Text, Digit>>(`{"a": 0}`, `"x"`)
+  expect_value_blamed<Map<Text, Keyed>>(`{"a": 0}`, "1")
+  expect_value_blamed<Map<Pet, Keyed>>(`{"a": 0}`, "1")
+  expect_value_blamed<Map<Initial, Keyed>>(`{"a": 0}`, "1")
+}
+
+type Chain = end(Map<NotB, Qty>) | link(List<Chain>)
+Chain is Json
+
+data Ledger { stock: Map<NotB, Qty> }
+
+Ledger is StandIn {
+  fn stand_in(self) -> Map<NotB, Qty> { copy @stock }
+  fn from_stand_in(take stock: Map<NotB, Qty>) -> Ledger? { Ledger { stock } }
+}
+
+data Wrapped is Json { end: Ledger? }
+type Bounded = Map<NotB, Qty> where it.size <= 5
+
+test "a rule on names with no message is found wherever it is in the type" {
+  typed = form(`{"b": 1}`)
+  stock = typed.put("b", constant("1"))
+  end = traced.record([("end", stock)])
+  expected = typed.locate("b")
+  expect blamed<Bounded>(stock) == expected
+  expect blamed<Wrapped>(end) == expected
+  expect blamed<Chain>(traced.record([("link", traced.list([end]))])) == expected
+  expect blamed<(Chain, Int)>(traced.list([end])) == expected
+  expect blamed<[Map<Text, Ledger>; 1]>(traced.list([end])) == expected
+}
+
+type ShortNotB = NotB where it.size <= 3
+type SkuNotBad = Sku where it != "bad"
+type Label = distinct Text where it != "b"
+
+test "and however it's declared" {
+  expect_name_blamed<Map<ShortNotB, Qty>>(`{"b": 1}`, "b")
+  expect_name_blamed<Map<SkuNotBad, Qty>>(`{"bad": 1}`, "bad")
+  expect_name_blamed<Map<Label, Qty>>(`{"b": 1}`, "b")
 }
