@@ -1,7 +1,7 @@
 # Notes
 
 ## Open questions
-- **What if two fields would get the same plain name,** as `Unit Price` and `unit-price` would? The ticket refuses only what isn't a record, but keeping one of them would break rule 6. So `with_plain_names` refuses that record, even if the two values are equal, and points at the earlier field, as `record` does. The program can `rename` or `remove` one of them first.
+There are none.
 
 ## Rules that must always hold
 1. An error points at what I typed for that value, whatever it's called now and wherever it has moved.

@@ -59,6 +59,9 @@ A `Location` has the `input`'s name and a `path` in it. For a text it has an `ex
 
 `read_text`, `read_json` and `read_csv` leave one byte order mark at the very start of a file out of the value. A `range` and an `excerpt` don't count it, but a `region`'s bytes do, so the text begins at byte 3, line 1, column 1. Any other U+FEFF is an ordinary character.
 
+### Catching a closure's failure
+`catch e` doesn't compile straight after `map`, `filter`, `sort_by` or `update` if the closure can fail with a `traced.Error`, since the call can fail with one of its own too. Move the call into a function, and catch that, as the next example does with `read_orders`.
+
 ## Reading CSV
 ```stet
 import local/traced
@@ -114,6 +117,15 @@ The fields keep their order, and their values don't change, nor do the names of 
 
 Anything but a record is refused. So is a record in which two fields would get the same name, since one would be lost. That problem is `:name_taken(name)`, and it points at the earlier field. Run the step before `with_default("qty", …)`, which would otherwise add a second field beside `Qty`.
 
+## Validating
+`decode<T>()` fails at the first rule of T that's broken. The error has places in the input, as in `p.json:1:9: tags: must have at most 2 items`. If the program supplied what's wrong, it has no locations, and gives the path in the result instead, as in `"stock.box": must be at least 0`.
+
+- Too many items are blamed on the whole list or set, or on the record whose rule they break. An item's own error points at that item.
+- A map's bad key is blamed on its name, and not on wherever its value came from. See the table below.
+- A missing field is blamed on the record that lacks it.
+
+Give a rule on a map's keys a message, as in `where it == it.lower_ascii(), "must be in lower case"`, unless it's a plain range. Otherwise std says only "isn't valid", and `decode` has to tell a bad key from a bad value by trying other values. It may then take a bad value for a bad key, if that's a `Char`, a `json.Number` or any JSON whose own rule has no message either.
+
 ## What traces where
 | The value | Its locations |
 |-|-|
@@ -132,7 +144,15 @@ A name is given as a plain text, so one limit follows: **a name that the program
 
 An empty part keeps its position if it's in what `trim` or `replace` keeps, or at an edge of that. Otherwise it's *cut off*: it belongs to the whole text, and has no position in it. So joining "" and "Lee" with a space and trimming points at both, and so does a range, a slice or a piece that's all of "Lee", but no shorter one. It stays with the whole through any later `trim`, `replace`, `map_chars` or join. One limit follows: after a join it belongs to the whole joined text, and to no shorter range or piece of that, not even the "Lee" of "Dr Lee". So validate such a text before you join it to another.
 
-The parts of a computed value share one list of origins, but a value that adds another source gets a copy. So if each of n rows is computed from itself and a total of all the rows, time and memory grow with n squared, and 4,000 rows take a few seconds. `rename`, `with_plain_names` and `remove` take time for each field of the record. Each CSV record has its own copy of its names, so a file costs about what the same records would in JSON, even if long names make that far larger. A text carries the parts that were cut off from it, so joining or tidying all of it takes time for each of those, however short it is.
+## Costs
+- The parts of a computed value share one list of origins, but a value that adds another source gets a copy. So if each of n rows is computed from itself and a total of all the rows, time and memory grow with n squared, and 4,000 rows take a few seconds.
+- A running total through `computed` also takes time that grows with the square of the rows: about half a minute for 16,000. So add up plain numbers, and call `computed` once.
+- So does locating each line of a computed text, since each line's excerpt is all of the source. Split first.
+- Changing the case of a 9 MB text with `map_chars` takes about 2 GB.
+- A failed lookup in a record that the program built points at everything in that record, and takes time for all of it. So ask `has` first whether the field is there.
+- `rename`, `with_plain_names` and `remove` take time for each field of the record.
+- Each CSV record has its own copy of its names, so a file costs about what the same records would in JSON, even if long names make that far larger.
+- A text carries the parts that were cut off from it, so joining or tidying all of it takes time for each of those, however short it is.
 
 ## What's proved
 The proofs cover which input, path and stretch of text a value points at. Those are its *origins*. Lines and columns are only tested, and so are `update` and `decode`. The claims are in proved.stet and beside each function.
@@ -182,11 +202,12 @@ Those are about the reader. That `read_csv` then gives you the same rows and tex
 - The spelling of a plain name. It's compared with a slow version of the rule, on generated names, on every name of up to five characters from a six-character alphabet, and with each Unicode character.
 - That locations are sorted, and are as few as they can be.
 - `update`, `locate_nearest`, `decode`, `tree`, and the locations of errors other than that of `field`.
+- Which names count as typed, and where they point. The lines above about fields cover only their values.
 - What `map` makes of each item, the order that `sort_by` gives, which characters `trim` takes for whitespace, and the text that `replace` leaves between its replacements.
 - That an empty range in the result of a join or `replace` points at nothing more than its place.
 - Which texts `to_number` accepts, and the number that it gives.
 - The characters that `map_chars` gives, their origins and the places between them, the parts of a computed value, and the fields that `split_field` has no piece for.
 
-Generated series of text and list operations are compared with a model in which each character and each empty part carries its own origin, and have to give exactly its locations. `read_csv` is compared with a slow reader, on generated exports and on every file of up to six characters from é, a comma, a quote, a carriage return and a line feed, or of up to five with a space and a tab in place of the line feed. test/large.stet reshapes and locates 100,000 records, CSV rows or columns, plain names, pieces or empty parts, which takes up to about a second each.
+Generated series of text and list operations are compared with a model in which each character and each empty part carries its own origin, and have to give exactly its locations. Generated series of record operations are compared with a model of whose each name is, and `decode` is tried on generated lists and paths. `read_csv` is compared with a slow reader, on generated exports and on every file of up to six characters from é, a comma, a quote, a carriage return and a line feed, or of up to five with a space and a tab in place of the line feed. test/large.stet reshapes and locates 100,000 records, CSV rows or columns, plain names, pieces or empty parts, and has `decode` refuse as many, which takes up to about a second each.
 
 It's checked at run time that `split_field` is given at least one name, and that indexes inside the package are in range. `read_json` reads up to 10,000 levels, as std's parser does.
