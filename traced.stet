@@ -104,7 +104,7 @@ fn trace_nodes(input: Frozen<Input>, tree: json.Tree, edit next_node: Size) -> V
       :list(traced)
     }
     :object(fields) => {
-      var traced = List<Value>(), names = TypedNames()
+      var traced = List<Value>(), nodes = List<Size?>()
       for index, field in fields.values {
         invariant traced.size == index and next_node == child_at(place.node, fields.values, index)
         invariant every i, done in traced {
@@ -113,11 +113,11 @@ fn trace_nodes(input: Frozen<Input>, tree: json.Tree, edit next_node: Size) -> V
 
         // The next node is this child's, so its path is this one's and a step more.
         proof steps_of_child(place, tree, Place { node: next_node, input }, index)
-        names.push(Place { node: next_node, input })
+        nodes.push(next_node)
         traced.push(trace_nodes(input, field, edit next_node))
       }
 
-      record_of(fields, traced, names)
+      record_of(fields, traced, TypedNames.of(input, nodes))
     }
   }
 

@@ -196,7 +196,7 @@ pub fn Value.remove(take self, name: Str) -> Value fails Error {
   }
 
   var (fields, names) = @take_fields()
-  names.retain(position => fields.key_at(position) != name)
+  if fields.position(name) is some(position) { names.remove([position]) }
   fields.retain((other, _) => other != name)
   Value { content: :record(fields, names), origins: @origins }
 }

@@ -190,7 +190,7 @@ pub fn Value.join_fields(take self, names: [Str], separator: Str, into: Str) -> 
   joined = list(names.map(name => @field(name))).join(separator)
   given_up = Set.of(names.map(name => copy name))
   :record(fields, typed_names) = edit @content else fail @wrong_kind(:record)
-  typed_names.retain(position => not given_up.has(fields.key_at(position)))
+  typed_names.remove(names.filter_map(name => fields.position(name)))
   fields.retain((name, _) => not given_up.has(name))
   @add(into, joined)
   self
