@@ -165,7 +165,7 @@ The proofs cover which input, path and stretch of text a value points at. Those 
 
 **CSV,** in core/sheet.stet
 - From where it starts reading, the reader passes over nothing but separators and line endings, and finds the cells in order. Each cell's text is what's written there, with its quoting undone. It's only tested that it starts at the top, after any byte order mark, takes the first row for the header and skips empty lines.
-- It never accepts a cell that has only spaces or tabs before a quote.
+- It never accepts a file in which a cell is written with only spaces or tabs before a quote. That it accepts any other quote is only tested.
 - The reader puts each cell that isn't empty in its own row, under its own column's name or number.
 - The bytes that it gives for a cell, or for any range of one, hold exactly that text with the cell's quoting.
 
