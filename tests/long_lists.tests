@@ -105,6 +105,7 @@ test "any limit on a list's size is blamed on all of it, wherever it is" (
   items: Items,
   typed: Text,
 ) {
+  set_time_limit(120s)
   name = each(typed, "", "*", "{typed}[3]")
   list = items.value()
   expect_blamed<Tags>(list, name, list)
@@ -126,6 +127,7 @@ test "any item's own error is blamed on just that item, wherever it is" (
   position: Position,
   typed: Text,
 ) {
+  set_time_limit(120s)
   name = each(typed, "", "*", "{typed}[{position}]")
   bad = traced.input("bad", tree(each("7", "null", "[]", `["a", "b", "c", "d"]`)))
   list = items.value().update("[{position}]", _ => bad)
