@@ -1,7 +1,22 @@
 // The rules of NOTES.md, proved of the locations that a caller gets. `locate` returns the
-// `locations` of the value at its path, so those that don't name a path hold at any. Rule 6 isn't
-// about locations, and is claimed by the functions that it names. Rule 7 is only tested. What's
-// proved of rules 8 and 9 is in core/sheet.stet.
+// `locations` of the value at its path, so those that don't name a path hold at any.
+//
+// These rules each have a section below, under the title that the notes give them:
+// - What I typed.
+// - Never a neighbour. What `decode` blames for a broken rule is only tested.
+// - Every part of a join.
+// - A piece's own stretch.
+// - No blame for a constant. That's proved of values, and only tested of names.
+// - Plain names stay plain.
+//
+// These have their claims beside the code:
+// - No field overwritten, on each function that reshapes a record.
+// - No cell lost, in core/sheet.stet.
+// - The right spot in my file, in core/sheet.stet. That covers just the bytes that the CSV reader
+//   gives for a cell. Other bytes, and all lines and columns, are only tested.
+//
+// This one has no proof, and is only tested:
+// - Locations or a path.
 //
 // This has no "pub module" line, so the package's users can't import it.
 
@@ -12,8 +27,11 @@ import ./core/path
 import ./core/plain_name { lower_case_is_stable, plain_name }
 import ./traced { PartCount, Step, Value }
 
-// Rule 1. `input`, `read_json`, `read_csv` and `read_text` claim that their results are typed at
-// the empty path.
+// ---- What I typed ----
+// An error points at what was typed for a value, under the name that was typed.
+
+// `input`, `read_json`, `read_csv` and `read_text` claim that their results are typed at the empty
+// path.
 pub proof fn a_typed_value_points_at_its_own_path(document: Value, name: Str, written: Str) {
   claim if document.is_typed_at(name, [])
       and path.parse(written) is some(steps)
@@ -45,7 +63,6 @@ pub proof fn a_renamed_field_points_where_it_did(record: Value, name: Str, new_n
   }
 }
 
-// Rule 10.
 pub proof fn a_plain_name_points_where_the_typed_one_did(record: Value, name: Str) {
   claim if record.has(name)
       and record.with_plain_names() returns renamed
@@ -54,15 +71,10 @@ pub proof fn a_plain_name_points_where_the_typed_one_did(record: Value, name: St
   }
 }
 
-// Rule 11. `with_plain_names` claims that it never refuses a record that `has_plain_names`.
-pub proof fn plain_names_stay_as_they_are(record: Value) {
-  claim if lower_case_is_stable() and record.with_plain_names() returns once {
-    once.has_plain_names() and if once.with_plain_names() returns twice { identical(twice, once) }
-  }
-}
+// ---- Never a neighbour ----
+// An item points at itself, and at no other, after its list is filtered or sorted.
 
-// Rule 2. A function that takes a closure is proved for the closures that it's given, so these
-// give some.
+// A function that takes a closure is proved for the closures that it's given, so these give some.
 pub fn keep_those_with(take records: Value, name: Str) -> Value {
   records.filter(record => record.has(name))
 }
@@ -87,7 +99,9 @@ pub proof fn a_sorted_item_points_at_itself(records: Value, name: Str, i: Size) 
   }
 }
 
-// Rule 3.
+// ---- Every part of a join ----
+// A joined value points at all of its parts, even empty ones, however it's tidied afterwards.
+
 pub proof fn a_join_points_at_all_its_parts(parts: Value, separator: Str) {
   claim if parts.join(separator) returns joined
       and not parts.items().is_empty()
@@ -215,7 +229,9 @@ pub proof fn a_change_of_characters_keeps_the_empty_parts(text: Value) {
   }
 }
 
-// Rule 4.
+// ---- A piece's own stretch ----
+// A piece of a split text points at its own stretch, and at no other.
+
 pub proof fn a_piece_points_at_its_own_stretch(
   text: Value,
   separator: Str,
@@ -298,7 +314,10 @@ pub proof fn one_of_several_pieces_has_nothing_that_was_cut_off(
   }
 }
 
-// Rule 5. The path may lead to the default, or to anything inside it.
+// ---- No blame for a constant ----
+// The input isn't blamed for a default, a replacement or a separator.
+
+// The path may lead to the default, or to anything inside it.
 pub proof fn a_default_is_not_blamed(record: Value, name: Str, default: Value, written: Str) {
   claim if default.is_constant()
       and not record.has(name)
@@ -361,4 +380,14 @@ pub proof fn a_separator_is_not_blamed(
 
 spec fn is_inside(start: Int, end: Int, offset: Int, size: Int) -> Bool {
   offset <= start < end <= offset + size
+}
+
+// ---- Plain names stay plain ----
+// Making the names plain a second time changes nothing.
+
+// `with_plain_names` claims that it never refuses a record that `has_plain_names`.
+pub proof fn plain_names_stay_as_they_are(record: Value) {
+  claim if lower_case_is_stable() and record.with_plain_names() returns once {
+    once.has_plain_names() and if once.with_plain_names() returns twice { identical(twice, once) }
+  }
 }
