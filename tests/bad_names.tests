@@ -5,7 +5,7 @@ import json { Json }
 import time
 import traced { Location, Value }
 
-import ./helpers { blamed, form, tree, verdict }
+import ./helpers { blame, blamed, form, tree, verdict }
 
 type Sku = Text where it.size == 3
 type Qty = Int where it >= 0
@@ -247,4 +247,18 @@ test "and however it's declared" {
   expect_name_blamed<Map<ShortNotB, Qty>>(`{"b": 1}`, "b")
   expect_name_blamed<Map<SkuNotBad, Qty>>(`{"bad": 1}`, "bad")
   expect_name_blamed<Map<Label, Qty>>(`{"b": 1}`, "b")
+}
+
+test "a bad name is still found after the fields before it are joined, even one of them twice" {
+  stock = traced.read_json("s.json", `{"a":"x","b":"y","toolong":"z"}`)
+    .join_fields(["a", "a", "b"], "-", into: "abc")
+
+  expect stock.tree().json() == `{"toolong":"z","abc":"x-x-y"}`
+  expect blame(stock, "abc") == "s.json:1:6: a; s.json:1:14: b"
+  expect verdict<Map<Sku, Text>>(stock) == "s.json:1:28: toolong: {not_a_sku}"
+}
+
+test "a bad name in a header is still found after one column is left out and another removed" {
+  stock = traced.read_csv("s.csv", "abc,,toolong\n1,,2\n").at("[0]").remove("abc")
+  expect verdict<Map<Sku, Text>>(stock) == "s.csv:2:4: [0].toolong: {not_a_sku}"
 }

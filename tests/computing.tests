@@ -223,3 +223,13 @@ test "no operation on a part of a computed value takes longer for its many origi
   for line in lines.items() { _ = after(line, how) }
   expect after(lines.items()[0], how).locations().size == count
 }
+
+test "replacing the empty text changes nothing" {
+  same = traced.read_json("f.json", `{"a":"xy"}`).field("a").replace("", "-")
+  expect same.text() == "xy" and blame(same) == "f.json:1:6: a"
+}
+
+test "a Bool isn't read as a number" {
+  expect refusal(() => traced.read_json("f.json", `{"a":true}`).field("a").to_number())
+    == "f.json:1:6: a: must be a text, but is true or false"
+}

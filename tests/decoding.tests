@@ -1,7 +1,7 @@
 import json { Json }
 import traced { Value }
 
-import ./helpers { form, tree, verdict }
+import ./helpers { blamed, form, regions, tree, verdict }
 
 type Years = Int where 0 <= it <= 150
 data Guest is Json { name: Text, age: Years }
@@ -83,4 +83,22 @@ test "a missing field is named even if the record could have been a Bool" {
 test "a bad constant is reported by its path in the result, and not blamed on the input" {
   guest = form(`{"name": "Ann"}`).with_default("age", traced.constant(tree("-1")))
   expect verdict<Guest>(guest) == `"age": must be 0 to 150`
+}
+
+data Labelled is Json { tags: Set<Text> }
+
+test "an item that becomes the same as an earlier one in a set points at what was typed for it" {
+  lowered = traced.read_json("p.json", `{"tags":["Tea","tea"]}`)
+    .update("tags", tags => tags.map(tag => tag.map_chars(char => char.lower_ascii())))
+
+  expect verdict<Labelled>(lowered) == "p.json:1:16: tags[1]: appears twice"
+}
+
+type Qty = Int where it >= 0
+data Line is Json { qty: Qty }
+
+test "a byte order mark moves the bytes of a broken rule, but not its column" {
+  line = traced.read_json("f.json", "\u{feff}" + `{"qty":-1}`)
+  expect verdict<Line>(line) == "f.json:1:8: qty: must be at least 0"
+  expect regions(blamed<Line>(line)) == "10..12 at 1:8"
 }

@@ -174,3 +174,14 @@ test "a record isn't blamed for its first field's own error" (typed: Text) {
   expect_blamed<Member>(record, typed, record.field("name"))
   expect_blamed<Map<Text, Lower>>(record, typed, record.field("name"))
 }
+
+type SomeTags = List<Text> where it.size >= 1
+data TaggedPost is Json { tags: SomeTags }
+
+test "a list that's left too short is blamed on the text that it was split from" {
+  emptied = post(`{"tags":" , "}`).update("tags", tags => {
+    tags.split(",").map(tag => tag.trim()).filter(tag => not tag.text().is_empty())
+  })
+
+  expect verdict<TaggedPost>(emptied) == "p.json:1:9: tags: must have at least 1 item"
+}

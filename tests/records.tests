@@ -147,3 +147,9 @@ test "a wide record is built, joined and split again, and each field is still fo
   again = built.join_fields(all, ",", into: "all").split_field("all", ",", into: all)
   expect names.all(name => blame(again, name) == "form: {name}")
 }
+
+test "update refuses a malformed path, and doesn't blame the input" {
+  record = traced.read_json("f.json", `{"a":true}`)
+  expect refusal(() => record.update("a..b", value => value)) == `"a..b" isn't a path`
+  expect record.update("a..b", value => value) fails traced.Error { locations: [], .. }
+}

@@ -135,3 +135,12 @@ test "any missing field has places in the input or a path in the result, and nev
   expect_missing<Anything<Starred>?>(levels, `{}`, [], `*Contact."a"`)
   expect_missing<Starred>(levels, `{"*Contact.\"a\"": {}}`, [:field(`*Contact."a"`)], "qty")
 }
+
+test "a text that's joined from two files points at both, with no path in the result" {
+  last = traced.read_csv("b.csv", "last\nLee\n").at("[0].last")
+  first = traced.read_json("a.json", `{"first":"Ann"}`).field("first")
+  name = traced.list([last, first]).join(", ")
+  expect name.text() == "Lee, Ann"
+  expect verdict<List<Sku>>(traced.list([name]))
+    == "a.json:1:10: first and b.csv:2:1: [0].last: must have exactly 3 bytes"
+}
