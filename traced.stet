@@ -16,16 +16,16 @@ part value/texts
 
 import json { Json }
 
+import ./core/fields { Fields }
 import ./core/input { Input, Place, child_at, count, steps_of_child }
 import ./core/json_refusal { find_culprit }
 import ./core/json_spans
 import ./core/marked { Marked }
 import ./core/origin { Collector, Origin, Origins, has_distinct_digests, reports, sums_up }
 import ./core/path
-import ./core/plain_name { is_settled, lower_case_is_stable, plain_name }
+import ./core/plain_name { lower_case_is_stable, plain_name }
 import ./core/sheet { Sheet }
 import ./core/source { Source, content_start }
-import ./core/typed_names { TypedNames }
 
 pub type CsvFault = sheet.Fault
 pub type Location = origin.Location
@@ -47,7 +47,7 @@ type Content =
   | number(json.Number)
   | text(Marked)
   | list(List<Value>)
-  | record(Map<Text, Value>, TypedNames)
+  | record(Fields<Value>)
 
 pub table Kind | label: Str {
   null         | "null"
@@ -117,7 +117,7 @@ fn trace_nodes(input: Frozen<Input>, tree: json.Tree, edit next_node: Size) -> V
         traced.push(trace_nodes(input, field, edit next_node))
       }
 
-      record_of(fields, traced, TypedNames.of(input, nodes))
+      :record(Fields.of_input(named_as(fields, traced), input, nodes))
     }
   }
 
@@ -149,14 +149,15 @@ fn due_to(tree: json.Tree, origins: Origins) -> Value {
     :text(text) => return Value.of_text(Marked.computed(text, origins))
     :list(items) => :list(items.map(item => due_to(item, origins)))
     :object(fields) =>
-      record_of(fields, fields.values.map(field => due_to(field, origins)), TypedNames())
+      :record(Fields.supplied(named_as(fields, fields.values.map(field => due_to(field, origins)))))
   }
 
   Value { content, origins }
 }
 
-fn record_of(fields: json.Fields, take values: List<Value>, take names: TypedNames) -> Content {
-  claim result is :record(named, _) and every name, field in named {
+// Gives each value the name of the field at its position.
+fn named_as(fields: json.Fields, take values: List<Value>) -> Map<Text, Value> {
+  claim every name, field in result {
     any i, value in old values {
       identical(field, value) and i < fields.names.size and fields.names[i] == name
     }
@@ -164,7 +165,7 @@ fn record_of(fields: json.Fields, take values: List<Value>, take names: TypedNam
 
   var named = Map<Text, Value>()
   for index, value in take values { named[fields.names[index]] = value }
-  :record(named, names)
+  named
 }
 
 fn Value.of_text(take text: Marked) -> Value {
@@ -181,7 +182,8 @@ pub fn Value.tree(self) -> json.Tree {
     :number(number) => :number(number)
     :text(marked) => :text(marked.text)
     :list(items) => :list(items.map(item => item.tree()))
-    :record(fields, _) => json.from_members(fields.map((name, field) => (name[..], field.tree())))
+    :record(fields) =>
+      json.from_members(fields.by_name.map((name, field) => (name[..], field.tree())))
   }
 }
 
@@ -192,7 +194,7 @@ pub fn Value.kind(self) -> Kind {
     :number(_) => :number
     :text(_) => :text
     :list(_) => :list
-    :record(_, _) => :record
+    :record(_) => :record
   }
 }
 
@@ -219,7 +221,7 @@ pub spec fn Value.is_constant(self) -> Bool {
     :null | :bool(_) | :number(_) => true
     :text(marked) => marked.is_constant()
     :list(items) => every item in items { item.is_constant() }
-    :record(fields, _) => every _, field in fields { field.is_constant() }
+    :record(fields) => every _, field in fields.by_name { field.is_constant() }
   }
 }
 
@@ -229,7 +231,7 @@ internal spec fn Value.cites(self, origin: Origin) -> Bool {
     :null | :bool(_) | :number(_) => false
     :text(marked) => marked.cites(origin)
     :list(items) => any item in items { item.cites(origin) }
-    :record(fields, _) => any _, field in fields { field.cites(origin) }
+    :record(fields) => any _, field in fields.by_name { field.cites(origin) }
   }
 }
 
@@ -239,7 +241,7 @@ spec fn Value.carries(self, list: Origins) -> Bool {
     :null | :bool(_) | :number(_) => false
     :text(marked) => marked.carries(list)
     :list(items) => any item in items { item.carries(list) }
-    :record(fields, _) => any _, field in fields { field.carries(list) }
+    :record(fields) => any _, field in fields.by_name { field.carries(list) }
   }
 }
 
@@ -264,7 +266,7 @@ pub spec fn Value.is_typed_at(self, name: Str, steps: [Step]) -> Bool {
     and match @content {
       :null | :bool(_) | :number(_) | :text(_) => true
       :list(items) => every i, item in items { item.is_typed_at(name, steps + [:item(i)]) }
-      :record(fields, _) => every key, field in fields {
+      :record(fields) => every key, field in fields.by_name {
         field.is_typed_at(name, steps + [:field(key)])
       }
     }

@@ -32,6 +32,6 @@ fn Value.found_at(self, steps: [Step]) -> read Value {
 
 // Returns the field that one of this record's names was typed for, unless the program gave it.
 fn Value.name_locations(self, name: Str) -> List<Location> {
-  :record(fields, names) = @content else panic("a name is in a record")
-  names.locations(fields.position(name) else panic("the name was found in this record"))
+  :record(fields) = @content else panic("a name is in a record")
+  fields.name_locations(name)
 }

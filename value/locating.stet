@@ -32,7 +32,7 @@ fn Value.child(self, step: Step) -> read Value? {
   from self
 
   match step {
-    :field(name) => if @content is :record(fields, _) { fields.get(name) } else { none }
+    :field(name) => if @content is :record(fields) { fields.by_name.get(name) } else { none }
     :item(index) => if @content is :list(items) { items.get(index) } else { none }
   }
 }
@@ -103,17 +103,17 @@ fn Value.collect(self, edit collector: Collector) {
     :null | :bool(_) | :number(_) => {}
     :text(marked) => marked.collect(edit collector)
     :list(items) => for item in items { item.collect(edit collector) }
-    :record(fields, _) => for _, field in fields {
+    :record(fields) => for _, field in fields.by_name {
       invariant every origin: Origin {
         collector.cites(origin)
           == (before.cites(origin)
-            or any name, done in fields { not _rest.has(name) and done.cites(origin) })
+            or any name, done in fields.by_name { not _rest.has(name) and done.cites(origin) })
       }
 
       invariant every list: Origins {
         collector.carries(list)
           == (before.carries(list)
-            or any name, done in fields { not _rest.has(name) and done.carries(list) })
+            or any name, done in fields.by_name { not _rest.has(name) and done.carries(list) })
       }
 
       field.collect(edit collector)
@@ -137,7 +137,7 @@ pub spec fn Value.below(self, steps: [Step]) -> Value? {
 
   step = steps.first() else return self
   inner = match step {
-    :field(name) => if @content is :record(fields, _) { fields.get(name) } else { none }
+    :field(name) => if @content is :record(fields) { fields.by_name.get(name) } else { none }
     :item(index) => if @content is :list(items) { items.get(index) } else { none }
   }
 

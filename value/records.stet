@@ -3,8 +3,6 @@
 
 part of traced
 
-type Fields = Map<Text, Value>
-
 // Returns a new record, which traces to whatever its fields do.
 pub fn record(take members: List<(Text, Value)>) -> Value fails Error {
   claim succeeds == every i, member in old members {
@@ -19,15 +17,15 @@ pub fn record(take members: List<(Text, Value)>) -> Value fails Error {
     result.fields().size == (old members).size and result.origins.is_empty()
   }
 
-  var fields = Fields()
+  var fields = Fields<Value>.supplied(Map())
   for at, (name, value) in take members {
-    invariant fields.size == at
+    invariant fields.by_name.size == at
     invariant every other: Text {
-      fields.has(other) == any i in 0..at { (old members)[i].0 == other }
+      fields.by_name.has(other) == any i in 0..at { (old members)[i].0 == other }
     }
 
     invariant every i in 0..at {
-      identical(fields.get((old members)[i].0), some((old members)[i].1))
+      identical(fields.by_name.get((old members)[i].0), some((old members)[i].1))
     }
 
     invariant every i in 0..at {
@@ -37,28 +35,24 @@ pub fn record(take members: List<(Text, Value)>) -> Value fails Error {
     add_field(edit fields, name, value)
   }
 
-  Value { content: :record(fields, TypedNames()), origins: no_origins() }
+  Value { content: :record(fields), origins: no_origins() }
 }
 
 // An earlier field isn't overwritten, or what someone typed could vanish with no error.
-fn add_field(edit fields: Fields, name: Str, take value: Value) fails Error {
+fn add_field(edit fields: Fields<Value>, name: Str, take value: Value) fails Error {
   if fields.get(name) is some(earlier) { fail earlier.name_taken(name) }
-  fields[name] = value
+  fields.put(name, value)
 }
 
 pub fn Value.fields(self) -> read Map<Text, Value> fails Error {
-  :record(fields, _) = @content else fail @wrong_kind(:record)
-  fields
-}
-
-// Moves the fields and their typed names out, for the caller to put back.
-fn Value.take_fields(edit self) -> (Fields, TypedNames) fails Error {
-  :record(fields, names) = edit @content else fail @wrong_kind(:record)
-  (replace(edit fields, Fields()), replace(edit names, TypedNames()))
+  :record(fields) = @content else fail @wrong_kind(:record)
+  fields.by_name
 }
 
 // Whether this is a record that has the field.
-pub fn Value.has(self, name: Str) -> Bool { @content is :record(fields, _) and fields.has(name) }
+pub fn Value.has(self, name: Str) -> Bool {
+  @content is :record(fields) and fields.by_name.has(name)
+}
 
 pub fn Value.field(self, name: Str) -> read Value fails Error {
   from self
@@ -91,27 +85,9 @@ pub fn Value.rename(take self, name: Str, new_name: Str) -> Value fails Error {
   if not @has(name) { fail @lacks(:field(name)) }
   if new_name != name and @has(new_name) { fail @field(new_name).name_taken(new_name) }
 
-  var (fields, names) = @take_fields()
-  if new_name != name and fields.position(name) is some(position) { names.forget(position) }
-  Value { content: :record(with_key_changed(fields, name, new_name), names), origins: @origins }
-}
-
-// A Map can't change a key in place, so this builds another in the same order.
-fn with_key_changed(take fields: Fields, name: Str, new_name: Str) -> Fields {
-  proved require fields.has(name) and (new_name == name or not fields.has(new_name))
-
-  claim identical(result.get(new_name), (old fields).get(name))
-  claim result.has(name) == (new_name == name)
-  claim every other: Text {
-    if other != name and other != new_name { identical(result.get(other), (old fields).get(other)) }
-  }
-
-  var changed = Fields()
-  for (old_name, value) in take fields.into_list() {
-    changed.put(if old_name == name { copy new_name } else { old_name }, value)
-  }
-
-  changed
+  :record(fields) = edit @content else fail @wrong_kind(:record)
+  fields.rename(name, new_name)
+  self
 }
 
 // Gives each of a record's own fields a plain name, such as unit_price for "Unit Price", and leaves
@@ -120,8 +96,8 @@ fn with_key_changed(take fields: Fields, name: Str, new_name: Str) -> Fields {
 // as it is. Fails if two fields would have the same name.
 pub fn Value.with_plain_names(take self) -> Value fails Error {
   claim succeeds
-    == ((old self).content is :record(fields, _) and every i, name in fields.keys() {
-      every j in 0..i { plain_name(fields.keys()[j]) != plain_name(name) }
+    == ((old self).content is :record(fields) and every i, name in fields.by_name.keys() {
+      every j in 0..i { plain_name(fields.by_name.keys()[j]) != plain_name(name) }
     })
 
   claim if succeeds {
@@ -140,31 +116,10 @@ pub fn Value.with_plain_names(take self) -> Value fails Error {
   claim if succeeds and lower_case_is_stable() { result.has_plain_names() }
   claim if (old self).has_plain_names() { succeeds and identical(result, old self) }
 
-  proof maps_go_by_entries()
-  (given, names) = @take_fields()
-  members = given.into_list()
-  spec typed = members
-  var renamed = Fields()
-  for at, (name, value) in take members {
-    invariant renamed.size == at
-    invariant every i in 0..at {
-      renamed.keys()[i] == plain_name(typed[i].0) and identical(renamed.values()[i], typed[i].1)
-    }
-
-    invariant if lower_case_is_stable() {
-      every key in renamed.keys() { is_settled(key) }
-    }
-
-    invariant if (old self).has_plain_names() {
-      identical(renamed.entry_list(), (old self).fields().entry_list()[..at])
-    }
-
-    prove every i in 0..at { typed[i].0 != name }
-    prove if (old self).has_plain_names() { is_settled(name) and not renamed.has(name) }
-    add_field(edit renamed, plain_name(name), value)
-  }
-
-  Value { content: :record(renamed, names), origins: @origins }
+  :record(fields) = edit @content else fail @wrong_kind(:record)
+  given = replace(edit fields, Fields.supplied(Map()))
+  fields = given.with_plain_names() catch e { fail e.earlier.name_taken(e.name) }
+  self
 }
 
 // Adds a field at the end, or replaces the value of one that's there.
@@ -173,9 +128,9 @@ pub fn Value.put(take self, name: Str, take value: Value) -> Value fails Error {
   claim if succeeds { identical(result.field(name), old value) }
   claim if succeeds { result.is_same_except(old self, [name]) }
 
-  var (fields, names) = @take_fields()
-  fields[name] = value
-  Value { content: :record(fields, names), origins: @origins }
+  :record(fields) = edit @content else fail @wrong_kind(:record)
+  fields.put(name, value)
+  self
 }
 
 // Adds a field unless it's already there. One that's null is there.
@@ -195,10 +150,9 @@ pub fn Value.remove(take self, name: Str) -> Value fails Error {
     not result.has(name) and result.is_same_except(old self, [name])
   }
 
-  var (fields, names) = @take_fields()
-  if fields.position(name) is some(position) { names.remove([position]) }
-  fields.retain((other, _) => other != name)
-  Value { content: :record(fields, names), origins: @origins }
+  :record(fields) = edit @content else fail @wrong_kind(:record)
+  fields.remove([name])
+  self
 }
 
 // Replaces the value at a path with what `reshape` makes of it.
@@ -214,8 +168,7 @@ pub fn Value.update<E>(take self, path: Str, reshape: fn(take Value) -> Value fa
 fn Value.swap_at(edit self, steps: [Step], take value: Value) -> Value fails Error {
   [step, ..] = steps else return replace(edit self, value)
   match step {
-    :field(name) => if edit @content is :record(fields, _)
-        and edit fields.get(name) is some(field) {
+    :field(name) => if edit @content is :record(fields) and edit fields.get(name) is some(field) {
       return field.swap_at(steps[1..], value)
     }
     :item(index) => if edit @content is :list(items) and edit items.get(index) is some(item) {
@@ -230,29 +183,29 @@ fn Value.swap_at(edit self, steps: [Step], take value: Value) -> Value fails Err
 // both, with its origins, or is in neither. It's only for claims.
 pub spec fn Value.is_same_except(self, before: Value, names: [Str]) -> Bool {
   @origins == before.origins
-    and @content is :record(fields, _)
-    and before.content is :record(old_fields, _)
+    and @content is :record(fields)
+    and before.content is :record(old_fields)
     and every name: Text {
-      names.has(name) or identical(fields.get(name), old_fields.get(name))
+      names.has(name) or identical(fields.by_name.get(name), old_fields.by_name.get(name))
     }
 }
 
 // Whether this record has each field that `before` had, with the same value and origins, apart from
 // those that the program gave up. It's only for claims.
 pub spec fn Value.keeps_fields_of(self, before: Value, given_up: [Str]) -> Bool {
-  @content is :record(fields, _)
-    and before.content is :record(old_fields, _)
-    and every name, field in old_fields {
-      given_up.has(name) or (fields.get(name) is some(kept) and identical(kept, field))
+  @content is :record(fields)
+    and before.content is :record(old_fields)
+    and every name, field in old_fields.by_name {
+      given_up.has(name) or (fields.by_name.get(name) is some(kept) and identical(kept, field))
     }
 }
 
 // Whether this is a record in which each name is its own plain name. It's only for claims.
 pub spec fn Value.has_plain_names(self) -> Bool {
-  @content is :record(fields, _) and every name in fields.keys() { is_settled(name) }
+  @content is :record(fields) and fields.has_plain_names()
 }
 
 // Whether this is an origin of a field, or of anything in it.
 internal spec fn Value.field_cites(self, name: Str, origin: Origin) -> Bool {
-  @content is :record(fields, _) and fields.get(name) is some(field) and field.cites(origin)
+  @content is :record(fields) and fields.by_name.get(name) is some(field) and field.cites(origin)
 }

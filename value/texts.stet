@@ -106,7 +106,7 @@ fn Value.spelled(self) -> Marked fails Error {
     :text(marked) => marked
     :number(number) => Marked.computed(number.source, @origins)
     :bool(flag) => Marked.computed("{flag}", @origins)
-    :null | :list(_) | :record(_, _) => fail @wrong_kind(:text)
+    :null | :list(_) | :record(_) => fail @wrong_kind(:text)
   }
 }
 
@@ -147,8 +147,8 @@ pub fn Value.split_field(take self, name: Str, separator: Str, into: [Str]) -> V
     }
 
     invariant every i in 0..index {
-      rest.content is :record(fields, _)
-        and fields.get(into[i]) is some(field)
+      rest.content is :record(fields)
+        and fields.by_name.get(into[i]) is some(field)
         and field.content is :text(piece)
         and (i >= pieces.size or piece == pieces[i])
     }
@@ -188,15 +188,13 @@ pub fn Value.join_fields(take self, names: [Str], separator: Str, into: Str) -> 
   claim if succeeds { result.keeps_fields_of(old self, given_up: names) }
 
   joined = list(names.map(name => @field(name))).join(separator)
-  given_up = Set.of(names.map(name => copy name))
-  :record(fields, typed_names) = edit @content else fail @wrong_kind(:record)
-  typed_names.remove(names.filter_map(name => fields.position(name)))
-  fields.retain((name, _) => not given_up.has(name))
-  @add(into, joined)
+  :record(fields) = edit @content else fail @wrong_kind(:record)
+  fields.remove(names)
+  add_field(edit fields, into, joined)
   self
 }
 
 fn Value.add(edit self, name: Str, take value: Value) fails Error {
-  :record(fields, _) = edit @content else fail @wrong_kind(:record)
+  :record(fields) = edit @content else fail @wrong_kind(:record)
   add_field(edit fields, name, value)
 }
