@@ -1,15 +1,18 @@
 // Records where each value came from as a document is reshaped, so that an error in the final form
 // can point at the original input.
 //
-// Start with `input`, `read_json`, `read_csv` or `read_text`, reshape the Value that you get, and
-// validate its `tree`. Then give the path of each error to `locate`.
+// Start with `input`, `read_json`, `read_csv` or `read_text`, and reshape the Value that you get.
+// Then `decode` it as one of your types, which validates it and fails at the input. Or give its
+// `tree` to a validator of your own, and the path of each error to `locate`.
 
 pub module
 
 part value/computing
-part value/decoding, value/errors
+part value/decoding
+part value/errors
 part value/lists
 part value/locating
+part value/paths
 part value/reading
 part value/records
 part value/texts
@@ -56,72 +59,6 @@ pub table Kind | label: Str {
   text         | "a text"
   list         | "a list"
   record       | "a record"
-}
-
-// Starts tracing a document. Its locations will have this name, such as a file's or a form's.
-pub fn input(name: Str, tree: json.Tree) -> Value {
-  claim result.is_typed_at(name, [])
-
-  trace_input(name, tree, none)
-}
-
-fn trace_input(name: Str, tree: json.Tree, take source: Source?) -> Value {
-  claim result.is_typed_at(name, [])
-  claim if tree is :text(text) { result.text() == text }
-
-  var next_node: Size = 0
-  trace_nodes(Frozen.of(Input.of_tree(name, tree, source)), tree, edit next_node)
-}
-
-// This visits the values in the order that Input numbers them.
-fn trace_nodes(input: Frozen<Input>, tree: json.Tree, edit next_node: Size) -> Value {
-  proved require input.describes(next_node, tree)
-
-  claim next_node == old next_node + count(tree)
-  claim result.is_typed_at(input.name, Place { node: old next_node, input }.steps())
-  claim if tree is :text(text) { result.text() == text }
-
-  place = Place { node: next_node, input }
-  next_node += 1
-  content: Content = match tree {
-    :null => :null
-    :bool(flag) => :bool(flag)
-    :number(number) => :number(number)
-    :text(_) => return Value.of_text(Marked.of_input(place))
-    :list(items) => {
-      var traced = List<Value>()
-      for index, item in items {
-        invariant traced.size == index and next_node == child_at(place.node, items, index)
-        invariant every i, done in traced {
-          done.is_typed_at(input.name, place.steps() + [:item(i)])
-        }
-
-        // The next node is this child's, so its path is this one's and a step more.
-        proof steps_of_child(place, tree, Place { node: next_node, input }, index)
-        traced.push(trace_nodes(input, item, edit next_node))
-      }
-
-      :list(traced)
-    }
-    :object(fields) => {
-      var traced = List<Value>(), nodes = List<Size?>()
-      for index, field in fields.values {
-        invariant traced.size == index and next_node == child_at(place.node, fields.values, index)
-        invariant every i, done in traced {
-          done.is_typed_at(input.name, place.steps() + [:field(fields.names[i])])
-        }
-
-        // The next node is this child's, so its path is this one's and a step more.
-        proof steps_of_child(place, tree, Place { node: next_node, input }, index)
-        nodes.push(next_node)
-        traced.push(trace_nodes(input, field, edit next_node))
-      }
-
-      :record(Fields.of_input(named_as(fields, traced), input, nodes))
-    }
-  }
-
-  Value { content, origins: Origins.of([Origin { range: none, place }]) }
 }
 
 // A value that the program supplies. No part of it traces to any input.

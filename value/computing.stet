@@ -1,30 +1,6 @@
-// Values that are worked out from others.
+// Values that are worked out from others. Every part of one traces to all of its sources.
 
 part of traced
-
-// Replaces each occurrence of `part` in a text, as Str.replace does. The replacement is a constant,
-// and the rest keeps its origins. If nothing is left, the empty text traces to all that was there.
-// An empty part inside an occurrence belongs to the whole result, and to no shorter range of it.
-pub fn Value.replace(self, part: Str, replacement: Str) -> Value fails Error {
-  claim succeeds == (@kind() == :text)
-  claim if succeeds { result.marked() == @marked().replaced(part, replacement) }
-
-  Value.of_text(@marked().replaced(part, replacement))
-}
-
-// Changes each character of a text, as with unicode.lower_char. Each traces to the one that it was.
-pub fn Value.map_chars(self, change: fn(Char) -> Char) -> Value fails Error {
-  claim succeeds == (@kind() == :text)
-  claim if succeeds and @is_constant() { result.is_constant() }
-  claim if succeeds { result.marked().has_same_cut_off(@marked()) }
-  claim if succeeds {
-    every origin: Origin {
-      not @marked().has_any_empty_part(origin) or result.cites(origin)
-    }
-  }
-
-  Value.of_text(@marked().map_chars(change))
-}
 
 // Reads a text as a number: a JSON one, or a whole one with a plus sign or leading zeros. A number
 // is left as it is.

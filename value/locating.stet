@@ -2,41 +2,6 @@
 
 part of traced
 
-// Writes a path as the other functions take it, with quotes around any name that needs them.
-pub fn format_path(steps: [Step]) -> Text { path.format(steps) }
-
-fn parse_path(written: Str) -> List<Step> fails Error {
-  path.parse(written) else fail Error { problem: :bad_path(written), locations: [] }
-}
-
-// Returns the value at a path such as guests[2].name or prices["1.5 kg"]. The empty path is self.
-pub fn Value.at(self, path: Str) -> read Value fails Error {
-  from self
-
-  claim if succeeds and @is_constant() { result.is_constant() }
-  claim succeeds == @leads_somewhere(path)
-  claim if succeeds { identical(some(result), @below(parse_path(path))) }
-
-  var value: read Value = self
-  steps = parse_path(path)
-  for done, step in steps {
-    invariant identical(value.below(steps[done..]), @below(steps))
-
-    value = value.child(step) else fail value.lacks(step)
-  }
-
-  value
-}
-
-fn Value.child(self, step: Step) -> read Value? {
-  from self
-
-  match step {
-    :field(name) => if @content is :record(fields) { fields.by_name.get(name) } else { none }
-    :item(index) => if @content is :list(items) { items.get(index) } else { none }
-  }
-}
-
 // Returns the input locations that are responsible for the value at a path, sorted by the input's
 // name and then in its own order. There are none for a constant.
 pub fn Value.locate(self, path: Str) -> List<Location> fails Error {
@@ -121,29 +86,8 @@ fn Value.collect(self, edit collector: Collector) {
   }
 }
 
-// The claims above are written in terms of these definitions, which are never compiled.
-
 // Whether the locations report every origin of this value and of all that's in it, and no other.
-// It says nothing if two of the value's digests collide.
+// It says nothing if two of the value's digests collide. It's only for claims.
 pub spec fn Value.traces_to(self, locations: [Location]) -> Bool {
   not @has_distinct_digests() or reports(locations, origin => @cites(origin))
-}
-
-// The value that some steps lead to.
-pub spec fn Value.below(self, steps: [Step]) -> Value? {
-  decreases steps.size
-
-  claim if @is_constant() and result is some(value) { value.is_constant() }
-
-  step = steps.first() else return self
-  inner = match step {
-    :field(name) => if @content is :record(fields) { fields.by_name.get(name) } else { none }
-    :item(index) => if @content is :list(items) { items.get(index) } else { none }
-  }
-
-  (try inner).below(steps[1..])
-}
-
-pub spec fn Value.leads_somewhere(self, written: Str) -> Bool {
-  path.parse(written) is some(steps) and @below(steps) is not none
 }

@@ -1,6 +1,14 @@
-// Inputs that are read from text, so that their locations have lines and columns.
+// The four ways to start from an input. Those that read a file's text give locations that have
+// lines and columns too.
 
 part of traced
+
+// Starts tracing a document. Its locations will have this name, such as a file's or a form's.
+pub fn input(name: Str, tree: json.Tree) -> Value {
+  claim result.is_typed_at(name, [])
+
+  trace_input(name, tree, none)
+}
 
 // Starts tracing a whole file as one text, for you to split. A byte order mark at its very start
 // isn't part of that text, though a region's bytes still count it.
@@ -55,4 +63,63 @@ pub fn read_csv(
 fn unreadable(name: Str, text: Str, range: Range?, take problem: Problem) -> Error {
   region = range.map(part => Source.new(text, []).region(part))
   Error { problem, locations: [Location { input: name, path: [], region }] }
+}
+
+fn trace_input(name: Str, tree: json.Tree, take source: Source?) -> Value {
+  claim result.is_typed_at(name, [])
+  claim if tree is :text(text) { result.text() == text }
+
+  var next_node: Size = 0
+  trace_nodes(Frozen.of(Input.of_tree(name, tree, source)), tree, edit next_node)
+}
+
+// This visits the values in the order that Input numbers them.
+fn trace_nodes(input: Frozen<Input>, tree: json.Tree, edit next_node: Size) -> Value {
+  proved require input.describes(next_node, tree)
+
+  claim next_node == old next_node + count(tree)
+  claim result.is_typed_at(input.name, Place { node: old next_node, input }.steps())
+  claim if tree is :text(text) { result.text() == text }
+
+  place = Place { node: next_node, input }
+  next_node += 1
+  content: Content = match tree {
+    :null => :null
+    :bool(flag) => :bool(flag)
+    :number(number) => :number(number)
+    :text(_) => return Value.of_text(Marked.of_input(place))
+    :list(items) => {
+      var traced = List<Value>()
+      for index, item in items {
+        invariant traced.size == index and next_node == child_at(place.node, items, index)
+        invariant every i, done in traced {
+          done.is_typed_at(input.name, place.steps() + [:item(i)])
+        }
+
+        // The next node is this child's, so its path is this one's and a step more.
+        proof steps_of_child(place, tree, Place { node: next_node, input }, index)
+        traced.push(trace_nodes(input, item, edit next_node))
+      }
+
+      :list(traced)
+    }
+    :object(fields) => {
+      var traced = List<Value>(), nodes = List<Size?>()
+      for index, field in fields.values {
+        invariant traced.size == index and next_node == child_at(place.node, fields.values, index)
+        invariant every i, done in traced {
+          done.is_typed_at(input.name, place.steps() + [:field(fields.names[i])])
+        }
+
+        // The next node is this child's, so its path is this one's and a step more.
+        proof steps_of_child(place, tree, Place { node: next_node, input }, index)
+        nodes.push(next_node)
+        traced.push(trace_nodes(input, field, edit next_node))
+      }
+
+      :record(Fields.of_input(named_as(fields, traced), input, nodes))
+    }
+  }
+
+  Value { content, origins: Origins.of([Origin { range: none, place }]) }
 }

@@ -1,5 +1,5 @@
-// Reshaping records. These take a field's name as it is, and only `update` takes a path. A
-// record keeps its own origins, since those are what a missing field is blamed on.
+// Reshaping records. These take a field's name as it is, and not as a path. A record keeps its own
+// origins, since those are what a missing field is blamed on.
 
 part of traced
 
@@ -155,28 +155,93 @@ pub fn Value.remove(take self, name: Str) -> Value fails Error {
   self
 }
 
-// Replaces the value at a path with what `reshape` makes of it.
-pub fn Value.update<E>(take self, path: Str, reshape: fn(take Value) -> Value fails E) -> Value
-    fails Error | E {
-  steps = parse_path(path)
-  inner = @swap_at(steps, constant(:null))
-  _ = @swap_at(steps, reshape(inner))
-  self
-}
+// Replaces a record's text field with one field for each of its pieces, at the end of the record.
+// The last has the rest of the text. If there are too few pieces, the fields that are left over
+// are empty, and trace to the whole text.
+pub fn Value.split_field(take self, name: Str, separator: Str, into: [Str]) -> Value fails Error {
+  require not into.is_empty()
 
-// Puts a value at a path, and returns the one that was there.
-fn Value.swap_at(edit self, steps: [Step], take value: Value) -> Value fails Error {
-  [step, ..] = steps else return replace(edit self, value)
-  match step {
-    :field(name) => if edit @content is :record(fields) and edit fields.get(name) is some(field) {
-      return field.swap_at(steps[1..], value)
-    }
-    :item(index) => if edit @content is :list(items) and edit items.get(index) is some(item) {
-      return item.swap_at(steps[1..], value)
+  claim succeeds
+    == ((old self).has(name)
+      and (old self).field(name).kind() == :text
+      and every i, new_name in into {
+        (new_name == name or not (old self).has(new_name))
+          and every j in 0..i { into[j] != new_name }
+      })
+
+  claim if succeeds { result.is_same_except(old self, [name] + into) }
+  claim if succeeds { result.has(name) == into.has(name) }
+  claim if succeeds {
+    every i, piece in (old self).field(name).marked().split(separator, into.size) {
+      result.field(into[i]).marked() == piece
     }
   }
 
-  fail @lacks(step)
+  // No other field is overwritten, whatever names are asked for.
+  claim if succeeds { result.keeps_fields_of(old self, given_up: [name]) }
+
+  whole = copy @field(name).marked()
+  pieces = whole.split(separator, into.size)
+  var rest = @remove(name)
+  for index, new_name in into {
+    invariant rest.is_same_except(old self, [name] + into[..index])
+    invariant rest.keeps_fields_of(old self, [name])
+    invariant rest.has(name) == into[..index].has(name)
+    invariant every i in 0..index {
+      (into[i] == name or not (old self).has(into[i])) and every j in 0..i { into[j] != into[i] }
+    }
+
+    invariant every i in 0..index {
+      rest.content is :record(fields)
+        and fields.by_name.get(into[i]) is some(field)
+        and field.content is :text(piece)
+        and (i >= pieces.size or piece == pieces[i])
+    }
+
+    rest.add(new_name, Value.of_text(pieces.get(index) else Marked.computed("", whole.origins())))
+  }
+
+  rest
+}
+
+// Replaces some fields of a record with one that joins them, at the end of the record.
+pub fn Value.join_fields(take self, names: [Str], separator: Str, into: Str) -> Value fails Error {
+  claim if (old self).kind() == :record
+      and (names.has(into) or not (old self).has(into))
+      and every name in names {
+        (old self).has(name) and (old self).field(name).kind() == :text
+      } {
+    succeeds
+  }
+
+  claim if succeeds { result.is_same_except(old self, names + [into]) }
+  claim if succeeds {
+    every name in names { result.has(name) == (name == into) }
+  }
+
+  claim if succeeds {
+    identical(result.field(into), list(names.map(name => (old self).field(name))).join(separator))
+  }
+
+  claim if succeeds {
+    every origin: Origin {
+      result.field_cites(into, origin) == any name in names { (old self).field_cites(name, origin) }
+    }
+  }
+
+  // No other field is overwritten, whatever name is asked for.
+  claim if succeeds { result.keeps_fields_of(old self, given_up: names) }
+
+  joined = list(names.map(name => @field(name))).join(separator)
+  :record(fields) = edit @content else fail @wrong_kind(:record)
+  fields.remove(names)
+  add_field(edit fields, into, joined)
+  self
+}
+
+fn Value.add(edit self, name: Str, take value: Value) fails Error {
+  :record(fields) = edit @content else fail @wrong_kind(:record)
+  add_field(edit fields, name, value)
 }
 
 // Whether both are records with the same origins, and each field that isn't named is the same in

@@ -1,4 +1,4 @@
-// Splitting and joining texts. Each stretch keeps its own origin through any number of these.
+// Reshaping texts. Each stretch keeps its own origin through any number of these.
 
 part of traced
 
@@ -38,6 +38,30 @@ pub fn Value.trim(self) -> Value fails Error {
   }
 
   Value.of_text(@marked().trimmed())
+}
+
+// Replaces each occurrence of `part` in a text, as Str.replace does. The replacement is a constant,
+// and the rest keeps its origins. If nothing is left, the empty text traces to all that was there.
+// An empty part inside an occurrence belongs to the whole result, and to no shorter range of it.
+pub fn Value.replace(self, part: Str, replacement: Str) -> Value fails Error {
+  claim succeeds == (@kind() == :text)
+  claim if succeeds { result.marked() == @marked().replaced(part, replacement) }
+
+  Value.of_text(@marked().replaced(part, replacement))
+}
+
+// Changes each character of a text, as with unicode.lower_char. Each traces to the one that it was.
+pub fn Value.map_chars(self, change: fn(Char) -> Char) -> Value fails Error {
+  claim succeeds == (@kind() == :text)
+  claim if succeeds and @is_constant() { result.is_constant() }
+  claim if succeeds { result.marked().has_same_cut_off(@marked()) }
+  claim if succeeds {
+    every origin: Origin {
+      not @marked().has_any_empty_part(origin) or result.cites(origin)
+    }
+  }
+
+  Value.of_text(@marked().map_chars(change))
 }
 
 // Splits a text into a list, which traces to the whole text. Each piece traces to its own stretch,
@@ -108,93 +132,4 @@ fn Value.spelled(self) -> Marked fails Error {
     :bool(flag) => Marked.computed("{flag}", @origins)
     :null | :list(_) | :record(_) => fail @wrong_kind(:text)
   }
-}
-
-// Replaces a record's text field with one field for each of its pieces, at the end of the record.
-// The last has the rest of the text. If there are too few pieces, the fields that are left over
-// are empty, and trace to the whole text.
-pub fn Value.split_field(take self, name: Str, separator: Str, into: [Str]) -> Value fails Error {
-  require not into.is_empty()
-
-  claim succeeds
-    == ((old self).has(name)
-      and (old self).field(name).kind() == :text
-      and every i, new_name in into {
-        (new_name == name or not (old self).has(new_name))
-          and every j in 0..i { into[j] != new_name }
-      })
-
-  claim if succeeds { result.is_same_except(old self, [name] + into) }
-  claim if succeeds { result.has(name) == into.has(name) }
-  claim if succeeds {
-    every i, piece in (old self).field(name).marked().split(separator, into.size) {
-      result.field(into[i]).marked() == piece
-    }
-  }
-
-  // No other field is overwritten, whatever names are asked for.
-  claim if succeeds { result.keeps_fields_of(old self, given_up: [name]) }
-
-  whole = copy @field(name).marked()
-  pieces = whole.split(separator, into.size)
-  var rest = @remove(name)
-  for index, new_name in into {
-    invariant rest.is_same_except(old self, [name] + into[..index])
-    invariant rest.keeps_fields_of(old self, [name])
-    invariant rest.has(name) == into[..index].has(name)
-    invariant every i in 0..index {
-      (into[i] == name or not (old self).has(into[i])) and every j in 0..i { into[j] != into[i] }
-    }
-
-    invariant every i in 0..index {
-      rest.content is :record(fields)
-        and fields.by_name.get(into[i]) is some(field)
-        and field.content is :text(piece)
-        and (i >= pieces.size or piece == pieces[i])
-    }
-
-    rest.add(new_name, Value.of_text(pieces.get(index) else Marked.computed("", whole.origins())))
-  }
-
-  rest
-}
-
-// Replaces some fields of a record with one that joins them, at the end of the record.
-pub fn Value.join_fields(take self, names: [Str], separator: Str, into: Str) -> Value fails Error {
-  claim if (old self).kind() == :record
-      and (names.has(into) or not (old self).has(into))
-      and every name in names {
-        (old self).has(name) and (old self).field(name).kind() == :text
-      } {
-    succeeds
-  }
-
-  claim if succeeds { result.is_same_except(old self, names + [into]) }
-  claim if succeeds {
-    every name in names { result.has(name) == (name == into) }
-  }
-
-  claim if succeeds {
-    identical(result.field(into), list(names.map(name => (old self).field(name))).join(separator))
-  }
-
-  claim if succeeds {
-    every origin: Origin {
-      result.field_cites(into, origin) == any name in names { (old self).field_cites(name, origin) }
-    }
-  }
-
-  // No other field is overwritten, whatever name is asked for.
-  claim if succeeds { result.keeps_fields_of(old self, given_up: names) }
-
-  joined = list(names.map(name => @field(name))).join(separator)
-  :record(fields) = edit @content else fail @wrong_kind(:record)
-  fields.remove(names)
-  add_field(edit fields, into, joined)
-  self
-}
-
-fn Value.add(edit self, name: Str, take value: Value) fails Error {
-  :record(fields) = edit @content else fail @wrong_kind(:record)
-  add_field(edit fields, name, value)
 }
