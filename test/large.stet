@@ -129,7 +129,7 @@ type Sku = Text where it == it.lower_ascii()
 type Few = List<Text> where it.size <= size - 2
 data Guest is Json { name: Text, age: Int }
 
-fn refusal<T: Json + Owned>(value: traced.Value) -> Text {
+fn verdict<T: Json + Owned>(value: traced.Value) -> Text {
   _ = value.decode<T>() catch e { return "{e}" }
   "valid"
 }
@@ -146,10 +146,10 @@ fn refusals() -> Bool {
 
   guests =
     traced.read_json("g.json", `[{"name": "Ann"}` + `,{"name": "Bo", "age": 3}`.repeat(size) + "]")
-  refusal<Few>(tags) == "tags.txt:1:1: must have at most {size - 2} items"
-    and refusal<Map<Sku, Text>>(stock) == "stock.csv:2:{2 * size + 1}: [0].Last: isn't valid"
-    and refusal<Map<Sku, Text>>(stock.rename("Last", "End")) == `"End": isn't valid`
-    and refusal<List<Guest>>(guests.reverse()) == "g.json:1:2: [0]: age is missing"
+  verdict<Few>(tags) == "tags.txt:1:1: must have at most {size - 2} items"
+    and verdict<Map<Sku, Text>>(stock) == "stock.csv:2:{2 * size + 1}: [0].Last: isn't valid"
+    and verdict<Map<Sku, Text>>(stock.rename("Last", "End")) == `"End": isn't valid`
+    and verdict<List<Guest>>(guests.reverse()) == "g.json:1:2: [0]: age is missing"
 }
 
 fn run<E>(workload: Str, is_right: fn() -> Bool fails E) {

@@ -5,13 +5,11 @@ import json { Json }
 import time
 import traced { Location, Value }
 
-import ./helpers { blame, blamed, form, tree, verdict }
+import ./helpers { blame, constant, form, tree, verdict, verdict_locations }
 
 type Sku = Text where it.size == 3
 type Qty = Int where it >= 0
 data Shop is Json { stock: Map<Sku, Qty> }
-
-fn constant(text: Str) -> Value { traced.constant(tree(text)) }
 
 fn shop_verdict(text: Str, reshape: fn(take Value) -> Value fails traced.Error) -> Text {
   verdict<Shop>(traced.read_json("s.json", text).update("stock", reshape))
@@ -122,12 +120,12 @@ NotC is Shown, FromText {
   }
 }
 
-fn blamed_for(record: Value, name: Name) -> List<Location> {
+fn verdict_locations_for(record: Value, name: Name) -> List<Location> {
   match name {
-    :upper_a => blamed<Map<NotUpperA, Text>>(record)
-    :a => blamed<Map<NotA, Text>>(record)
-    :b => blamed<Map<NotB, json.Tree>>(record)
-    :c => blamed<Map<NotC, Text>>(record)
+    :upper_a => verdict_locations<Map<NotUpperA, Text>>(record)
+    :a => verdict_locations<Map<NotA, Text>>(record)
+    :b => verdict_locations<Map<NotB, json.Tree>>(record)
+    :c => verdict_locations<Map<NotC, Text>>(record)
   }
 }
 
@@ -145,18 +143,18 @@ test "after any reshaping, a bad name points at the field that was typed, or now
     spellings = after(spellings, how)
     for name in Name.all {
       if not record.has(name.text) { continue }
-      expect blamed_for(record, name)
+      expect verdict_locations_for(record, name)
         == if spellings.get(name.text) is some(spelled) { typed.locate(spelled) } else { [] }
     }
   }
 }
 
-// Expects a typed name to be blamed, and neither a name from the program nor the value.
+// Expects a typed name to be verdict_locations, and neither a name from the program nor the value.
 fn expect_name_blamed<T: Json + Owned>(text: Str, name: Str) {
   typed = form(text)
   moved = typed.put(name, traced.input("other", typed.field(name).tree()))
-  expect blamed<T>(moved) == typed.field(name).locations()
-  expect blamed<T>(moved.rename(name, "other").rename("other", name)).is_empty()
+  expect verdict_locations<T>(moved) == typed.field(name).locations()
+  expect verdict_locations<T>(moved.rename(name, "other").rename("other", name)).is_empty()
 }
 
 data Stocked is Json { id: Int, rest: format.Flat<Map<NotB, Qty>> }
@@ -180,7 +178,7 @@ test "so does any other kind of bad name, whatever was typed for its value" (sam
 // The value is from another input than its name.
 fn expect_value_blamed<T: Json + Owned>(text: Str, value: Str) {
   bad = traced.input("other", tree(value))
-  expect blamed<T>(form(text).put("a", bad)) == bad.locations()
+  expect verdict_locations<T>(form(text).put("a", bad)) == bad.locations()
 }
 
 type Pet = Text where it != "b", "its name can't be b"
@@ -232,11 +230,11 @@ test "a rule on names with no message is found wherever it is in the type" {
   stock = typed.put("b", constant("1"))
   end = traced.record([("end", stock)])
   expected = typed.locate("b")
-  expect blamed<Bounded>(stock) == expected
-  expect blamed<Wrapped>(end) == expected
-  expect blamed<Chain>(traced.record([("link", traced.list([end]))])) == expected
-  expect blamed<(Chain, Int)>(traced.list([end])) == expected
-  expect blamed<[Map<Text, Ledger>; 1]>(traced.list([end])) == expected
+  expect verdict_locations<Bounded>(stock) == expected
+  expect verdict_locations<Wrapped>(end) == expected
+  expect verdict_locations<Chain>(traced.record([("link", traced.list([end]))])) == expected
+  expect verdict_locations<(Chain, Int)>(traced.list([end])) == expected
+  expect verdict_locations<[Map<Text, Ledger>; 1]>(traced.list([end])) == expected
 }
 
 type ShortNotB = NotB where it.size <= 3

@@ -2,7 +2,7 @@ import json
 import traced
 import unicode
 
-import ./helpers { blame, form, item_blames, refusal, shown, tree }
+import ./helpers { blame, constant, form, item_blames, refusal, shown, tree }
 
 test "what's left by a replacement keeps its place in the input" {
   digits = form(`"55-51-234"`).replace("-", "")
@@ -100,7 +100,7 @@ test "a text that isn't a number is refused at its own stretch" {
 
 test "every part of a computed value traces to all of its sources" {
   line = form(`{"count": 2, "note": "", "price": 5}`)
-  sources = [line.at("price"), line.at("count"), traced.constant(tree("1.25"))]
+  sources = [line.at("price"), line.at("count"), constant("1.25")]
   total = traced.computed(tree(`{"cents": [1250], "label": "12.50"}`), sources)
   expect blame(total, each("", "cents[0]", "label")) == "form: count; form: price"
 }

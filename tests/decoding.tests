@@ -1,7 +1,7 @@
 import json { Json }
 import traced { Value }
 
-import ./helpers { blamed, form, regions, tree, verdict }
+import ./helpers { constant, form, regions, verdict, verdict_locations }
 
 type Years = Int where 0 <= it <= 150
 data Guest is Json { name: Text, age: Years }
@@ -81,7 +81,7 @@ test "a missing field is named even if the record could have been a Bool" {
 }
 
 test "a bad constant is reported by its path in the result, and not blamed on the input" {
-  guest = form(`{"name": "Ann"}`).with_default("age", traced.constant(tree("-1")))
+  guest = form(`{"name": "Ann"}`).with_default("age", constant("-1"))
   expect verdict<Guest>(guest) == `"age": must be 0 to 150`
 }
 
@@ -100,5 +100,5 @@ data Line is Json { qty: Qty }
 test "a byte order mark moves the bytes of a broken rule, but not its column" {
   line = traced.read_json("f.json", "\u{feff}" + `{"qty":-1}`)
   expect verdict<Line>(line) == "f.json:1:8: qty: must be at least 0"
-  expect regions(blamed<Line>(line)) == "10..12 at 1:8"
+  expect regions(verdict_locations<Line>(line)) == "10..12 at 1:8"
 }

@@ -8,8 +8,11 @@ pub fn tree(text: Str) -> json.Tree {
 // An input named "form".
 pub fn form(text: Str) -> Value { traced.input("form", tree(text)) }
 
+pub fn constant(text: Str) -> Value { traced.constant(tree(text)) }
+
 pub fn shown(locations: [Location]) -> Text { locations.map(location => "{location}").join("; ") }
 
+// Shows the locations of the value at a path.
 pub fn blame(value: Value, path: Str = "") -> Text { shown(value.locate(path)) }
 
 pub fn item_blames(list: Value) -> Text { list.items().map(item => blame(item)).join("; ") }
@@ -38,8 +41,8 @@ pub fn verdict<T: Json + Owned>(value: Value) -> Text {
   "valid"
 }
 
-// Returns the locations of that error.
-pub fn blamed<T: Json + Owned>(value: Value) -> List<Location> {
+// Returns the locations of the error that `decode` fails with.
+pub fn verdict_locations<T: Json + Owned>(value: Value) -> List<Location> {
   _ = value.decode<T>() catch e { return e.locations }
   panic("the value is refused")
 }

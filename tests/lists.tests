@@ -1,6 +1,6 @@
 import traced { Value }
 
-import ./helpers { blame, form, item_blames, refusal, tree }
+import ./helpers { blame, constant, form, item_blames, refusal, tree }
 
 fn count(value: Value) -> Int { value.number().int() else panic("a test's count is whole") }
 
@@ -42,7 +42,7 @@ test "a constant that replaces an item isn't blamed on it" {
 
 test "a new list traces to the items that it still has, or if it has none, to those it dropped" {
   document = form(`{"home": 0, "work": 5}`)
-  phones = traced.list([document.at("home"), traced.constant(tree("1")), document.at("work")])
+  phones = traced.list([document.at("home"), constant("1"), document.at("work")])
   expect blame(phones) == "form: home; form: work"
   expect blame(phones.filter(phone => count(phone) > 0)) == "form: work"
   expect blame(phones.filter(phone => count(phone) == 1)) == ""

@@ -1,7 +1,7 @@
 import json
 import traced { Step, Value }
 
-import ./helpers { blame, form, refusal, shown, tree }
+import ./helpers { blame, constant, form, refusal, shown }
 
 const order = `{"name": "Ann Lee", "lines": [{"count": 2}, null], "is.paid": true}`
 
@@ -59,7 +59,7 @@ test "a path that leads nowhere is refused, at the last value on the way" {
 test "locate_nearest finds the place for a value that's missing" {
   expect shown(form(order).locate_nearest("lines[0].price.cents")) == "form: lines[0]"
   expect shown(form(order).locate_nearest("lines[0].count")) == "form: lines[0].count"
-  expect traced.constant(tree(order)).locate_nearest("age").is_empty()
+  expect constant(order).locate_nearest("age").is_empty()
 }
 
 test "a malformed path isn't blamed on the input" {

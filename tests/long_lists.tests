@@ -3,7 +3,7 @@
 import json { Json }
 import traced { Value }
 
-import ./helpers { blamed, form, tree, verdict }
+import ./helpers { form, tree, verdict, verdict_locations }
 
 type Tags = List<Text> where it.size <= 2
 type TagSet = Set<Text> where it.size <= 2
@@ -82,13 +82,13 @@ Wordy<T: Json> is Json {
 // Puts a value at each kind of place in a document, and expects the same locations from them all.
 fn expect_blamed<T: Json + Owned>(value: Value, name: Str, culprit: Value) {
   expected = culprit.locations()
-  expect blamed<T>(value) == expected
-  expect blamed<Map<Text, T>>(under(name, value)) == expected
-  expect blamed<Map<Text, List<T>>>(under(name, traced.list([value]))) == expected
-  expect blamed<List<T?>>(fourth(value)) == expected
-  expect blamed<Odd<List<T?>>>(under(`*a."b"[3]`, fourth(value))) == expected
-  expect blamed<Odd<T>>(under(`*a."b"[3]`, value)) == expected
-  expect blamed<Wordy<T>>(under(wordy_name, value)) == expected
+  expect verdict_locations<T>(value) == expected
+  expect verdict_locations<Map<Text, T>>(under(name, value)) == expected
+  expect verdict_locations<Map<Text, List<T>>>(under(name, traced.list([value]))) == expected
+  expect verdict_locations<List<T?>>(fourth(value)) == expected
+  expect verdict_locations<Odd<List<T?>>>(under(`*a."b"[3]`, fourth(value))) == expected
+  expect verdict_locations<Odd<T>>(under(`*a."b"[3]`, value)) == expected
+  expect verdict_locations<Wordy<T>>(under(wordy_name, value)) == expected
 }
 
 const wordy_name = "Which of these would you like to be served at the dinner, in order of preference? Give no more than two."

@@ -1,7 +1,7 @@
 import json { Json }
 import traced { Range, Value }
 
-import ./helpers { blame, form, refusal, region_at, regions, shown, tree }
+import ./helpers { blame, form, refusal, region_at, regions, shown }
 
 fn plain_rows(file: Str) -> Value {
   traced.read_csv("o.csv", file).map(row => row.with_plain_names())

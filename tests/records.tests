@@ -1,6 +1,6 @@
 import traced { Value }
 
-import ./helpers { blame, form, refusal, shown, tree }
+import ./helpers { blame, constant, form, refusal, shown, tree }
 
 const guest = `{"mail": "ann@example.com", "age": 30, "address": {"city": "Oslo"}}`
 
@@ -32,8 +32,7 @@ test "a name isn't read as a path" {
 }
 
 test "a constant isn't blamed on the field that it replaces, or the record that it's in" {
-  changed =
-    form(guest).put("age", traced.constant(tree("0"))).put("plan", traced.constant_text("free"))
+  changed = form(guest).put("age", constant("0")).put("plan", traced.constant_text("free"))
   expect changed.fields().keys() == ["mail", "age", "address", "plan"]
   expect blame(changed, "age") == "" and blame(changed, "plan") == ""
   expect blame(changed) == "form"
@@ -111,7 +110,7 @@ test "a record with no fields left isn't taken for a constant" {
 }
 
 test "update keeps the origin of each list and record on its way" {
-  updated = form(`{"rows": [{"a": 1}]}`).update("rows[0].a", _ => traced.constant(tree("2")))
+  updated = form(`{"rows": [{"a": 1}]}`).update("rows[0].a", _ => constant("2"))
   expect ["", "rows", "rows[0]", "rows[0].a"].map(path => blame(updated, path))
     == ["form", "form: rows", "form: rows[0]", ""]
 }

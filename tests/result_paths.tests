@@ -3,15 +3,13 @@
 import json { Json }
 import traced { Step, Value }
 
-import ./helpers { tree, verdict }
+import ./helpers { constant, verdict }
 
 type Sku = Text where it.size == 3
 type Qty = Int where it >= 0
 data Shop is Json { stock: Map<Sku, Qty> }
 data Line { qty: Qty }
 data Order is Json { lines: Map<Text, Line> }
-
-fn constant(text: Str) -> Value { traced.constant(tree(text)) }
 
 test "a bad constant in a map is told by its whole path" {
   shop = traced.read_json("s.json", `{"stock":{"abc":1}}`).update(
