@@ -1,15 +1,12 @@
-// What `decode` blames when a map's key breaks a rule.
+// What `decode` blames when a map's key or a variant's case breaks a rule.
 
 import format
 import json { Json }
 import time
 import traced { Location, Value }
 
-import ./helpers { blame, constant, form, tree, verdict, verdict_locations }
-
-type Sku = Text where it.size == 3
-type Qty = Int where it >= 0
-data Shop is Json { stock: Map<Sku, Qty> }
+import ../helpers { blame, constant, form, tree, verdict, verdict_locations }
+import ./fixtures { Keyed, Qty, Shop, Sku }
 
 fn shop_verdict(text: Str, reshape: fn(take Value) -> Value fails traced.Error) -> Text {
   verdict<Shop>(traced.read_json("s.json", text).update("stock", reshape))
@@ -53,6 +50,20 @@ test "a header's name points at the row's cell, and a name from a cell's text ha
 
   stock = traced.record([(rows.at("[0].sku").text(), rows.at("[0].quantity"))])
   expect verdict<Map<Sku, Text>>(stock) == "\"toolong\": {not_a_sku}"
+}
+
+test "a bad name is still found after the fields before it are joined, even one of them twice" {
+  stock = traced.read_json("s.json", `{"a":"x","b":"y","toolong":"z"}`)
+    .join_fields(["a", "a", "b"], "-", into: "abc")
+
+  expect stock.tree().json() == `{"toolong":"z","abc":"x-x-y"}`
+  expect blame(stock, "abc") == "s.json:1:6: a; s.json:1:14: b"
+  expect verdict<Map<Sku, Text>>(stock) == "s.json:1:28: toolong: {not_a_sku}"
+}
+
+test "a bad name in a header is still found after one column is left out and another removed" {
+  stock = traced.read_csv("s.csv", "abc,,toolong\n1,,2\n").at("[0]").remove("abc")
+  expect verdict<Map<Sku, Text>>(stock) == "s.csv:2:4: [0].toolong: {not_a_sku}"
 }
 
 // There are few names, so that steps often meet. The plain name of "A" is "a".
@@ -181,10 +192,10 @@ fn expect_value_blamed<T: Json + Owned>(text: Str, value: Str) {
   expect verdict_locations<T>(form(text).put("a", bad)) == bad.locations()
 }
 
-type Pet = Text where it != "b", "its name can't be b"
-type Few = Map<Text, Int> where it.size <= 1
+// Its message begins as std's does for a bad name.
+type NotBAsAName = Text where it != "b", "its name can't be b"
+type OneEntry = Map<Text, Int> where it.size <= 1
 type Object = json.Tree where it is :object(_)
-type Keyed = json.Tree where it.get("key") is not none
 type Initial = Text where it.size == 1
 type Digit = Char where it.is_digit()
 data Holder is Json { a: Keyed }
@@ -194,8 +205,8 @@ test "a bad value isn't taken for a bad name, even if std says the same of both"
   expect_value_blamed<Map<NotC, Text>>(`{"a": 0}`, "null")
   expect_value_blamed<Map<NotB, NotB?>>(`{"a": 0}`, `"b"`)
   expect_value_blamed<Map<NotC, NotC>>(`{"a": 0}`, `"c"`)
-  expect_value_blamed<Map<NotB, Pet>>(`{"a": 0}`, `"b"`)
-  expect_value_blamed<Map<NotB, Few>>(`{"a": 0}`, `{"x": 1, "y": 2, "z": 3}`)
+  expect_value_blamed<Map<NotB, NotBAsAName>>(`{"a": 0}`, `"b"`)
+  expect_value_blamed<Map<NotB, OneEntry>>(`{"a": 0}`, `{"x": 1, "y": 2, "z": 3}`)
   expect_value_blamed<Map<NotB, json.Number>>(`{"a": 0}`, "null")
   expect_value_blamed<Map<NotB, Object>>(`{"a": 0}`, "null")
   expect_value_blamed<Map<NotB, Keyed>>(`{"c": {"key": 1}, "a": 0}`, "null")
@@ -208,7 +219,7 @@ test "a bad value isn't taken for a bad name, even if std says the same of both"
 test "nor is one in a map's only entry, if any rule on names has a message" {
   expect_value_blamed<Map<Text, Digit>>(`{"a": 0}`, `"x"`)
   expect_value_blamed<Map<Text, Keyed>>(`{"a": 0}`, "1")
-  expect_value_blamed<Map<Pet, Keyed>>(`{"a": 0}`, "1")
+  expect_value_blamed<Map<NotBAsAName, Keyed>>(`{"a": 0}`, "1")
   expect_value_blamed<Map<Initial, Keyed>>(`{"a": 0}`, "1")
 }
 
@@ -245,18 +256,4 @@ test "and however it's declared" {
   expect_name_blamed<Map<ShortNotB, Qty>>(`{"b": 1}`, "b")
   expect_name_blamed<Map<SkuNotBad, Qty>>(`{"bad": 1}`, "bad")
   expect_name_blamed<Map<Label, Qty>>(`{"b": 1}`, "b")
-}
-
-test "a bad name is still found after the fields before it are joined, even one of them twice" {
-  stock = traced.read_json("s.json", `{"a":"x","b":"y","toolong":"z"}`)
-    .join_fields(["a", "a", "b"], "-", into: "abc")
-
-  expect stock.tree().json() == `{"toolong":"z","abc":"x-x-y"}`
-  expect blame(stock, "abc") == "s.json:1:6: a; s.json:1:14: b"
-  expect verdict<Map<Sku, Text>>(stock) == "s.json:1:28: toolong: {not_a_sku}"
-}
-
-test "a bad name in a header is still found after one column is left out and another removed" {
-  stock = traced.read_csv("s.csv", "abc,,toolong\n1,,2\n").at("[0]").remove("abc")
-  expect verdict<Map<Sku, Text>>(stock) == "s.csv:2:4: [0].toolong: {not_a_sku}"
 }
