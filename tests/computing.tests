@@ -1,66 +1,7 @@
 import json
 import traced
-import unicode
 
-import ./helpers { blame, constant, form, item_blames, refusal, shown, tree }
-
-test "what's left by a replacement keeps its place in the input" {
-  digits = form(`"55-51-234"`).replace("-", "")
-  expect digits.text() == "5551234"
-  expect shown(digits.locate_range("", 3, 5)) == "form, bytes 4..5; form, bytes 6..7"
-}
-
-test "a replacement is a constant" {
-  changed = form(`"a & b"`).replace("&", "and")
-  expect changed.text() == "a and b" and changed.locate_range("", 2, 5).is_empty()
-  expect blame(form(`"n/an/a"`).replace("n/a", "unknown")) == ""
-}
-
-test "a text that's replaced by nothing traces to what was there" {
-  expect blame(form(`"--"`).replace("-", "")) == "form"
-}
-
-test "an empty part outlasts a change to the text around it" {
-  name = form(`["", "Lee"]`).join(" ")
-  expect blame(name.replace(" ", "_")) == "form: [0]; form: [1]"
-  expect blame(name.map_chars(_ => 'x')) == "form: [0]; form: [1]"
-}
-
-test "an empty part at either edge of a text outlasts a trim, a replacement or a change of case" {
-  fields = form(each(`{"a": " x", "b": ""}`, `{"a": "", "b": "x "}`))
-  joined = copy fields.join_fields(["a", "b"], "", into: "both").field("both")
-  changed = each(
-    joined.trim(),
-    joined.replace(" ", "_"),
-    joined.replace("?", ""),
-    joined.map_chars(unicode.upper_char),
-    joined.map_chars(char => char),
-  )
-
-  expect changed.locations().map(location => traced.format_path(location.path)) == ["a", "b"]
-}
-
-test "an empty part outlasts the whitespace or the match that it's inside, but is in no piece" {
-  expect blame(form(`["", "Lee"]`).join(" ").trim()) == "form: [0]; form: [1]"
-
-  dashes = form(`["a-", "", "-b"]`).join("")
-  expect blame(dashes.replace("--", "+"))
-    == "form: [0], bytes 0..1; form: [1]; form: [2], bytes 1..2"
-
-  expect item_blames(dashes.split("--")) == "form: [0], bytes 0..1; form: [2], bytes 1..2"
-}
-
-test "characters that change their size keep their origins" {
-  // The Kelvin sign takes three bytes, and its lower case takes one.
-  lower = form(`"\u212am,Mi"`).map_chars(unicode.lower_char)
-  expect lower.text() == "km,mi" and blame(lower) == "form"
-  expect item_blames(lower.split(",")) == "form, bytes 0..4; form, bytes 5..7"
-}
-
-test "a constant is still a constant in another case" {
-  code = traced.list([traced.constant_text("id"), form(`"x"`)]).join("-")
-  expect code.map_chars(unicode.upper_char).locate_range("", 0, 3).is_empty()
-}
+import ./helpers { blame, constant, form, item_blames, refusal, tree }
 
 test "a number traces to the digits that it was read from" {
   sizes = form(`"1.50x007"`).split("x").map(size => size.to_number())
@@ -91,6 +32,11 @@ test "a whole number is read as its value, however it's written" (first: Digit, 
 test "only a whole number may have a plus sign or leading zeros, and none may have whitespace" {
   typed = each("", "+", "-", "+-1", "-+1", "0-1", "++1", "+1.5", "01.5", "01e2", " 1", "01 ", "0x1")
   expect refusal(() => traced.read_text("f", typed).to_number()) == "f:1:1: must be a number"
+}
+
+test "a Bool isn't read as a number" {
+  expect refusal(() => traced.read_json("f.json", `{"a":true}`).field("a").to_number())
+    == "f.json:1:6: a: must be a text, but is true or false"
 }
 
 test "a text that isn't a number is refused at its own stretch" {
@@ -135,43 +81,6 @@ test "long lists of origins are told apart by either end of a range, or by how a
   totals = [one, other].map(last => traced.computed(tree("0"), [digits, last]))
   expect traced.list(totals).locations() == traced.list([digits, one, other]).locations()
   expect traced.list(totals).locations() != totals[0].locations()
-}
-
-test "a blank line is found after the line ends are replaced" {
-  lines = traced.read_text("f", "a\r\n\r\nb\r\n").replace("\r\n", "\n").split("\n")
-  expect item_blames(lines) == "f:1:1; f:2:1; f:3:1; f:4:1"
-}
-
-test "an empty cell points at its own place, and not at the separators that were changed" {
-  row = form(`"a;;b"`).map_chars(char => if char == ';' { ',' } else { char })
-  expect blame(row.split(","), "[1]") == "form, bytes 2..2"
-}
-
-test "an empty piece is found after the text beside it is trimmed or sliced away" {
-  expect item_blames(form(`[" ", "b"]`).join(",").trim().split(","))
-    == "form: [0], bytes 1..1; form: [1]"
-
-  expect item_blames(form(`"[;b]"`).replace(";", ",").slice(1, 3).split(","))
-    == "form, bytes 1..1; form, bytes 2..3"
-}
-
-test "a text that's replaced by whitespace and then trimmed isn't taken for a constant" {
-  expect blame(form(`"_"`).replace("_", " ").trim()) == "form, bytes 0..0; form, bytes 1..1"
-}
-
-test "a constant isn't blamed on the place of what it replaced, or of what it was cut from" {
-  path = traced.list([form(`"example.com"`), traced.constant_text("/a")]).join("").slice(11, 13)
-  expect blame(path.split("/")) == ""
-  expect item_blames(form(`"a-b"`).replace("-", ",,").split(","))
-    == "form, bytes 0..1; ; form, bytes 2..3"
-
-  unknown = form(`{"name": "?"}`).update("name", name => name.replace("?", "Unknown"))
-  named = unknown.split_field("name", " ", ["first", "last"])
-  expect blame(named, each("first", "last")) == ""
-}
-
-test "a blank piece that's trimmed points at itself, and not at the parts beside it" {
-  expect blame(form(`["a,", " ", ",b"]`).join("").split(",").at("[1]").trim()) == "form: [1]"
 }
 
 // A file that's tidied and then given to the program's own code, so that each of its lines traces
@@ -222,14 +131,4 @@ test "no operation on a part of a computed value takes longer for its many origi
   how = each(Reshaping.all)
   for line in lines.items() { _ = after(line, how) }
   expect after(lines.items()[0], how).locations().size == count
-}
-
-test "replacing the empty text changes nothing" {
-  same = traced.read_json("f.json", `{"a":"xy"}`).field("a").replace("", "-")
-  expect same.text() == "xy" and blame(same) == "f.json:1:6: a"
-}
-
-test "a Bool isn't read as a number" {
-  expect refusal(() => traced.read_json("f.json", `{"a":true}`).field("a").to_number())
-    == "f.json:1:6: a: must be a text, but is true or false"
 }

@@ -1,9 +1,40 @@
-// Empty parts that `trim` or `replace` cuts off from what it keeps.
+// Parts of a joined text that were left empty, which outlast any change to the text around them,
+// even a `trim` or a `replace` that cuts them off from what it keeps.
 
 import traced { Value }
 import unicode
 
 import ./helpers { blame, form, item_blames, refusal, shown, tree }
+
+test "an empty part outlasts a change to the text around it" {
+  name = form(`["", "Lee"]`).join(" ")
+  expect blame(name.replace(" ", "_")) == "form: [0]; form: [1]"
+  expect blame(name.map_chars(_ => 'x')) == "form: [0]; form: [1]"
+}
+
+test "an empty part at either edge of a text outlasts a trim, a replacement or a change of case" {
+  fields = form(each(`{"a": " x", "b": ""}`, `{"a": "", "b": "x "}`))
+  joined = copy fields.join_fields(["a", "b"], "", into: "both").field("both")
+  changed = each(
+    joined.trim(),
+    joined.replace(" ", "_"),
+    joined.replace("?", ""),
+    joined.map_chars(unicode.upper_char),
+    joined.map_chars(char => char),
+  )
+
+  expect changed.locations().map(location => traced.format_path(location.path)) == ["a", "b"]
+}
+
+test "an empty part outlasts the whitespace or the match that it's inside, but is in no piece" {
+  expect blame(form(`["", "Lee"]`).join(" ").trim()) == "form: [0]; form: [1]"
+
+  dashes = form(`["a-", "", "-b"]`).join("")
+  expect blame(dashes.replace("--", "+"))
+    == "form: [0], bytes 0..1; form: [1]; form: [2], bytes 1..2"
+
+  expect item_blames(dashes.split("--")) == "form: [0], bytes 0..1; form: [2], bytes 1..2"
+}
 
 const both_names = "form: first; form: last"
 

@@ -66,14 +66,40 @@ test "a new record traces to its fields" {
     == `form: age: there would be two fields named "a"`
 }
 
-test "update reshapes the value at a path, and nothing else" {
-  document = form(`{"rows": [{"a": 1}, {"a": 2}]}`)
-  updated = document.update("rows[1]", row => row.rename("a", "b"))
-  expect updated.tree() == tree(`{"rows": [{"a": 1}, {"b": 2}]}`)
-  expect blame(updated, "rows[1].b") == "form: rows[1].a"
-  expect blame(document.update("", whole => whole.at("rows"))) == "form: rows"
-  expect refusal(() => document.update("rows[2].a", row => row)) == "form: rows: [2] is missing"
-  expect document.tree() == tree(`{"rows": [{"a": 1}, {"a": 2}]}`)
+test "a field is split into several" {
+  person = form(`{"name": "Ann van Lee", "age": 30}`).split_field("name", " ", ["first", "name"])
+  expect person.tree() == tree(`{"age": 30, "first": "Ann", "name": "van Lee"}`)
+  expect blame(person, "first") == "form: name, bytes 0..3"
+  expect blame(person, "name") == "form: name, bytes 4..11"
+}
+
+test "a piece that isn't there is empty, and traces to the text that lacks it" {
+  person = form(`{"name": "Cher"}`).split_field("name", " ", ["first", "last"])
+  expect person.at("last").text() == "" and blame(person, "last") == "form: name"
+}
+
+test "fields are joined into one" {
+  event = form(`{"day": 31, "title": "x", "month": "02"}`).join_fields(["month", "day"], "-", "day")
+  expect event.tree() == tree(`{"title": "x", "day": "02-31"}`)
+  expect blame(event, "day") == "form: day; form: month"
+  expect shown(event.locate_range("day", 3, 5)) == "form: day"
+}
+
+test "splitting or joining fields never overwrites another, or skips a missing one" {
+  person = form(`{"name": "Ann Lee", "last": "Li"}`)
+  taken = `form: last: there would be two fields named "last"`
+  expect refusal(() => person.split_field("name", " ", ["first", "last"])) == taken
+  expect refusal(() => person.join_fields(["name"], " ", "last")) == taken
+  expect refusal(() => person.join_fields(["title", "name"], " ", "x")) == "form: title is missing"
+  expect refusal(() => person.split_field("title", " ", ["x"])) == "form: title is missing"
+}
+
+test "two pieces can't have the same name, even if one of them is empty" {
+  person = form(each(`{"name": "Ann Lee"}`, `{"name": "Ann"}`))
+  expect person.split_field("name", " ", each(["x", "x"], ["name", "name"])) fails traced.Error {
+    problem: :name_taken(_),
+    ..,
+  }
 }
 
 type Reshaping =
@@ -109,12 +135,6 @@ test "a record with no fields left isn't taken for a constant" {
   expect blame(form(each(`{}`, `{"a": 1}`)).remove("a")) == "form"
 }
 
-test "update keeps the origin of each list and record on its way" {
-  updated = form(`{"rows": [{"a": 1}]}`).update("rows[0].a", _ => constant("2"))
-  expect ["", "rows", "rows[0]", "rows[0].a"].map(path => blame(updated, path))
-    == ["form", "form: rows", "form: rows[0]", ""]
-}
-
 test "a list isn't treated as a record, or a record as a list" {
   expect refusal(() => form("[]").field("a")) == "form: must be a record, but is a list"
   expect refusal(() => form("[]").remove("a")) == "form: must be a record, but is a list"
@@ -145,10 +165,4 @@ test "a wide record is built, joined and split again, and each field is still fo
   built = traced.record(names.map(name => (copy name, copy typed.field(name))))
   again = built.join_fields(all, ",", into: "all").split_field("all", ",", into: all)
   expect names.all(name => blame(again, name) == "form: {name}")
-}
-
-test "update refuses a malformed path, and doesn't blame the input" {
-  record = traced.read_json("f.json", `{"a":true}`)
-  expect refusal(() => record.update("a..b", value => value)) == `"a..b" isn't a path`
-  expect record.update("a..b", value => value) fails traced.Error { locations: [], .. }
 }

@@ -1,4 +1,5 @@
 import traced
+import unicode
 
 import ./helpers { blame, form, item_blames, refusal, shown, tree }
 
@@ -34,6 +35,39 @@ test "trim removes any kind of whitespace, and blames it only if there's nothing
   expect blame(form(`["", ""]`).join(" ").trim()) == "form: [0]; form: [1]"
 }
 
+test "what's left by a replacement keeps its place in the input" {
+  digits = form(`"55-51-234"`).replace("-", "")
+  expect digits.text() == "5551234"
+  expect shown(digits.locate_range("", 3, 5)) == "form, bytes 4..5; form, bytes 6..7"
+}
+
+test "a replacement is a constant" {
+  changed = form(`"a & b"`).replace("&", "and")
+  expect changed.text() == "a and b" and changed.locate_range("", 2, 5).is_empty()
+  expect blame(form(`"n/an/a"`).replace("n/a", "unknown")) == ""
+}
+
+test "a text that's replaced by nothing traces to what was there" {
+  expect blame(form(`"--"`).replace("-", "")) == "form"
+}
+
+test "replacing the empty text changes nothing" {
+  same = traced.read_json("f.json", `{"a":"xy"}`).field("a").replace("", "-")
+  expect same.text() == "xy" and blame(same) == "f.json:1:6: a"
+}
+
+test "characters that change their size keep their origins" {
+  // The Kelvin sign takes three bytes, and its lower case takes one.
+  lower = form(`"\u212am,Mi"`).map_chars(unicode.lower_char)
+  expect lower.text() == "km,mi" and blame(lower) == "form"
+  expect item_blames(lower.split(",")) == "form, bytes 0..4; form, bytes 5..7"
+}
+
+test "a constant is still a constant in another case" {
+  code = traced.list([traced.constant_text("id"), form(`"x"`)]).join("-")
+  expect code.map_chars(unicode.upper_char).locate_range("", 0, 3).is_empty()
+}
+
 test "a joined text traces to all its parts, and each stretch of it to its own" {
   joined = form(`["Room", 12, "", true]`).join("-")
   expect joined.text() == "Room-12--true"
@@ -56,42 +90,6 @@ test "a join of no items traces to the list" {
 
 test "null isn't joined as if it were a word" {
   expect refusal(() => form(`["a", null]`).join(" ")) == "form: [1]: must be a text, but is null"
-}
-
-test "a field is split into several" {
-  guest = form(`{"name": "Ann van Lee", "age": 30}`).split_field("name", " ", ["first", "name"])
-  expect guest.tree() == tree(`{"age": 30, "first": "Ann", "name": "van Lee"}`)
-  expect blame(guest, "first") == "form: name, bytes 0..3"
-  expect blame(guest, "name") == "form: name, bytes 4..11"
-}
-
-test "a piece that isn't there is empty, and traces to the text that lacks it" {
-  guest = form(`{"name": "Cher"}`).split_field("name", " ", ["first", "last"])
-  expect guest.at("last").text() == "" and blame(guest, "last") == "form: name"
-}
-
-test "fields are joined into one" {
-  event = form(`{"day": 31, "title": "x", "month": "02"}`).join_fields(["month", "day"], "-", "day")
-  expect event.tree() == tree(`{"title": "x", "day": "02-31"}`)
-  expect blame(event, "day") == "form: day; form: month"
-  expect shown(event.locate_range("day", 3, 5)) == "form: day"
-}
-
-test "splitting or joining fields never overwrites another, or skips a missing one" {
-  guest = form(`{"name": "Ann Lee", "last": "Li"}`)
-  taken = `form: last: there would be two fields named "last"`
-  expect refusal(() => guest.split_field("name", " ", ["first", "last"])) == taken
-  expect refusal(() => guest.join_fields(["name"], " ", "last")) == taken
-  expect refusal(() => guest.join_fields(["title", "name"], " ", "x")) == "form: title is missing"
-  expect refusal(() => guest.split_field("title", " ", ["x"])) == "form: title is missing"
-}
-
-test "two pieces can't have the same name, even if one of them is empty" {
-  guest = form(each(`{"name": "Ann Lee"}`, `{"name": "Ann"}`))
-  expect guest.split_field("name", " ", each(["x", "x"], ["name", "name"])) fails traced.Error {
-    problem: :name_taken(_),
-    ..,
-  }
 }
 
 test "a slice can't split a character" {
