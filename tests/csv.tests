@@ -95,6 +95,14 @@ test "a whole cell's region has its quotes, and a piece's has just what was type
     == ["1..3 at 1:2", "4..5 at 1:5", "6..6 at 1:7"]
 }
 
+test "any other quote is read as it was typed" {
+  expect traced.read_csv("f", "a\t\"b\"", :tab, has_header: false).tree() == tree(`[["a","b"]]`)
+  expect traced.read_csv("f", " \t\"b\"", :tab, has_header: false).tree() == tree(`[[" ","b"]]`)
+  expect traced.read_csv("f", "Name, Size\nAnn, 5\" disk\n").at("[0]. Size").text() == ` 5" disk`
+  expect traced.read_csv("f", "a\n\" \"\"x\"\"\"\n").at("[0].a").text() == ` "x"`
+  expect without_header("\u{a0}\"a\"").at("[0][0]").text() == "\u{a0}\"a\""
+}
+
 test "an empty line is skipped, unless it's inside quotes" {
   rows = without_header("\r\n\n\"a\r\n\n\r\"\r\n\r\n,")
   expect rows.tree() == tree(`[["a\r\n\n\r"],["",""]]`)
@@ -121,22 +129,31 @@ fn fault_of(file: Str) -> (CsvFault, Text)? {
   none
 }
 
+const space_before_quote = "a quoted cell must begin at its quote, so remove the space before it"
+
+// If these were read as they're typed, Paris and TX would be in different columns.
+const padded_short_row = "Name, City, Zip\nAnn, \"Paris, TX\"\n"
+const padded_full_row = "Name, City, Zip\nAnn, \"Paris, TX\", 75460\n"
+
 test fault_of {
-  "a\n \t\"x\""        => (:space_before_quote, "4..5 at 2:3")
-  "\u{feff} \""        => (:space_before_quote, "4..5 at 1:2")
-  "a\n\"x\ny"          => (:unclosed_quote, "2..3 at 2:1")
-  "\"x\r\"\""          => (:unclosed_quote, "0..1 at 1:1")
-  "\u{feff}\""         => (:unclosed_quote, "3..4 at 1:1")
-  "a\r1\r"             => (:lone_carriage_return, "1..2 at 1:2")
-  "a\n\r\r\n"          => (:lone_carriage_return, "2..3 at 2:1")
-  "\"x\"\rz"           => (:lone_carriage_return, "3..4 at 1:4")
-  "\"x\"y\rz"          => (:text_after_quote, "3..4 at 1:4")
-  "\"x\" ,\""          => (:text_after_quote, "3..4 at 1:4")
-  "a\n1,\"x\"é"        => (:text_after_quote, "7..9 at 2:6")
-  "a,b,\"a\"\n1,2,3,4" => (:repeated_name("a"), "4..7 at 1:5")
-  "a,b\nLee, Bob,3"    => (:unnamed_cell, "13..14 at 2:10")
-  "a,,b\n1,x,2"        => (:unnamed_cell, "7..8 at 2:3")
-  "a\n1,\" \""         => (:unnamed_cell, "4..7 at 2:3")
+  "a\n \t\"x\""         => (:space_before_quote, "4..5 at 2:3")
+  "\u{feff} \""         => (:space_before_quote, "4..5 at 1:2")
+  padded_short_row      => (:space_before_quote, "21..22 at 2:6")
+  padded_full_row       => (:space_before_quote, "21..22 at 2:6")
+  "\"Name\", \"Qty\"\n" => (:space_before_quote, "8..9 at 1:9")
+  "a\n\"x\ny"           => (:unclosed_quote, "2..3 at 2:1")
+  "\"x\r\"\""           => (:unclosed_quote, "0..1 at 1:1")
+  "\u{feff}\""          => (:unclosed_quote, "3..4 at 1:1")
+  "a\r1\r"              => (:lone_carriage_return, "1..2 at 1:2")
+  "a\n\r\r\n"           => (:lone_carriage_return, "2..3 at 2:1")
+  "\"x\"\rz"            => (:lone_carriage_return, "3..4 at 1:4")
+  "\"x\"y\rz"           => (:text_after_quote, "3..4 at 1:4")
+  "\"x\" ,\""           => (:text_after_quote, "3..4 at 1:4")
+  "a\n1,\"x\"é"         => (:text_after_quote, "7..9 at 2:6")
+  "a,b,\"a\"\n1,2,3,4"  => (:repeated_name("a"), "4..7 at 1:5")
+  "a,b\nLee, Bob,3"     => (:unnamed_cell, "13..14 at 2:10")
+  "a,,b\n1,x,2"         => (:unnamed_cell, "7..8 at 2:3")
+  "a\n1,\" \""          => (:unnamed_cell, "4..7 at 2:3")
 }
 
 test "the first bad cell is told, and how it's written comes before its name" {
@@ -153,6 +170,15 @@ test "a space before a quote comes before that cell's other faults" {
   expect fault_of("a,a, \"") == (:repeated_name("a"), "2..3 at 1:3")
 }
 
+test "a space before a quote is refused with another separator too, and with no header" {
+  expect traced.read_csv("f", "a; \t\"b\"", :semicolon, has_header: false) fails traced.Error {
+    problem,
+    locations,
+  }
+    and "{problem}" == space_before_quote
+    and regions(locations) == "4..5 at 1:5"
+}
+
 test "with no header, no cell is refused for its name" {
   expect without_header("a,b,\"a\"\n1,2,3,4").tree() == tree(`[["a","b","a"],["1","2","3","4"]]`)
   expect without_header("a,b\nLee, Bob,3").tree() == tree(`[["a","b"],["Lee"," Bob","3"]]`)
@@ -162,36 +188,12 @@ test "with no header, no cell is refused for its name" {
 fn message_for(file: Str) -> Text { refusal(() => traced.read_csv("f", file)) }
 
 test message_for {
-  "\"a"    => "f:1:1: this quote is never closed, so add one at the end of its cell"
-  "a\r"    => "f:1:2: a carriage return must be followed by a line feed, or be in quotes"
-  `"a"b`   => "f:1:4: a cell must end at its closing quote, so double any quote inside it"
-  "a,a"    => `f:1:3: another column is named "a", so rename one of them`
-  "a\n1,2" => "f:2:3: this cell's column needs a name in the header, or a cell before it needs quotes"
-}
-
-const space_before_quote = "a quoted cell must begin at its quote, so remove the space before it"
-
-test "a quoted cell after a space is refused, and isn't split across two columns" {
-  file = "Name, City, Zip\nAnn, \"Paris, TX\"{each("", ", 75460")}\n"
-  expect message_for(file) == "f:2:6: {space_before_quote}"
-  expect fault_of(file)?.1 == "21..22 at 2:6"
-}
-
-test "so is one in the header, or after a tab" {
-  expect message_for("\"Name\", \"Qty\"\n") == "f:1:9: {space_before_quote}"
-  expect fault_of("\"Name\", \"Qty\"\n")?.1 == "8..9 at 1:9"
-  expect traced.read_csv("f", "a; \t\"b\"", :semicolon, has_header: false) fails traced.Error {
-    problem,
-    locations,
-  }
-    and "{problem}" == space_before_quote
-    and regions(locations) == "4..5 at 1:5"
-}
-
-test "any other quote is read as it was typed" {
-  expect traced.read_csv("f", "a\t\"b\"", :tab, has_header: false).tree() == tree(`[["a","b"]]`)
-  expect traced.read_csv("f", " \t\"b\"", :tab, has_header: false).tree() == tree(`[[" ","b"]]`)
-  expect traced.read_csv("f", "Name, Size\nAnn, 5\" disk\n").at("[0]. Size").text() == ` 5" disk`
-  expect traced.read_csv("f", "a\n\" \"\"x\"\"\"\n").at("[0].a").text() == ` "x"`
-  expect without_header("\u{a0}\"a\"").at("[0][0]").text() == "\u{a0}\"a\""
+  padded_short_row      => "f:2:6: {space_before_quote}"
+  padded_full_row       => "f:2:6: {space_before_quote}"
+  "\"Name\", \"Qty\"\n" => "f:1:9: {space_before_quote}"
+  "\"a"                 => "f:1:1: this quote is never closed, so add one at the end of its cell"
+  "a\r"                 => "f:1:2: a carriage return must be followed by a line feed, or be in quotes"
+  `"a"b`                => "f:1:4: a cell must end at its closing quote, so double any quote inside it"
+  "a,a"                 => `f:1:3: another column is named "a", so rename one of them`
+  "a\n1,2"              => "f:2:3: this cell's column needs a name in the header, or a cell before it needs quotes"
 }
