@@ -277,8 +277,8 @@ pub proof fn a_typed_piece_points_at_its_range(
 }
 
 // The same goes for an empty piece after its separators are replaced, even if that leaves nothing
-// typed on either side. `at` is a place in the ith stretch that's kept, or at an end of it.
-pub proof fn a_place_outlasts_a_replacement(text: Value, part: Str, by: Str, i: Size, at: Size) {
+// typed on either side. `at` is a position in the ith stretch that's kept, or at an end of it.
+pub proof fn a_position_outlasts_a_replacement(text: Value, part: Str, by: Str, i: Size, at: Size) {
   claim if text.replace(part, by) returns changed
       and not changed.text().is_empty()
       and text.marked().between(part).get(i) is some(range)
@@ -308,7 +308,7 @@ pub proof fn one_of_several_pieces_has_nothing_that_was_cut_off(
       and piece.locations() returns found {
     whole = text.marked()
     range = whole.between(separator, most)[i]
-    reports(found, origin => whole.position_cites(range.start, range.end, origin))
+    reports(found, origin => whole.shorter_piece_cites(range.start, range.end, origin))
   } by {
     a_piece_points_at_its_own_stretch(text, separator, most, i)
   }

@@ -20,7 +20,7 @@ pub type Marked { pub readonly text: Text, marks: List<Mark>, cut_off: List<Orig
 
   // A changed character is never cut in two.
   claim every mark in @marks {
-    mark.source is not :changed(_, _)
+    mark.provenance is not :changed(_, _)
       or every at in mark.start + 1..mark.end { not @text.is_boundary(at) }
   }
 
@@ -30,11 +30,11 @@ pub type Marked { pub readonly text: Text, marks: List<Mark>, cut_off: List<Orig
 // A mark may be empty, so that an empty part of a text isn't forgotten.
 //
 // A stub is what's left of a mark when a cut takes all its bytes. The text isn't blamed on it, but
-// it says where that place was typed, in case a later split leaves an empty piece there.
-type Mark { start: Size, end: Size, source: Source, is_stub: Bool = false }
-  where if start < end { not is_stub } else { start == end and source is not :changed(_, _) }
+// it says where that position was typed, in case a later split leaves an empty piece there.
+type Mark { start: Size, end: Size, provenance: Provenance, is_stub: Bool = false }
+  where if start < end { not is_stub } else { start == end and provenance is not :changed(_, _) }
 
-type Source =
+type Provenance =
   | copied(place: Place, offset: Size)   // Byte for byte, from this offset in an input's text.
   | changed(place: Place, typed: Range)  // One character, in place of the one that's there.
   | computed(Origins)                    // Each part of the stretch is due to all of these.
@@ -55,7 +55,7 @@ pub fn Marked.of_input(place: Place) -> Marked {
   claim every origin: Origin { not result.cites(origin) or origin.place == place }
 
   text = place.text() else panic("the place holds a text")
-  Marked { text, marks: [Mark { start: 0, end: text.size, source: :copied(place, 0) }] }
+  Marked { text, marks: [Mark { start: 0, end: text.size, provenance: :copied(place, 0) }] }
 }
 
 pub fn Marked.computed(text: Str, origins: Origins) -> Marked {
@@ -64,7 +64,7 @@ pub fn Marked.computed(text: Str, origins: Origins) -> Marked {
   claim every origin: Origin { result.marks_cite(origin) == origins.cites(origin) }
 
   if origins.is_empty() { return Marked.supplied(text) }
-  Marked { text, marks: [Mark { start: 0, end: text.size, source: :computed(origins) }] }
+  Marked { text, marks: [Mark { start: 0, end: text.size, provenance: :computed(origins) }] }
 }
 
 pub fn Marked.collect(self, edit collector: Collector) {
@@ -101,7 +101,7 @@ fn Marked.collect_marks(self, edit collector: Collector) {
     }
 
     if mark.is_stub { continue }
-    match mark.source {
+    match mark.provenance {
       :copied(place, offset) => {
         range = Range { start: offset, end: offset + (mark.end - mark.start) }
         collector.add(Origin { range, place })
@@ -140,8 +140,8 @@ pub fn Marked.append(edit self, other: Marked) {
   }
 
   claim every origin: Origin {
-    @has_placed_empty_part(origin)
-      == ((old self).has_placed_empty_part(origin) or other.has_placed_empty_part(origin))
+    @has_positioned_empty_part(origin)
+      == ((old self).has_positioned_empty_part(origin) or other.has_positioned_empty_part(origin))
   }
 
   claim every start in 0..=old @text.size {
@@ -167,7 +167,7 @@ pub fn Marked.append(edit self, other: Marked) {
 // The separator is supplied by the program.
 pub fn joined(parts: [Marked], separator: Str) -> Marked {
   claim every i, part in parts { result.has_stretch(offset_of(parts, i, separator), part) }
-  claim every i, part in parts { result.has_places(offset_of(parts, i, separator), part) }
+  claim every i, part in parts { result.has_positions(offset_of(parts, i, separator), part) }
   claim every i in 1..parts.size {
     result.supplies(offset_of(parts, i, separator) - separator.size, separator)
   }
@@ -190,7 +190,8 @@ pub fn joined(parts: [Marked], separator: Str) -> Marked {
   }
 
   claim every origin: Origin {
-    result.has_placed_empty_part(origin) == any part in parts { part.has_placed_empty_part(origin) }
+    result.has_positioned_empty_part(origin)
+      == any part in parts { part.has_positioned_empty_part(origin) }
   }
 
   var whole = Marked.supplied("")
@@ -218,14 +219,16 @@ pub fn Marked.slice(self, start: Int, end: Int) -> Marked? {
   claim (result is none) == (@text.slice(start, end) is none)
   claim if result is some(part) { part.text.size == end - start and @has_stretch(start, part) }
   claim if result is some(part) {
-    every origin: Origin { part.cites(origin) == @range_cites(start, end, origin) }
+    every origin: Origin { part.cites(origin) == @slice_cites(start, end, origin) }
   }
 
   claim if result is some(part) and 0 < end - start < @text.size and @is_unmarked(start, end) {
     part.is_constant()
   }
 
-  claim if result is some(part) and not @is_unmarked(start, end) { part.keeps_places(self, start) }
+  claim if result is some(part) and not @is_unmarked(start, end) {
+    part.keeps_positions(self, start)
+  }
 
   if @text.slice(start, end) is none { return none }
   if start == end or end - start == @text.size { return @piece(start, end) }
@@ -346,13 +349,13 @@ pub fn Marked.replaced(self, part: Str, replacement: Str) -> Marked {
   } else {
     every origin: Origin {
       result.marks_cite(origin)
-        == any range in @between(part) { @stretch_cites(range.start, range.end, origin) }
+        == any range in @between(part) { @kept_stretch_cites(range.start, range.end, origin) }
     }
   }
 
   claim if not result.text.is_empty() {
     every origin: Origin {
-      result.has_cut_off(origin) == @has_empty_part_outside(@between(part), origin)
+      result.has_cut_off(origin) == @would_cut_off(@between(part), origin)
     }
   }
 
@@ -398,14 +401,15 @@ pub fn Marked.replaced(self, part: Str, replacement: Str) -> Marked {
   // An empty part that isn't cut off is in one of the stretches, and so is in their join.
   prove every range in ranges {
     every origin: Origin {
-      not @has_empty_part(range.start, range.end, origin) or changed.has_placed_empty_part(origin)
+      not @has_empty_part_between(range.start, range.end, origin)
+        or changed.has_positioned_empty_part(origin)
     }
   }
 
   prove every origin: Origin {
     not @has_any_empty_part(origin)
-      or @has_empty_part_outside(ranges, origin)
-      or changed.has_placed_empty_part(origin)
+      or @would_cut_off(ranges, origin)
+      or changed.has_positioned_empty_part(origin)
   } by {
     empty_part_is_in_or_outside(self, ranges, origin)
   }
@@ -427,7 +431,7 @@ fn Marked.with_cut_off(take self, take parts: List<Origins>) -> Marked {
   claim every at: Int { result.blame(at) == (old self).blame(at) }
   claim every origin: Origin { result.marks_cite(origin) == (old self).marks_cite(origin) }
   claim every origin: Origin {
-    result.has_placed_empty_part(origin) == (old self).has_placed_empty_part(origin)
+    result.has_positioned_empty_part(origin) == (old self).has_positioned_empty_part(origin)
   }
 
   claim every at: Int {
@@ -444,7 +448,7 @@ fn Marked.empty_parts_outside(self, kept: [Range]) -> List<Origins> {
   proved require are_in_order(kept)
 
   claim every origin: Origin {
-    (any part in result { part.cites(origin) }) == @has_empty_part_outside(kept, origin)
+    (any part in result { part.cites(origin) }) == @would_cut_off(kept, origin)
   }
 
   var parts = copy @cut_off
@@ -456,7 +460,7 @@ fn Marked.empty_parts_outside(self, kept: [Range]) -> List<Origins> {
   parts
 }
 
-// Whether a place is in one of the ranges, or at an edge of it.
+// Whether a position is in one of the ranges, or at an edge of it.
 fn is_within(ranges: [Range], at: Size) -> Bool {
   proved require are_in_order(ranges)
 
@@ -468,7 +472,7 @@ fn is_within(ranges: [Range], at: Size) -> Bool {
 fn Mark.origins(self) -> Origins {
   claim every origin: Origin { result.cites(origin) == @cites_within(@start, @end, origin) }
 
-  match @source {
+  match @provenance {
     :copied(place, offset) =>
       Origins.of([Origin { range: Range { start: offset, end: offset + (@end - @start) }, place }])
     :changed(place, typed) => Origins.of([Origin { range: typed, place }])
@@ -485,7 +489,7 @@ pub fn Marked.map_chars(self, change: fn(Char) -> Char) -> Marked {
   var changed = Marked.supplied(""), start = 0
   for (at, before) in unicode.char_indices(@text) {
     invariant every origin: Origin {
-      not @has_empty_part(0, start - 1, origin) or changed.marks_cite(origin)
+      not @has_empty_part_between(0, start - 1, origin) or changed.marks_cite(origin)
     }
 
     // No mark starts inside the character, since each starts at a boundary.
@@ -498,7 +502,7 @@ pub fn Marked.map_chars(self, change: fn(Char) -> Char) -> Marked {
     changed.append(@cut(start, at, :parts))
     start = at + before.utf8_size()
     prove every origin: Origin {
-      not @has_empty_part(0, at, origin) or changed.marks_cite(origin)
+      not @has_empty_part_between(0, at, origin) or changed.marks_cite(origin)
     }
 
     changed.append(@cut(at, start, :stubs).changed_to(after))
@@ -514,19 +518,19 @@ fn Marked.changed_to(self, char: Char) -> Marked {
 
   text = "{char}"
   mark = @marks.first_where(mark => mark.start < mark.end) else return Marked.supplied(text)
-  source: Source = match mark.source {
+  provenance: Provenance = match mark.provenance {
     :copied(place, offset) => :changed(place, Range { start: offset, end: offset + @text.size })
-    else => mark.source
+    else => mark.provenance
   }
 
-  Marked { text, marks: [Mark { start: 0, end: text.size, source }] }
+  Marked { text, marks: [Mark { start: 0, end: text.size, provenance }] }
 }
 
 // Returns an empty text that traces to all of this one, for when nothing is left of it.
 fn Marked.emptied(self) -> Marked {
   claim result.text.is_empty() and result.is_remnant_of(self)
 
-  if @marks.all(mark => mark.is_stub) { return @places().with_cut_off(@cut_off) }
+  if @marks.all(mark => mark.is_stub) { return @as_empty_piece().with_cut_off(@cut_off) }
 
   // What was cut off is kept out of the new mark, which has a position once this text is joined.
   var collector = Collector.new()
@@ -540,7 +544,7 @@ fn Marked.emptied(self) -> Marked {
 }
 
 // Returns an empty text that's blamed on each mark, even a stub.
-fn Marked.places(self) -> Marked {
+fn Marked.as_empty_piece(self) -> Marked {
   proved require every mark in @marks { mark.start == mark.end }
 
   claim result.text.is_empty() and result.is_constant() == @marks.is_empty()
@@ -549,7 +553,10 @@ fn Marked.places(self) -> Marked {
       and result.is_at(0, origin) == @touches(0, @text.size, origin)
   }
 
-  Marked { text: "", marks: @marks.map(mark => Mark { start: 0, end: 0, source: mark.source }) }
+  Marked {
+    text: "",
+    marks: @marks.map(mark => Mark { start: 0, end: 0, provenance: mark.provenance }),
+  }
 }
 
 // A piece has no neighbor that could claim an empty part at its edge, so it keeps those.
@@ -557,7 +564,7 @@ fn Marked.piece(self, start: Size, end: Size) -> Marked {
   claim result.text.size == end - start and @has_piece(start, result)
 
   part = @cut(start, end, :parts)
-  piece = if start == end { part.places() } else { part }
+  piece = if start == end { part.as_empty_piece() } else { part }
   if end - start == @text.size { piece.with_cut_off(@cut_off) } else { piece }
 }
 
@@ -566,19 +573,20 @@ fn Marked.cut(self, start: Size, end: Size, ends: Ends) -> Marked {
   require start <= end <= @text.size
 
   claim result.text.size == end - start and @has_stretch(start, result)
-  claim result.keeps_places(self, start)
+  claim result.keeps_positions(self, start)
   claim if @is_constant() { result.is_constant() }
   claim every origin: Origin {
     result.cites(origin) == match ends {
-      :parts => @stretch_cites(start, end, origin)
-      :stubs => @bytes_cite(start, end, origin) or @has_empty_part(start + 1, end - 1, origin)
+      :parts => @kept_stretch_cites(start, end, origin)
+      :stubs =>
+        @bytes_cite(start, end, origin) or @has_empty_part_between(start + 1, end - 1, origin)
     }
   }
 
   claim result.cut_off.is_empty()
   claim if ends == :parts {
     every origin: Origin {
-      result.has_placed_empty_part(origin) == @has_empty_part(start, end, origin)
+      result.has_positioned_empty_part(origin) == @has_empty_part_between(start, end, origin)
     }
   }
 
@@ -595,11 +603,11 @@ fn Marked.cut(self, start: Size, end: Size, ends: Ends) -> Marked {
 // Returns the part of this mark that's within a cut, with offsets from the start of the cut.
 fn Mark.clipped(self, start: Size, end: Size, ends: Ends) -> Mark {
   (from, to) = (max(@start, start), min(@end, end))
-  source: Source = match @source {
+  provenance: Provenance = match @provenance {
     :copied(place, offset) => :copied(place, offset + (from - @start))
     :changed(place, typed) if from == to =>
       :copied(place, if from == @start { typed.start } else { typed.end })
-    else => @source
+    else => @provenance
   }
 
   is_stub = if @start < @end {
@@ -608,7 +616,7 @@ fn Mark.clipped(self, start: Size, end: Size, ends: Ends) -> Mark {
     @is_stub or (ends == :stubs and (from == start or from == end))
   }
 
-  Mark { start: from - start, end: to - start, source, is_stub }
+  Mark { start: from - start, end: to - start, provenance, is_stub }
 }
 
 // The claims above are written in terms of these definitions, which are never compiled.
@@ -622,7 +630,7 @@ pub spec fn Marked.blame(self, at: Int) -> Blame {
 }
 
 spec fn Mark.blame(self, at: Int) -> Blame {
-  match @source {
+  match @provenance {
     :copied(place, offset) => :typed(place, offset + at - @start)
     :changed(place, typed) => :changed(place, typed)
     :computed(origins) => :computed(origins)
@@ -639,7 +647,7 @@ pub spec fn Marked.has_stretch(self, start: Int, part: Marked) -> Bool {
 pub spec fn Marked.is_constant(self) -> Bool { @marks.size == 0 and @cut_off.size == 0 }
 
 spec fn Mark.is_truthful(self, bytes: [u8]) -> Bool {
-  :copied(place, offset) = @source else return true
+  :copied(place, offset) = @provenance else return true
   @end <= bytes.size
     and every at in @start..@end { place.has_byte(offset + at - @start, bytes[at]) }
 }
@@ -689,7 +697,7 @@ spec fn Mark.cites(self, origin: Origin) -> Bool {
 
 // The same, for the part of a mark that's from `start` up to `end` in its text.
 spec fn Mark.cites_within(self, start: Int, end: Int, origin: Origin) -> Bool {
-  match @source {
+  match @provenance {
     :copied(place, offset) => origin.place == place
       and origin.range is some(range)
       and range.start == offset + max(start - @start, 0)
@@ -713,23 +721,23 @@ pub spec fn Marked.bytes_cite(self, start: Int, end: Int, origin: Origin) -> Boo
 }
 
 // Whether an empty part with this origin is at `first`, at `last` or between them.
-pub spec fn Marked.has_empty_part(self, first: Int, last: Int, origin: Origin) -> Bool {
+pub spec fn Marked.has_empty_part_between(self, first: Int, last: Int, origin: Origin) -> Bool {
   any mark in @marks {
     mark.start == mark.end and first <= mark.start <= last and mark.cites(origin)
   }
 }
 
-pub spec fn Marked.has_placed_empty_part(self, origin: Origin) -> Bool {
-  @has_empty_part(0, @text.size, origin)
+pub spec fn Marked.has_positioned_empty_part(self, origin: Origin) -> Bool {
+  @has_empty_part_between(0, @text.size, origin)
 }
 
 // Whether the text has an empty part with this origin, either at a position or cut off.
 pub spec fn Marked.has_any_empty_part(self, origin: Origin) -> Bool {
-  @has_placed_empty_part(origin) or @has_cut_off(origin)
+  @has_positioned_empty_part(origin) or @has_cut_off(origin)
 }
 
 // The same, leaving out those that are in one of the ranges or at an edge of it.
-pub spec fn Marked.has_empty_part_outside(self, ranges: [Range], origin: Origin) -> Bool {
+pub spec fn Marked.would_cut_off(self, ranges: [Range], origin: Origin) -> Bool {
   @has_cut_off(origin) or any mark in @marks { mark.is_empty_outside(ranges, origin) }
 }
 
@@ -741,8 +749,8 @@ spec fn Mark.is_empty_outside(self, ranges: [Range], origin: Origin) -> Bool {
 
 proof fn empty_part_is_in_or_outside(text: Marked, ranges: [Range], origin: Origin) {
   claim if text.has_any_empty_part(origin) {
-    text.has_empty_part_outside(ranges, origin)
-      or any range in ranges { text.has_empty_part(range.start, range.end, origin) }
+    text.would_cut_off(ranges, origin)
+      or any range in ranges { text.has_empty_part_between(range.start, range.end, origin) }
   }
 }
 
@@ -759,8 +767,8 @@ pub spec fn Marked.keeps_empty_parts_of(self, before: Marked) -> Bool {
 }
 
 // Whether this is an origin of a stretch's bytes, or of an empty part in it or at either edge.
-pub spec fn Marked.stretch_cites(self, start: Int, end: Int, origin: Origin) -> Bool {
-  @bytes_cite(start, end, origin) or @has_empty_part(start, end, origin)
+pub spec fn Marked.kept_stretch_cites(self, start: Int, end: Int, origin: Origin) -> Bool {
+  @bytes_cite(start, end, origin) or @has_empty_part_between(start, end, origin)
 }
 
 // This also counts stubs, and the edge of what's next to the stretch.
@@ -770,37 +778,37 @@ pub spec fn Marked.touches(self, start: Int, end: Int, origin: Origin) -> Bool {
   }
 }
 
-// Whether this is an origin of the place between two bytes, and so of an empty piece there.
+// Whether this is an origin of the position between two bytes, and so of an empty piece there.
 pub spec fn Marked.is_at(self, at: Int, origin: Origin) -> Bool { @touches(at, at, origin) }
 
-// Whether each place in this text, and at both its ends, has just the origins that it had in
+// Whether each position in this text, and at both its ends, has just the origins that it had in
 // `whole`, where this text began at `start`.
-pub spec fn Marked.keeps_places(self, whole: Marked, start: Int) -> Bool {
+pub spec fn Marked.keeps_positions(self, whole: Marked, start: Int) -> Bool {
   every at in 0..=@text.size {
     every origin: Origin { @is_at(at, origin) == whole.is_at(start + at, origin) }
   }
 }
 
-// Whether each place in `part` still has its origins here, where it may have a neighbor's too.
-pub spec fn Marked.has_places(self, start: Int, part: Marked) -> Bool {
+// Whether each position in `part` still has its origins here, where it may have a neighbor's too.
+pub spec fn Marked.has_positions(self, start: Int, part: Marked) -> Bool {
   every at in 0..=part.text.size {
     every origin: Origin { not part.is_at(at, origin) or @is_at(start + at, origin) }
   }
 }
 
-// A piece traces to its stretch, or if it's empty, to the place where it is.
-pub spec fn Marked.position_cites(self, start: Int, end: Int, origin: Origin) -> Bool {
-  if start == end { @touches(start, end, origin) } else { @stretch_cites(start, end, origin) }
+// A piece traces to its stretch, or if it's empty, to its position.
+pub spec fn Marked.shorter_piece_cites(self, start: Int, end: Int, origin: Origin) -> Bool {
+  if start == end { @touches(start, end, origin) } else { @kept_stretch_cites(start, end, origin) }
 }
 
 // If it's all of the text, it traces to what was cut off too.
 pub spec fn Marked.piece_cites(self, start: Int, end: Int, origin: Origin) -> Bool {
-  @position_cites(start, end, origin) or (end - start == @text.size and @has_cut_off(origin))
+  @shorter_piece_cites(start, end, origin) or (end - start == @text.size and @has_cut_off(origin))
 }
 
 // Whether `piece` is at this offset, and traces to all of that and nothing else.
 pub spec fn Marked.has_piece(self, start: Int, piece: Marked) -> Bool {
-  @has_stretch(start, piece) and piece.keeps_places(self, start) and every origin: Origin {
+  @has_stretch(start, piece) and piece.keeps_positions(self, start) and every origin: Origin {
     piece.cites(origin) == @piece_cites(start, start + piece.text.size, origin)
   }
 }
@@ -808,27 +816,27 @@ pub spec fn Marked.has_piece(self, start: Int, piece: Marked) -> Bool {
 // Whether `kept` is the stretch at this offset, with each empty part outside it cut off.
 pub spec fn Marked.is_trimmed_to(self, start: Int, kept: Marked) -> Bool {
   end = start + kept.text.size
-  @has_stretch(start, kept) and kept.keeps_places(self, start) and every origin: Origin {
-    kept.marks_cite(origin) == @stretch_cites(start, end, origin)
+  @has_stretch(start, kept) and kept.keeps_positions(self, start) and every origin: Origin {
+    kept.marks_cite(origin) == @kept_stretch_cites(start, end, origin)
       and kept.has_cut_off(origin)
         == (@has_cut_off(origin)
-          or @has_empty_part(0, start - 1, origin)
-          or @has_empty_part(end + 1, @text.size, origin))
+          or @has_empty_part_between(0, start - 1, origin)
+          or @has_empty_part_between(end + 1, @text.size, origin))
   }
 }
 
 // Whether an error about a range is blamed on this origin.
-pub spec fn Marked.range_cites(self, start: Int, end: Int, origin: Origin) -> Bool {
+pub spec fn Marked.slice_cites(self, start: Int, end: Int, origin: Origin) -> Bool {
   if start == end { return @piece_cites(start, end, origin) }
   if end - start == @text.size { return @cites(origin) }
-  @bytes_cite(start, end, origin) or @has_empty_part(start + 1, end - 1, origin)
+  @bytes_cite(start, end, origin) or @has_empty_part_between(start + 1, end - 1, origin)
 }
 
 pub spec fn Marked.carries(self, list: Origins) -> Bool { @marks_carry(list) or @cut_off.has(list) }
 
 // Whether some of the text was computed from this list.
 spec fn Marked.marks_carry(self, list: Origins) -> Bool {
-  any mark in @marks { not mark.is_stub and mark.source == :computed(list) }
+  any mark in @marks { not mark.is_stub and mark.provenance == :computed(list) }
 }
 
 pub spec fn Marked.has_distinct_digests(self) -> Bool {
@@ -836,7 +844,7 @@ pub spec fn Marked.has_distinct_digests(self) -> Bool {
 }
 
 // Whether this traces to all that `whole` does, and to nothing else. If `whole` has only stubs, it
-// traces to their places too. What was cut off stays so.
+// traces to their positions too. What was cut off stays so.
 pub spec fn Marked.is_remnant_of(self, whole: Marked) -> Bool {
   (not whole.is_constant() or @is_constant())
     and @has_same_cut_off(whole)

@@ -14,7 +14,7 @@ pub fn Value.slice(self, start: Int, end: Int) -> Value fails Error {
 
   claim if succeeds {
     every origin: Origin {
-      result.cites(origin) == @marked().range_cites(start, end, origin)
+      result.cites(origin) == @marked().slice_cites(start, end, origin)
     }
   }
 
