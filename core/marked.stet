@@ -101,12 +101,8 @@ fn Marked.collect_marks(self, edit collector: Collector) {
     }
 
     if mark.is_stub { continue }
-    match mark.provenance {
-      :copied(place, offset) => {
-        range = Range { start: offset, end: offset + (mark.end - mark.start) }
-        collector.add(Origin { range, place })
-      }
-      :changed(place, typed) => collector.add(Origin { range: typed, place })
+    match mark.traced_to() {
+      :typed(origin) => collector.add(origin)
       :computed(origins) => collector.add_all(origins)
     }
   }
@@ -121,6 +117,27 @@ pub fn Marked.origins(self) -> Origins {
   var collector = Collector.new()
   @collect(edit collector)
   collector.finish()
+}
+
+// Most marks have one origin, which is collected without making a list for it.
+type TracedTo = typed(Origin) | computed(Origins)
+
+fn Mark.traced_to(self) -> TracedTo {
+  match @provenance {
+    :copied(place, offset) =>
+      :typed(Origin { range: Range { start: offset, end: offset + (@end - @start) }, place })
+    :changed(place, typed) => :typed(Origin { range: typed, place })
+    :computed(origins) => :computed(origins)
+  }
+}
+
+fn Mark.origins(self) -> Origins {
+  claim every origin: Origin { result.cites(origin) == @cites_within(@start, @end, origin) }
+
+  match @traced_to() {
+    :typed(origin) => Origins.of([origin])
+    :computed(origins) => origins
+  }
 }
 
 pub fn Marked.append(edit self, other: Marked) {
@@ -467,17 +484,6 @@ fn is_within(ranges: [Range], at: Size) -> Bool {
   claim result == any range in ranges { range.start <= at <= range.end }
 
   ranges.get(ranges.partition_point(range => range.end < at)) is some(next) and next.start <= at
-}
-
-fn Mark.origins(self) -> Origins {
-  claim every origin: Origin { result.cites(origin) == @cites_within(@start, @end, origin) }
-
-  match @provenance {
-    :copied(place, offset) =>
-      Origins.of([Origin { range: Range { start: offset, end: offset + (@end - @start) }, place }])
-    :changed(place, typed) => Origins.of([Origin { range: typed, place }])
-    :computed(origins) => origins
-  }
 }
 
 // A character that changes may change its size too, so it gets a mark of its own.
