@@ -5,8 +5,9 @@
 // doesn't quote its names, so it can't be parsed. So this starts from the value at the offset, and
 // compares its path with std's. Where that doesn't settle it, it has std read the text again with
 // that value changed.
+//
+// What this assumes of std's errors is in core/std_errors.stet.
 
-import format { Shape }
 import json { Json }
 
 import ./input { Input, Place }
@@ -14,21 +15,26 @@ import ./json_spans
 import ./origin { Range }
 import ./path { Step }
 import ./source { Span }
+import ./std_errors { is_unexplained, mentions_name }
 
 // What broke the rule. A name, or a field that's missing, has the path of its record.
 pub type Culprit = value(List<Step>) | name(List<Step>, Text) | missing(List<Step>, Text)
 
-// `node` and `steps` are the number and the path of the value at which std stopped.
-type Stop { written: Str, cause: read json.Error, spans: List<Span>, node: Size, steps: List<Step> }
+// `node` is the number of the value at which std stopped. Values are numbered in the order that
+// they start, and `spans` has where each is written.
+type Stop { written: Str, cause: read json.Error, spans: List<Span>, node: Size }
 
 // `written` is the tree's JSON, and `cause` is what std said of that.
 pub fn find_culprit<T: Json + Owned>(tree: json.Tree, written: Str, cause: json.Error) -> Culprit {
   offset = cause.offset else 0
   spans = json_spans.find(written) catch _ { panic("a record has each name once") }
   node = spans.find_last_where(span => span.range.start <= offset < span.range.end) else 0
-  steps = Place { node, input: Frozen.of(Input.of_tree("", tree)) }.path()
-  stop = Stop { written, cause, spans, node, steps }
-  if cause.cause == :missing { return :missing(steps, stop.missing_name()) }
+  steps = path_to(node, tree)
+  if cause.cause == :missing {
+    return :missing(steps, std_errors.missing_name(cause, steps))
+  }
+
+  stop = Stop { written, cause, spans, node }
 
   // Past a Map's limit, std stops at a key, and the Map is already the value that's around that.
   if steps.is_empty() or offset != stop.range().start { return :value(steps) }
@@ -42,23 +48,22 @@ pub fn find_culprit<T: Json + Owned>(tree: json.Tree, written: Str, cause: json.
   }
 }
 
-// std gives the missing name only at the end of its path, after that of the record. If it spells
-// that in some way that isn't known here, the name is taken to have no dot.
-fn Stop.missing_name(self) -> Text {
-  @path_after(@steps) else @cause.path.split('.').last() else ""
+// An Input numbers a tree's values in the same order as the spans, and knows the path of each. This
+// one is never in a location, so it needs no name.
+fn path_to(node: Size, tree: json.Tree) -> List<Step> {
+  Place { node, input: Frozen.of(Input.of_tree("", tree)) }.path()
 }
 
-// An extra item is refused whatever it is. Past a list's limit, std's path ends at the list. Past
-// the end of a tuple or an array it goes on to the item, and the cause is a wrong form.
+// An extra item is refused whatever it is.
 fn Stop.is_at_extra_item<T: Json + Owned>(self, list: [Step]) -> Bool {
-  (@path_after(list) == "" or @cause.has_wrong_form())
+  std_errors.may_be_too_many_items(@cause, list)
     and @refusal_of<T>("null") is some(again)
     and "{again}" == "{@cause}"
 }
 
 // Whether the rule is about a name that T doesn't declare, such as a Map's key, and not its value.
 fn Stop.is_at_bad_name<T: Json + Owned>(self) -> Bool {
-  if not @cause.logged_path().ends_with("*") { return false }
+  if not std_errors.ends_at_undeclared_name(@cause) { return false }
 
   // Two keys that are spelled differently may be read as one, such as two spellings of a time.
   if mentions_name(@cause) or @cause.cause == :duplicate_name { return true }
@@ -69,33 +74,8 @@ fn Stop.is_at_bad_name<T: Json + Owned>(self) -> Bool {
   if @refusal_of<T>("true") is some(again) and mentions_name(again) { return true }
 
   // std reads a key before its value, so a bad key is refused whatever follows it.
-  has_silent_key(format.layout<T, json.Format>.shape(:rules))
+  std_errors.may_refuse_key_silently<T>()
     and @other_values().all(value => @refusal_of<T>(value) is some(again) and is_unexplained(again))
-}
-
-// Whether a type has a Map anywhere in it whose keys std may refuse without saying that it's a
-// name.
-fn has_silent_key(shape: Shape) -> Bool {
-  match shape {
-    :map(key, value, _) => is_refused_silently(key) or has_silent_key(value)
-    :list(inner) | :set(inner) | :array(inner, _) | :optional(inner) | :checked(inner, _) =>
-      has_silent_key(inner)
-    :tuple(parts) => parts.any(has_silent_key)
-    :record(fields) => fields.any(field => has_silent_key(field.shape))
-    :open_record(fields, others) =>
-      has_silent_key(others) or fields.any(field => has_silent_key(field.shape))
-    :cases(choices, _) | :untagged(choices) =>
-      choices.any(choice => choice.values.any(has_silent_key))
-    else => false
-  }
-}
-
-fn is_refused_silently(key: Shape) -> Bool {
-  match key {
-    :text => false
-    :checked(inner, rule) => rule is none or is_refused_silently(inner)
-    else => true
-  }
 }
 
 // Returns values of each kind, to try in a field's place. A rule with no message may refuse all of
@@ -111,19 +91,12 @@ fn Stop.other_values(self) -> List<Str> {
 // A variant is a record with one field. If more follow, std stops at the first one's value, and has
 // nothing against the record once they're gone.
 fn Stop.is_before_second_case<T: Json + Owned>(self) -> Bool {
-  if not is_unexplained(@cause) or @parent() != @node - 1 { return false }
+  if not is_unexplained(@cause) or not @is_first_in_parent() { return false }
   record = @spans[@parent()].range
   end = @range().end
   again = @read_with<T>(Range { start: end, end: record.end }, "}") else return true
   not record.start <= (again.offset else 0) <= end
 }
-
-fn mentions_name(cause: json.Error) -> Bool {
-  not cause.has_own_message() and "{cause.reason}".starts_with("its name ")
-}
-
-// This is all that std says where it has no message for a rule.
-fn is_unexplained(cause: json.Error) -> Bool { "{cause.reason}" is "isn't valid" | "is null" }
 
 fn Stop.range(self) -> Range { @spans[@node].range }
 
@@ -131,6 +104,9 @@ fn Stop.parent(self) -> Size {
   @spans[..@node].find_last_where(span => span.range.end > @range().end)
     else panic("an item or a field is inside another value")
 }
+
+// A list's or a record's first value is numbered straight after it.
+fn Stop.is_first_in_parent(self) -> Bool { @parent() == @node - 1 }
 
 // Returns what std says of another value in this one's place, if it stops there again.
 fn Stop.refusal_of<T: Json + Owned>(self, value: Str) -> json.Error? {
@@ -140,30 +116,4 @@ fn Stop.refusal_of<T: Json + Owned>(self, value: Str) -> json.Error? {
 
 fn Stop.read_with<T: Json + Owned>(self, range: Range, replacement: Str) -> json.Error? {
   json.find_read_error<T>("{@written[..range.start]}{replacement}{@written[range.end..]}")
-}
-
-// Returns the rest of std's path, if it begins with these steps. This goes by the path for a log,
-// which has * for each name that T doesn't declare, so that nothing typed can be taken for a step.
-fn Stop.path_after(self, steps: [Step]) -> Str? {
-  var rest = @cause.logged_path()
-  for step in steps {
-    spelled = match step {
-      :item(index) => "[{index}]"
-      :field(_) if rest == "*" or rest.starts_with("*.") or rest.starts_with("*[") => "*"
-      :field(name) => spelled_by_std(name)
-    }
-
-    rest = (try rest.strip_prefix(spelled)).trim_prefix(".")
-  }
-
-  rest
-}
-
-const longest_name_in_path = 100
-
-fn spelled_by_std(name: Str) -> Text {
-  quoted = json.quote(name)
-  escaped = quoted[1..quoted.size - 1]
-  if escaped.size <= longest_name_in_path { return escaped }
-  "{escaped.first_bytes(longest_name_in_path)}..."
 }
