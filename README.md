@@ -1,7 +1,66 @@
 # traced
-Records where each value came from as a document is reshaped, so that an error in the final form can point at the original input, down to a range within a text.
+This is a Stet package for telling a person where their mistake is, in the file or the form that they typed.
 
-Add it to a Stet project with `stet add DIR local/traced`, where DIR is this folder. Then:
+A program often reshapes its input before it validates it. It renames and splits fields, and filters and sorts rows. An error about the result then means little to the person who typed the original. This package does the reshaping for you, and keeps track of where each value came from, down to a range within a text. So an error in the result can point back at the input.
+
+## Reading, reshaping and validating
+Add the package to a Stet project with `stet add DIR local/traced`, where DIR is this folder. Then save this program as src/main.stet, and run it with `stet run src/main.stet`.
+
+```stet
+import json { Json }
+import local/traced { Value }
+
+// These types say what a valid guest is.
+type Age = Int where 0 <= it <= 150
+type Drink = Text where it is "tea" | "coffee" | "juice", "isn't on the menu"
+data Guest is Json { first: Text, last: Text, age: Age, drinks: List<Drink>, country: Text }
+
+fn reshape(take row: Value) -> Value {
+  row
+    .with_plain_names()
+    .split_field("full_name", " ", into: ["first", "last"])
+    .update("age", age => age.to_number())
+    .update("drinks", drinks => drinks.split(",").map(drink => drink.trim()))
+    .with_default("country", traced.constant_text("NZ"))
+}
+
+fn read_guests(typed: Str) -> List<Guest> {
+  traced
+    .read_csv("guests.csv", typed)
+    .map(reshape)
+    .sort_by(guest => guest.field("last").text())
+    .decode<List<Guest>>()
+}
+
+fn main() {
+  typed = """
+    Full Name,Age,Drinks
+    Zoe Young,41,tea
+    Ann Lee,30,"juice, cofee"
+    """
+
+  guests = read_guests(typed) catch e {
+    Console.print("{e}")
+    for location in e.locations {
+      if location.excerpt is some(excerpt) { Console.print("You typed: {excerpt}") }
+    }
+
+    return
+  }
+
+  Console.print("There are {guests.size} guests.")
+}
+```
+```
+guests.csv:3:20: [1].Drinks: isn't on the menu
+You typed: cofee
+```
+`read_csv` gives a `Value`, which is a document that knows where each of its parts came from. `decode` validates the reshaped value by the rules of your type. By then Ann is the first guest, and the mistake is in the second of her `drinks`. But the error gives line 3 and column 20 of the file, and the column's name as it was typed.
+
+Each place in the input that an error points at is a *location*. A value that the program supplies, such as "NZ", is a *constant*. It has no locations, so the person is never blamed for it.
+
+### With a validator of your own
+Give the validator the plain result, from `tree()`. Then give the path of each of its errors to `locate`.
 
 ```stet
 import local/traced
@@ -59,8 +118,10 @@ A `Location` has the `input`'s name and a `path` in it. For a text it has an `ex
 
 `read_text`, `read_json` and `read_csv` leave one byte order mark at the very start of a file out of the value. A `range` and an `excerpt` don't count it, but a `region`'s bytes do, so the text begins at byte 3, line 1, column 1. Any other U+FEFF is an ordinary character.
 
+`read_json` reads up to 10,000 levels, as std's parser does.
+
 ### Catching a closure's failure
-`catch e` doesn't compile straight after `map`, `filter`, `sort_by` or `update` if the closure can fail with a `traced.Error`, since the call can fail with one of its own too. Move the call into a function, and catch that, as the next example does with `read_orders`.
+`catch e` doesn't compile straight after `map`, `filter`, `sort_by` or `update` if the closure can fail with a `traced.Error`, since the call can fail with one of its own too. Move the call into a function, and catch that, as the first example does with `read_guests`.
 
 ## Reading CSV
 ```stet
@@ -127,6 +188,8 @@ Anything but a record is refused. So is a record in which two fields would get t
 Give a rule on a map's keys a message, as in `where it == it.lower_ascii(), "must be in lower case"`, unless it's a plain range. Otherwise std says only "isn't valid", and `decode` has to tell a bad key from a bad value by trying other values. It may then take a bad value for a bad key, if that's a `Char`, a `json.Number` or any JSON whose own rule has no message either.
 
 ## What traces where
+A value *traces to* the locations that an error in it would point at. A *stretch* is a run of bytes in a text, and a *piece* is one of the texts that a split gives. The *parts* of a joined text are the values that were joined. An *empty part* is one that was an empty text, such as a first name that was left blank. It adds no bytes to the joined text, but it may be the very mistake, so the text still points at it.
+
 | The value | Its locations |
 |-|-|
 | Renamed, moved, filtered or sorted | Those that it had before |
@@ -155,34 +218,55 @@ An empty part keeps its position if it's in what `trim` or `replace` keeps, or a
 - A text carries the parts that were cut off from it, so joining or tidying all of it takes time for each of those, however short it is.
 
 ## What's proved
-The proofs cover which input, path and stretch of text a value points at. Those are its *origins*. Lines and columns are only tested, and so are `update` and `decode`. The claims are in proved.stet and beside each function.
+Stet's prover shows that a claim holds for every input, where a test tries only some. The proofs here are about a value's *origins*, which are the input, the path and the stretch of text that it points at. In short, they show this:
 
-**Locating**
-- `locate` succeeds just when its path leads to a value. It then reports every origin of that value and of all that's in it, and no other. Each location has the right input, path, range and excerpt. `locations` reports the same of a whole value, and `locate_range` of a range of a text.
-- Each value from `input`, `read_json`, `read_csv` or `read_text` points at its own path, and at nothing outside it. That the values are the ones in the input is only tested, apart from what's said of `read_text` and CSV below.
+- A value that's been read points at its own path in the input, and still does after it's renamed, filtered or sorted.
+- A joined text points at all of its parts, and a piece points at its own stretch.
+- A constant value points at nothing.
+- Renaming, splitting or joining fields never overwrites another field.
+- `locate` reports all of a value's origins, and no others.
+- The CSV reader passes over no cell, and puts each that isn't empty in its own row and column.
+
+Lines and columns are only tested, and so are `update` and `decode`. So in the first example, it's proved that splitting and trimming leave "cofee" pointing at the right stretch of its cell. It's only tested that `update` puts that value in the result, that `decode` picks it, and that the stretch is at line 3 and column 20.
+
+The next three sections give the exact statements, the limits that apply to them, and all that's only tested. The claims are in proved.stet and beside each function.
+
+### The exact statements
+**Reading and locating**
+- Each value from `input`, `read_json`, `read_csv` or `read_text` points at its own path, and at nothing outside it.
 - `read_text` gives the file's whole text, less one byte order mark at its start.
+- `locate` succeeds just when its path leads to a value. It then reports every origin of that value and of all that's in it, and no other. Each location has the right input, path, range and excerpt.
+- `locations` reports the same of a whole value, and `locate_range` of a range of a text.
 - `field` blames a missing field on the record's own origins, if it has any.
 
-**CSV,** in core/sheet.stet
-- From where it starts reading, the reader passes over nothing but separators and line endings, and finds the cells in order. Each cell's text is what's written there, with its quoting undone. It's only tested that it starts at the top, after any byte order mark, takes the first row for the header and skips empty lines.
-- It never accepts a file in which a cell is written with only spaces or tabs before a quote. That it accepts any other quote is only tested.
-- The reader puts each cell that isn't empty in its own row, under its own column's name or number.
+**The CSV reader**
+
+These are about the reader in core/sheet.stet, and not about the value that `read_csv` then builds from its cells.
+- From where it starts reading, the reader passes over nothing but separators and line endings, and finds the cells in order. Each cell's text is what's written there, with its quoting undone.
+- It never accepts a file in which a cell is written with only spaces or tabs before a quote.
+- It puts each cell that isn't empty in its own row, under its own column's name or number.
 - The bytes that it gives for a cell, or for any range of one, hold exactly that text with the cell's quoting.
 
-Those are about the reader. That `read_csv` then gives you the same rows and texts, each with its own cell's region, is only tested.
+**Lists**
+- `reverse`, `filter`, `sort_by` and `flatten` move items whole, with their origins.
+- They and `map` keep the list's own origins. `flatten` adds those of the inner lists, and a list that `filter` empties traces to all that was there.
+- `filter` keeps the right items, if its closure can't fail.
 
-**Lists and records**
-- `rename`, `reverse`, `filter`, `sort_by` and `flatten` move values whole, with their origins. That `filter` keeps the right items is proved for a closure that can't fail, and only tested for one that can, such as one that calls `field` or `text`.
-- `rename`, `put`, `with_default`, `remove`, `split_field` and `join_fields` leave the fields that they don't name as they were.
-- The calls in those two lines, and `map`, keep the list's or the record's own origins. `flatten` adds those of the inner lists, and a list that `filter` empties traces to all that was there.
+**Records**
+
+These are about the fields' values, and not about which names count as typed.
+- `rename` moves a value whole, with its origins.
+- `rename`, `put`, `with_default`, `remove`, `split_field` and `join_fields` keep the record's own origins, and leave the fields that they don't name as they were.
 - `rename`, `record`, `split_field` and `join_fields` never overwrite another field. They succeed if the new names are free and the fields that they need are there. For `split_field` and `join_fields`, that's proved when those fields are texts.
-- `with_plain_names` succeeds just for a record in which no two fields have the same plain name. It keeps the record's own origins, and each field in its position, with its value and origins. Which plain name a name gets is only tested.
-- Running it a second time succeeds and changes nothing. That assumes two facts, which a test tries on every character that's kept: its lower case is kept too, and lowering it again changes nothing.
+- `with_plain_names` succeeds just for a record in which no two fields have the same plain name. It keeps the record's own origins, and each field in its position, with its value and origins.
+- Running it a second time succeeds and changes nothing.
 
 **Texts**
 - A join points at every part, even an empty one, and at nothing else. Each byte keeps its origin, and what was cut off from a part is cut off from the whole.
-- `split` finds each separator, from the left. Each piece points at its own stretch and the empty parts in it or at its edges, or if it's empty, at the place where it is. In a text that's just as it was typed, that's the range between the separators. Only a piece or a slice that's all of the text points at what was cut off.
-- `trim` and `replace` point at every empty part that the text had, and cut off just those that aren't in what they keep or at its edges. Beyond that they point only at the stretches that they keep, or if nothing is left, at what the table above says. `map_chars` keeps every empty part too. What was cut off stays so through all three.
+- `split` finds each separator, from the left. Each piece points at its own stretch and the empty parts in it or at its edges, or if it's empty, at the place where it is. In a text that's just as it was typed, that's the range between the separators.
+- Only a piece or a slice that's all of the text points at what was cut off.
+- `trim` and `replace` point at every empty part that the text had, and cut off just those that aren't in what they keep or at its edges. Beyond that they point only at the stretches that they keep, or if nothing is left, at what the table above says.
+- `map_chars` keeps every empty part too. What was cut off stays so through `trim`, `replace` and `map_chars`.
 - `slice`, `split`, `trim` and `replace` give each byte that they keep the origin that it had. An empty piece that's later split off between or beside those bytes is still found, except in a slice with nothing typed inside it.
 - A stretch that's recorded as copied from an input has the very bytes that the input has there, after any operations.
 - A value from `computed` or `to_number`, taken as a whole, traces to all of its sources and to nothing else.
@@ -192,22 +276,46 @@ Those are about the reader. That `read_csv` then gives you the same rows and tex
 - In the result of `join` or `replace`, `locate_range` finds nothing within a separator or a replacement. The exceptions are an empty range and the whole text, which are also blamed on what they touch.
 
 ### Where the proofs stop
-- Inputs, and long lists of origins, are told apart by SHA-256 digests. What's said above of locations assumes that no two different ones in a value have the same digest. What goes into a digest is only tested. The proofs about constants don't need this.
+- Inputs, and long lists of origins, are told apart by SHA-256 digests. What's said above of locations assumes that no two different ones in a value have the same digest. The proofs about constants don't need this.
+- The proof that a second `with_plain_names` changes nothing assumes two facts about each character that a plain name keeps. Its lower case is kept too, and lowering that again changes nothing. A test tries both on every such character.
 - `map`, `filter`, `sort_by` and `map_chars` are proved only for the closures that proved.stet, the demo and test/large.stet give them, and not for yours.
-- The proofs are about calls that return. They don't rule out a panic. Unless a line above says when a call succeeds, it's only tested that it does.
+- The proofs are about calls that return, and don't rule out a panic. It's checked at run time that `split_field` is given at least one name, and that indexes inside the package are in range.
 
-### What's only tested
-- How a path is read and written, and a region's bytes, lines, columns and escapes, with or without a byte order mark, beyond what's said of CSV above.
-- Which files `read_json` and `read_csv` accept, and which fault they tell. For CSV, also which empty cells a record has, and the order of the result's rows and fields.
-- The spelling of a plain name. It's compared with a slow version of the rule, on generated names, on every name of up to five characters from a six-character alphabet, and with each Unicode character.
-- That locations are sorted, and are as few as they can be.
-- `update`, `locate_nearest`, `decode`, `tree`, and the locations of errors other than that of `field`.
-- Which names count as typed, and where they point. The lines above about fields cover only their values.
-- What `map` makes of each item, the order that `sort_by` gives, which characters `trim` takes for whitespace, and the text that `replace` leaves between its replacements.
-- That an empty range in the result of a join or `replace` points at nothing more than its place.
-- Which texts `to_number` accepts, and the number that it gives.
-- The characters that `map_chars` gives, their origins and the places between them, the parts of a computed value, and the fields that `split_field` has no piece for.
+## What's only tested
+It's only tested that a call succeeds, unless a statement above says when it does. The same goes for each of these.
 
-Generated series of text and list operations are compared with a model in which each character and each empty part carries its own origin, and have to give exactly its locations. Generated series of record operations are compared with a model of whose each name is, and `decode` is tried on generated lists and paths. `read_csv` is compared with a slow reader, on generated exports and on every file of up to six characters from é, a comma, a quote, a carriage return and a line feed, or of up to five with a space and a tab in place of the line feed. test/large.stet reshapes and locates 100,000 records, CSV rows or columns, plain names, pieces or empty parts, and has `decode` refuse as many, which takes up to about a second each.
+**Reading**
+- The values that are read are the ones in the input, apart from what's said above of `read_text` and the CSV reader.
+- `read_json` and `read_csv` accept the right files, and tell the right fault in the others. That includes accepting a CSV quote that isn't after only spaces or tabs.
+- The CSV reader starts at the top, after any byte order mark, takes the first row for the header and skips empty lines.
+- `read_csv` gives the reader's rows and texts, each with its own cell's region. Its rows and fields are in order, and each record has the right empty cells.
 
-It's checked at run time that `split_field` is given at least one name, and that indexes inside the package are in range. `read_json` reads up to 10,000 levels, as std's parser does.
+**Locating and validating**
+- A region has the right bytes, line and column, with or without escapes or a byte order mark, beyond what's said above of the CSV reader.
+- A path is read and written as described.
+- Locations are sorted, and are as few as they can be.
+- Enough goes into a digest to tell inputs, and lists of origins, apart.
+- `decode`, `locate_nearest` and `tree` do as described, and errors other than that of `field` have the right locations.
+
+**Lists and records**
+- `update` does as described, `map` gives what its closure makes of each item, and `sort_by` gives the right order.
+- `filter` keeps the right items if its closure can fail, as one that calls `field` or `text` can.
+- The right names count as typed, and they point at the right fields.
+- Each name gets the right plain name.
+- The fields that `split_field` has no piece for are empty, and trace to the whole text.
+
+**Texts**
+- `trim` takes the right characters for whitespace, and `replace` leaves the right text between its replacements.
+- An empty range in the result of a join or `replace` points at nothing more than its place.
+- `map_chars` gives the right characters, and they and the places between them have the right origins.
+- `to_number` accepts the right texts, and gives the right number.
+- Each part of a computed value traces to all of its sources.
+
+### How it's tested
+- Generated series of text and list operations are compared with a model in which each character and each empty part carries its own origin, and have to give exactly its locations.
+- Generated series of record operations are compared with a model of whose each name is, and `decode` is tried on generated lists and paths.
+- `read_csv` is compared with a slow reader. That's done on generated exports, and on every file of up to six characters from é, a comma, a quote, a carriage return and a line feed, or of up to five with a space and a tab in place of the line feed.
+- Plain names are compared with a slow version of the rule, on generated names, on every name of up to five characters from a six-character alphabet, and with each Unicode character.
+- test/large.stet reshapes and locates 100,000 records, CSV rows or columns, plain names, pieces or empty parts, and has `decode` refuse as many. Each of those takes up to about a second.
+
+To check it all yourself, run `stet prove --thorough` and then `stet test --thorough --scripts` in this folder.
