@@ -153,6 +153,7 @@ pub fn Fields.with_plain_names(take self) -> Fields<Value> fails NameTaken<Value
       renamed.keys()[i] == plain_name(listed[i].0) and identical(renamed.values()[i], listed[i].1)
     }
 
+    // A name that's been made plain is its own plain name.
     invariant if lower_case_is_stable() {
       every key in renamed.keys() { is_settled(key) }
     }
@@ -161,8 +162,6 @@ pub fn Fields.with_plain_names(take self) -> Fields<Value> fails NameTaken<Value
       identical(renamed.entry_list(), given.entry_list()[..at])
     }
 
-    prove every i in 0..at { listed[i].0 != name }
-    prove if (old self).has_plain_names() { is_settled(name) and not renamed.has(name) }
     plain = plain_name(name)
     if renamed.get(plain) is some(earlier) { fail NameTaken { name: plain, earlier } }
     renamed.put(plain, value)

@@ -393,6 +393,7 @@ pub proof fn a_region_holds_its_text(
   claim if source.region_of(node, part) returns region {
     file[region.start..region.end] == if is_quoted { doubled(excerpt) } else { excerpt }
   } by {
+    // Quoting goes byte by byte, so what follows the part doesn't move it.
     prove doubled(text) == doubled(text[..part.end]) + doubled(text[part.end..])
   }
 }
